@@ -1,0 +1,19 @@
+# Notes
+
+## Open questions
+SPEC.md leaves these open. Each has the answer that the program gives today.
+
+1. **When the last request runs out, should the motors ramp down or lose power?** They lose power at once, as they do at a stop, since a ramp would go on driving them on an expired request. If another program's request takes over, power ramps from where it was to what that one asks.
+2. **Does an expired request count as neutral for a reset?** No. A program that last asked for motion blocks a reset until it sends zeros, lets go or disconnects, so that it can't thaw and move a robot that someone has just reset. The refusal names its process.
+3. **Which source wins?** Joystick, then autonomous, then test. A joystick that asks for zero is holding the robot still, so it wins too.
+4. **What if the arm goes up while the wheels are fast?** They slow down at the usual acceleration limit, rather than at once, since a jolt could tip the robot.
+5. **What are the numbers?** SPEC.md gives none. The tick, the acceleration limit, the raised height and the rest are our choices, and are constants in the source.
+
+## Rules that must always hold
+1. An expired request never drives a motor, even if its sender, or the daemon, is frozen.
+2. Once anyone says stop, nothing moves until someone resets it. A reset that was sent before the stop doesn't count.
+3. A reset works only while every input is at neutral.
+4. The robot is always stopped when the daemon starts.
+5. The wheels and the arm each obey the highest-priority program that has a live request for them.
+6. The robot never lurches: power changes by a small step on each tick, unless it's being cut.
+7. The wheels slow down while the arm is raised.

@@ -1,0 +1,78 @@
+// What the motors can be told, and the limits on it.
+
+// Milliseconds since the machine started. Every process reads the same clock, so a deadline means
+// the same thing however long it spent in a socket or a pipe.
+pub type Time = Int
+
+// A percentage of full power. Positive is forward, or up.
+pub type Power = Int where -100 <= it <= 100
+
+// How far up the arm is, as a percentage of its travel.
+pub type Height = Int where 0 <= it <= 100
+
+pub data Wheels { left: Power = 0, right: Power = 0 }
+
+// The most that a motor's power changes in one tick.
+const max_step = 5
+
+// The arm counts as raised above this height.
+const raised_above = 25
+
+// The percentage of the requested power that the wheels get while the arm is raised.
+const raised_percent = 30
+
+// Returns a motor's power one tick later, on its way to the target.
+pub fn ramp(power: Power, target: Power) -> Power {
+  claim is_one_step(power, result, target)
+
+  target.clamp(power - max_step, power + max_step)
+}
+
+// Whether `after` is five points nearer to the target than `before`, or has reached it from closer.
+pub spec fn is_one_step(before: Int, after: Int, target: Int) -> Bool {
+  if target > before + 5 {
+    after == before + 5
+  } else if target < before - 5 {
+    after == before - 5
+  } else {
+    after == target
+  }
+}
+
+pub fn Wheels.ramp_to(self, target: Wheels) -> Wheels {
+  Wheels { left: ramp(@left, target.left), right: ramp(@right, target.right) }
+}
+
+pub fn is_raised(height: Height) -> Bool { height > raised_above }
+
+// Returns what the wheels may have of this request, with the arm at this height. Both sides are
+// scaled, rather than capped, so that the robot still follows the same curve.
+pub fn Wheels.allowed_at(self, height: Height) -> Wheels {
+  claim result.left == allowed_power(@left, height)
+  claim result.right == allowed_power(@right, height)
+
+  if not is_raised(height) { return self }
+  Wheels { left: @left * raised_percent / 100, right: @right * raised_percent / 100 }
+}
+
+pub spec fn allowed_power(asked: Int, height: Int) -> Int {
+  if height > 25 { asked * 3 / 10 } else { asked }
+}
+
+// Power that a motor may have until a deadline.
+pub data Lease<P> { power: P, until: Time }
+
+// Returns none from the deadline on.
+pub fn Lease.power_at<P: Copy>(self, now: Time) -> P? {
+  if now < @until { @power } else { none }
+}
+
+// What the motor helper is told on each tick. The helper enforces the deadlines, so the motors stop
+// on time even if no other frame comes.
+pub data Frame {
+  wheels: Lease<Wheels> = Lease { power: Wheels {}, until: 0 },
+  arm: Lease<Power> = Lease { power: 0, until: 0 },
+}
+
+pub fn Frame.wheels_at(self, now: Time) -> Wheels { @wheels.power_at(now) else Wheels {} }
+pub fn Frame.arm_at(self, now: Time) -> Power { @arm.power_at(now) else 0 }

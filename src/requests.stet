@@ -1,0 +1,84 @@
+// The requests for one part of the robot, and the choice among them.
+import ./motors { Lease, Time }
+
+pub table Source | priority: Int {
+  joystick       | 3
+  autonomous     | 2
+  test           | 1
+}
+
+claim Source.joystick.priority > Source.autonomous.priority > Source.test.priority
+
+// One connection of a program that wants to steer.
+pub data Sender { id: Int, source: Source, name: Text, process: Int }
+
+pub data Request<P> { sender: Sender, lease: Lease<P> }
+
+// A request is passed over in its last two ticks. Otherwise it would run out between ticks, and the
+// motors would lose power for a moment in the middle of a handover.
+const handover_ms = 40
+
+pub fn Request.is_live<P>(self, now: Time) -> Bool { @lease.until > now + handover_ms }
+
+// Why a request was chosen.
+pub table Merit | text: Str {
+  alone         | "the only live request"
+  priority      | "the highest priority"
+  incumbent     | "ahead of its equals, as it already had control"
+  freshest      | "the freshest request among its equals"
+}
+
+// Each sender's latest request, in the order they arrived. One that has expired stays, since it
+// still says where its sender's controls were left.
+pub type Requests<P> { pub readonly latest: List<Request<P>> = [] }
+
+pub fn Requests.new<P>() -> Requests<P> { Requests {} }
+
+pub fn Requests.put<P: Copy>(edit self, take request: Request<P>) {
+  @withdraw(request.sender.id)
+  @latest.push(request)
+}
+
+pub fn Requests.withdraw<P>(edit self, sender_id: Int) {
+  @latest.retain(request => request.sender.id != sender_id)
+}
+
+// Returns the live request with the highest priority. Among equals the holder keeps control, so
+// that two programs don't take turns on every tick. Failing that, the latest to arrive wins.
+pub fn Requests.choose<P: Copy>(self, holder_id: Int?, now: Time) -> Request<P>? {
+  claim (result is none) == every request in @latest { not request.is_live(now) }
+  claim if result is some(chosen) { chosen.is_live(now) and @has(chosen) }
+  claim if result is some(chosen) {
+    every other in @latest {
+      if other.is_live(now) {
+        other.sender.source.priority <= chosen.sender.source.priority
+      }
+    }
+  }
+
+  var best: Request<P>? = none
+  for request in @latest {
+    if not request.is_live(now) { continue }
+    if best is some(leader) and leader.sender.prevails_over(request.sender, holder_id) { continue }
+    best = request
+  }
+
+  best
+}
+
+pub spec fn Requests.has<P>(self, wanted: Request<P>) -> Bool {
+  any request in @latest { identical(request, wanted) }
+}
+
+fn Sender.prevails_over(self, later: Sender, holder_id: Int?) -> Bool {
+  if @source == later.source { holder_id == @id } else { @source.priority > later.source.priority }
+}
+
+// Explains why `choose` picked this sender.
+pub fn Requests.merit_of<P>(self, chosen: Sender, holder_id: Int?, now: Time) -> Merit {
+  live = @latest.count(request => request.is_live(now))
+  equals = @latest.count(request => request.is_live(now) and request.sender.source == chosen.source)
+  if live == 1 { return :alone }
+  if equals == 1 { return :priority }
+  if holder_id == chosen.id { :incumbent } else { :freshest }
+}

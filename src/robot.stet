@@ -1,0 +1,145 @@
+// The rules of control: the latched stop, and what the motors get on each tick.
+import ./motors { Frame, Height, Lease, Power, Time, Wheels, ramp }
+import ./requests { Merit, Request, Requests, Sender }
+
+pub const tick_ms = 20
+
+// The furthest ahead that a request's deadline may be.
+pub const max_request_ms = 1000
+
+// How long the motors obey a frame if no other follows.
+const frame_ms = 100
+
+// A longer gap between ticks latches a stop, since nobody could have stopped the robot meanwhile.
+const max_tick_gap_ms = 1000
+
+pub type StopCause = startup | asked(process: Int) | stalled | helper_failed(Text) | shutdown
+pub data Stop { cause: StopCause, at: Time }
+
+// Who had a part of the robot on the last tick, or why nobody did.
+pub type Control = stopped | awaiting_helper | idle | driven(Sender, Merit)
+
+pub type Refusal = deadline_too_far | reset_from_future | reset_before_stop | not_neutral(Sender)
+
+pub type Robot {
+  pub readonly latch: Stop?,
+  pub readonly wheel_requests: Requests<Wheels> = Requests.new(),
+  pub readonly arm_requests: Requests<Power> = Requests.new(),
+  pub readonly wheel_control: Control = :stopped,
+  pub readonly arm_control: Control = :stopped,
+  pub readonly frame: Frame = Frame {},
+  pub readonly ticked_at: Time,
+}
+  // A stopped robot's motors have no power.
+  claim if @latch is not none { @frame.wheels.power == Wheels {} and @frame.arm.power == 0 }
+  // Only a reset ends a stop.
+  claim every method except [reset] {
+    if old @latch is not none { @latch is not none }
+  }
+
+pub fn Robot.new(now: Time) -> Robot {
+  claim result.latch is not none
+
+  Robot { latch: Stop { cause: :startup, at: now }, ticked_at: now }
+}
+
+// Requests are taken while the robot is stopped too, so that a reset can see them.
+pub fn Robot.ask_wheels(edit self, take request: Request<Wheels>, now: Time) {
+  check_deadline(request.lease.until, now)
+  @wheel_requests.put(request)
+}
+
+pub fn Robot.ask_arm(edit self, take request: Request<Power>, now: Time) {
+  check_deadline(request.lease.until, now)
+  @arm_requests.put(request)
+}
+
+fn check_deadline(until: Time, now: Time) {
+  if until > now + max_request_ms { fail Refusal.deadline_too_far }
+}
+
+pub fn Robot.release_wheels(edit self, sender_id: Int) { @wheel_requests.withdraw(sender_id) }
+pub fn Robot.release_arm(edit self, sender_id: Int) { @arm_requests.withdraw(sender_id) }
+
+// A repeated stop replaces the last one, so that it too defeats any reset that's on its way.
+pub fn Robot.stop(edit self, take cause: StopCause, now: Time) {
+  claim @latch is some(stop) and stop.at == now
+
+  @frame = Frame {}
+  @wheel_control = :stopped
+  @arm_control = :stopped
+  @latch = Stop { cause, at: now }
+}
+
+// Does nothing if the robot isn't stopped.
+pub fn Robot.reset(edit self, sent_at: Time, now: Time) {
+  claim if old @latch is some(stop) {
+    succeeds == (stop.at < sent_at <= now and (old self).is_all_neutral())
+  }
+
+  claim if succeeds { @latch is none } else { @latch == old @latch }
+  claim @frame == old @frame
+
+  stop = @latch else return
+  if sent_at > now { fail Refusal.reset_from_future }
+  if sent_at <= stop.at { fail Refusal.reset_before_stop }
+  if @sender_off_neutral() is some(sender) { fail Refusal.not_neutral(sender) }
+  @latch = none
+}
+
+spec fn Robot.is_all_neutral(self) -> Bool {
+  (every request in @wheel_requests.latest { request.lease.power == Wheels { left: 0, right: 0 } })
+    and (every request in @arm_requests.latest { request.lease.power == 0 })
+}
+
+fn Robot.sender_off_neutral(self) -> Sender? {
+  for request in @wheel_requests.latest {
+    if request.lease.power != Wheels {} { return request.sender }
+  }
+
+  for request in @arm_requests.latest {
+    if request.lease.power != 0 { return request.sender }
+  }
+
+  none
+}
+
+// Works out the next frame. `arm_height` is none if the helper hasn't reported it lately, and then
+// nothing moves.
+pub fn Robot.tick(edit self, now: Time, arm_height: Height?) {
+  if now - @ticked_at > max_tick_gap_ms { @stop(:stalled, now) }
+  @ticked_at = now
+  if @latch is not none { return }
+
+  height = arm_height else {
+    @frame = Frame {}
+    @wheel_control = :awaiting_helper
+    @arm_control = :awaiting_helper
+    return
+  }
+
+  // Power ramps from what the motors have now, which is nothing if the last frame has run out.
+  wheels = @frame.wheels_at(now)
+  arm = @frame.arm_at(now)
+  @frame = Frame {}
+
+  if award(@wheel_requests, edit @wheel_control, now) is some(lease) {
+    @frame.wheels = Lease { ..lease, power: wheels.ramp_to(lease.power.allowed_at(height)) }
+  }
+
+  if award(@arm_requests, edit @arm_control, now) is some(lease) {
+    @frame.arm = Lease { ..lease, power: ramp(arm, lease.power) }
+  }
+}
+
+// Gives control of a part to the best request, and returns what that asks for during one frame.
+fn award<P: Copy>(candidates: Requests<P>, edit control: Control, now: Time) -> Lease<P>? {
+  holder_id: Int? = if control is :driven(holder, _) { holder.id } else { none }
+  chosen = candidates.choose(holder_id, now) else {
+    control = :idle
+    return none
+  }
+
+  control = :driven(chosen.sender, candidates.merit_of(chosen.sender, holder_id, now))
+  Lease { power: chosen.lease.power, until: min(chosen.lease.until, now + frame_ms) }
+}

@@ -1,0 +1,110 @@
+const ann = Sender { id: 1, source: :joystick, name: "ann", process: 11 }
+const bo = Sender { id: 2, source: :autonomous, name: "bo", process: 12 }
+
+// Returns a robot that has just been reset, at time 1.
+fn running() -> Robot {
+  var robot = Robot.new(0)
+  robot.reset(1, 1)
+  robot
+}
+
+fn Robot.drive(edit self, sender: Sender, power: Power, until: Time) {
+  lease = Lease { power: Wheels { left: power, right: power }, until }
+  @ask_wheels(Request { sender, lease }, @ticked_at)
+}
+
+fn Robot.lift(edit self, sender: Sender, power: Power, until: Time) {
+  @ask_arm(Request { sender, lease: Lease { power, until } }, @ticked_at)
+}
+
+// Returns the left wheel's power after each of this many ticks.
+fn Robot.run(edit self, ticks: Size, height: Height? = 0) -> List<Int> {
+  var powers = List<Int>()
+  for _ in 0..ticks {
+    @tick(@ticked_at + tick_ms, height)
+    powers.push(@frame.wheels_at(@ticked_at).left)
+  }
+
+  powers
+}
+
+test "a new robot ignores requests" {
+  var robot = Robot.new(0)
+  robot.drive(ann, 100, until: 500)
+  expect robot.run(3) == [0, 0, 0] and robot.wheel_control == :stopped
+}
+
+test "power ramps up, and is cut when the only request runs out" {
+  var robot = running()
+  robot.drive(ann, 12, until: 130)
+  expect robot.run(4) == [5, 10, 12, 12] and robot.frame.wheels.until == 130
+  expect robot.run(1) == [0] and robot.wheel_control == :idle
+}
+
+test "a handover ramps from one program's power to the other's" {
+  var robot = running()
+  robot.drive(ann, 10, until: 110)
+  robot.drive(bo, -10, until: 900)
+  expect robot.run(8) == [5, 10, 10, 5, 0, -5, -10, -10]
+  expect robot.wheel_control == :driven(bo, :alone)
+}
+
+test "the wheels and the arm can have different drivers" {
+  var robot = running()
+  robot.drive(ann, 10, until: 900)
+  robot.lift(bo, 3, until: 900)
+  expect robot.run(1) == [5] and robot.frame.arm == Lease { power: 3, until: 120 }
+  expect robot.wheel_control == :driven(ann, :alone) and robot.arm_control == :driven(bo, :alone)
+}
+
+test "the wheels ramp down when the arm goes up, and wait while its height is unknown" {
+  var robot = running()
+  robot.drive(ann, 20, until: 900)
+  expect robot.run(4) == [5, 10, 15, 20]
+  expect robot.run(4, height: 80) == [15, 10, 6, 6]
+  expect robot.run(1, height: none) == [0] and robot.run(1) == [5]
+}
+
+test "a stop holds until a reset finds every input at neutral, even one that has expired" {
+  var robot = running()
+  robot.drive(ann, 50, until: 900)
+  robot.lift(bo, 1, until: 30)
+  _ = robot.run(2)
+  robot.stop(:asked(7), 40)
+  expect robot.frame == Frame {} and robot.run(2) == [0, 0]
+
+  expect robot.reset(80, 80) fails Refusal.not_neutral(ann)
+  robot.drive(ann, 0, until: 900)
+  expect robot.reset(80, 80) fails Refusal.not_neutral(bo)
+  robot.release_arm(bo.id)
+  robot.reset(80, 80)
+  robot.drive(ann, 50, until: 900)
+  expect robot.run(2) == [5, 10]
+}
+
+test "a reset has to be sent after the latest stop" {
+  var robot = Robot.new(0)
+  robot.stop(:asked(7), 50)
+  expect robot.reset(49, 60) fails Refusal.reset_before_stop
+  expect robot.reset(50, 60) fails Refusal.reset_before_stop
+  expect robot.reset(61, 60) fails Refusal.reset_from_future
+  robot.reset(51, 60)
+}
+
+test "a request can't last for more than a second" {
+  var robot = running()
+  robot.drive(ann, 50, until: 1000)
+  expect robot.drive(ann, 50, until: 1001) fails Refusal.deadline_too_far
+  expect robot.lift(ann, 50, until: Int.max_value()) fails Refusal.deadline_too_far
+}
+
+test "after a short stall power starts from nothing, and a long one latches a stop" {
+  var robot = running()
+  robot.drive(ann, 50, until: 900)
+  _ = robot.run(5)
+  robot.tick(200, 0)
+  expect robot.frame.wheels.power.left == 5
+
+  robot.tick(1201, 0)
+  expect robot.latch == Stop { cause: :stalled, at: 1201 }
+}

@@ -35,6 +35,11 @@ pub type Requests<P> { pub readonly latest: List<Request<P>> = [] }
 pub fn Requests.new<P>() -> Requests<P> { Requests {} }
 
 pub fn Requests.put<P: Copy>(edit self, take request: Request<P>) {
+  claim identical(
+    @latest,
+    (old @latest).filter(other => other.sender.id != (old request).sender.id) + [old request],
+  )
+
   @withdraw(request.sender.id)
   @latest.push(request)
 }
@@ -46,15 +51,8 @@ pub fn Requests.withdraw<P>(edit self, sender_id: Int) {
 // Returns the live request with the highest priority. Among equals the holder keeps control, so
 // that two programs don't take turns on every tick. Failing that, the latest to arrive wins.
 pub fn Requests.choose<P: Copy>(self, holder_id: Int?, now: Time) -> Request<P>? {
-  claim (result is none) == every request in @latest { not request.is_live(now) }
-  claim if result is some(chosen) { chosen.is_live(now) and @has(chosen) }
-  claim if result is some(chosen) {
-    every other in @latest {
-      if other.is_live(now) {
-        other.sender.source.priority <= chosen.sender.source.priority
-      }
-    }
-  }
+  claim (result is not none) == @has_live(now)
+  claim if result is some(chosen) { @has(chosen) and @is_best(chosen, now) }
 
   var best: Request<P>? = none
   for request in @latest {
@@ -66,8 +64,19 @@ pub fn Requests.choose<P: Copy>(self, holder_id: Int?, now: Time) -> Request<P>?
   best
 }
 
-pub spec fn Requests.has<P>(self, wanted: Request<P>) -> Bool {
+spec fn Requests.has<P>(self, wanted: Request<P>) -> Bool {
   any request in @latest { identical(request, wanted) }
+}
+
+pub spec fn Requests.has_live<P>(self, now: Time) -> Bool {
+  any request in @latest { request.lease.until > now + 40 }
+}
+
+// Whether the request is live, and no live one has a higher priority.
+pub spec fn Requests.is_best<P>(self, chosen: Request<P>, now: Time) -> Bool {
+  chosen.lease.until > now + 40 and every other in @latest {
+    other.lease.until <= now + 40 or other.sender.source.priority <= chosen.sender.source.priority
+  }
 }
 
 fn Sender.prevails_over(self, later: Sender, holder_id: Int?) -> Bool {

@@ -1,5 +1,5 @@
 // The rules of control: the latched stop, and what the motors get on each tick.
-import ./motors { Frame, Height, Lease, Power, Time, Wheels, ramp }
+import ./motors { Frame, Height, Lease, Power, Time, Wheels, allowed_power, is_one_step, ramp }
 import ./requests { Merit, Request, Requests, Sender }
 
 pub const tick_ms = 20
@@ -107,6 +107,54 @@ fn Robot.sender_off_neutral(self) -> Sender? {
 // Works out the next frame. `arm_height` is none if the helper hasn't reported it lately, and then
 // nothing moves.
 pub fn Robot.tick(edit self, now: Time, arm_height: Height?) {
+  // No motor will have power, at any time, beyond the deadline of a request for it.
+  claim every time: Time {
+    if @frame.wheels_at(time) != Wheels {} {
+      any request in @wheel_requests.latest { time < request.lease.until }
+    }
+  }
+
+  claim every time: Time {
+    if @frame.arm_at(time) != 0 {
+      any request in @arm_requests.latest { time < request.lease.until }
+    }
+  }
+
+  // No motor lurches.
+  claim is_gentle((old @frame).wheels_at(now).left, @frame.wheels.power.left)
+  claim is_gentle((old @frame).wheels_at(now).right, @frame.wheels.power.right)
+  claim is_gentle((old @frame).arm_at(now), @frame.arm.power)
+
+  // A raised arm slows the wheels.
+  claim if arm_height is some(height) and height > 25 {
+    is_slowing((old @frame).wheels_at(now).left, @frame.wheels.power.left)
+      and is_slowing((old @frame).wheels_at(now).right, @frame.wheels.power.right)
+  }
+
+  // Each part obeys a live request of the highest priority if it can, and otherwise has no power.
+  claim if @latch is none and arm_height is some(height) and @wheel_requests.has_live(now) {
+    any request in @wheel_requests.latest {
+      @wheel_requests.is_best(request, now)
+        and @frame.wheels.until == min(request.lease.until, now + 100)
+        and wheels_follow((old @frame).wheels_at(now), @frame.wheels.power, request, height)
+    }
+  } else {
+    @frame.wheels.power == Wheels {}
+  }
+
+  claim if @latch is none and arm_height is not none and @arm_requests.has_live(now) {
+    any request in @arm_requests.latest {
+      @arm_requests.is_best(request, now)
+        and @frame.arm.until == min(request.lease.until, now + 100)
+        and is_one_step((old @frame).arm_at(now), @frame.arm.power, request.lease.power)
+    }
+  } else {
+    @frame.arm.power == 0
+  }
+
+  // A tick stops the robot only after a stall.
+  claim (@latch is none) == (old @latch is none and now - old @ticked_at <= 1000)
+
   if now - @ticked_at > max_tick_gap_ms { @stop(:stalled, now) }
   @ticked_at = now
   if @latch is not none { return }
@@ -130,6 +178,22 @@ pub fn Robot.tick(edit self, now: Time, arm_height: Height?) {
   if award(@arm_requests, edit @arm_control, now) is some(lease) {
     @frame.arm = Lease { ..lease, power: ramp(arm, lease.power) }
   }
+}
+
+// A small change, or a cut.
+spec fn is_gentle(before: Int, after: Int) -> Bool { -5 <= after - before <= 5 or after == 0 }
+
+// Slow already, or a whole step slower than before.
+spec fn is_slowing(before: Int, after: Int) -> Bool { after.abs() <= max(30, before.abs() - 5) }
+
+spec fn wheels_follow(
+  before: Wheels,
+  after: Wheels,
+  request: Request<Wheels>,
+  height: Int,
+) -> Bool {
+  is_one_step(before.left, after.left, allowed_power(request.lease.power.left, height))
+    and is_one_step(before.right, after.right, allowed_power(request.lease.power.right, height))
 }
 
 // Gives control of a part to the best request, and returns what that asks for during one frame.

@@ -1,0 +1,73 @@
+// Puts into words who has control and why, and what has changed.
+import ./motors { Time }
+import ./requests { Requests, Sender }
+import ./robot { Control, Robot, StopCause }
+
+// What the log has said so far.
+pub type Journal {
+  stop_cause: StopCause? = none,
+  wheels: Control = :stopped,
+  arm: Control = :stopped,
+}
+
+pub fn Journal.new() -> Journal { Journal {} }
+
+// Returns a line for each change since the last call.
+pub fn Journal.news(edit self, state: Robot) -> List<Text> {
+  var lines = List<Text>()
+  stop_cause = state.latch?.cause
+  if stop_cause is some(cause) and stop_cause != @stop_cause {
+    lines.push("stopped: {describe_stop(cause)}")
+  }
+
+  if change(@wheels, state.wheel_control, state.wheel_requests, state.ticked_at) is some(text) {
+    lines.push("wheels: {text}")
+  }
+
+  if change(@arm, state.arm_control, state.arm_requests, state.ticked_at) is some(text) {
+    lines.push("arm: {text}")
+  }
+
+  @stop_cause = stop_cause
+  @wheels = state.wheel_control
+  @arm = state.arm_control
+  lines
+}
+
+// Returns none unless control changed hands, or nobody has it for a new reason.
+fn change<P>(before: Control, after: Control, asked: Requests<P>, now: Time) -> Text? {
+  if before == after { return none }
+  :driven(former, _) = before else return describe_control(after)
+  if after is :driven(driver, _) and driver == former { return none }
+
+  fate = match asked.latest.first_where(request => request.sender == former) {
+    none => "let go"
+    some(request) if not request.is_live(now) => "ran out of time"
+    some(_) => "was overridden"
+  }
+
+  "{describe_control(after)}; {describe_sender(former)} {fate}"
+}
+
+pub fn describe_control(control: Control) -> Text {
+  match control {
+    :stopped => "nobody, as the robot is stopped"
+    :awaiting_helper => "nobody, until the motor helper answers"
+    :idle => "nobody, as there's no live request"
+    :driven(driver, merit) => "{describe_sender(driver)}, {merit.text}"
+  }
+}
+
+pub fn describe_sender(sender: Sender) -> Text {
+  "{sender.source.name} {sender.name} (process {sender.process})"
+}
+
+pub fn describe_stop(cause: StopCause) -> Text {
+  match cause {
+    :startup => "the daemon started"
+    :asked(process) => "process {process} said stop"
+    :stalled => "the daemon was frozen or asleep"
+    :helper_failed(how) => "the motor helper {how}"
+    :shutdown => "the daemon is shutting down"
+  }
+}

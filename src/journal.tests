@@ -1,0 +1,40 @@
+import ./motors { Lease }
+import ./requests { Request }
+
+const ann = Sender { id: 1, source: :joystick, name: "ann", process: 11 }
+const bo = Sender { id: 2, source: :test, name: "bo", process: 12 }
+
+fn Journal.after_tick(edit self, edit state: Robot, now: Time) -> Text {
+  state.tick(now, 0)
+  @news(state).join("\n")
+}
+
+test "each handover is told once, with why one program won and the other lost" {
+  var journal = Journal.new(), state = Robot.new(0)
+  expect journal.after_tick(edit state, 0) == "stopped: the daemon started"
+
+  state.reset(1, 1)
+  state.ask_arm(Request { sender: bo, lease: Lease { power: 9, until: 900 } }, 1)
+  expect journal.after_tick(edit state, 20) == """
+    wheels: nobody, as there's no live request
+    arm: test bo (process 12), the only live request
+    """
+
+  state.ask_arm(Request { sender: ann, lease: Lease { power: 9, until: 120 } }, 21)
+  expect journal.after_tick(edit state, 40)
+    == "arm: joystick ann (process 11), the highest priority; test bo (process 12) was overridden"
+  expect journal.after_tick(edit state, 60) == ""
+  expect journal.after_tick(edit state, 80)
+    == "arm: test bo (process 12), the only live request; joystick ann (process 11) ran out of time"
+
+  state.release_arm(bo.id)
+  expect journal.after_tick(edit state, 100)
+    == "arm: nobody, as there's no live request; test bo (process 12) let go"
+
+  state.stop(:asked(13), 110)
+  expect journal.after_tick(edit state, 120) == """
+    stopped: process 13 said stop
+    wheels: nobody, as the robot is stopped
+    arm: nobody, as the robot is stopped
+    """
+}

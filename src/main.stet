@@ -1,18 +1,26 @@
 // robot COMMAND
 import cli
 import io
+import ./daemon
 import ./simulator
 
 // Decides who drives a practice robot.
 data Options { command: Command }
 
 type Command =
-  | motors  // be the built-in motor helper, which simulates a robot
+  | serve(Serve)  // run the daemon, which starts with the robot stopped
+  | motors        // be the built-in motor helper, which simulates a robot
+
+data Serve {
+  helper: cli.Setting?,  // the motor helper to run, in place of the built-in simulator
+}
 
 Options is cli.Cli { command as "COMMAND" }
+Serve is cli.Cli { helper as "--helper PROGRAM" }
 
 fn run(options: Options) {
   match options.command {
+    :serve(serve) => daemon.serve(serve.helper)
     :motors => simulator.run()
   }
 }

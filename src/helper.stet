@@ -1,0 +1,105 @@
+// The motor helper's process. Only starting and finishing it wait, so one that hangs can't hold up
+// a tick.
+import cli
+import exec
+import net
+import streams
+import tasks
+import ./helper_protocol { Reading }
+import ./motors { Frame }
+
+// With this many frames unanswered, the last one that the helper saw is running out.
+const behind_frames = 4
+
+// A helper that leaves this many frames unanswered has failed. That's a second's worth, or ten
+// seconds' while it starts. Either fits in its pipe.
+const max_unanswered = 50
+const max_unanswered_at_start = 500
+
+// How long a helper has to exit, before it's killed.
+pub const grace = 1s
+
+// `how` completes a sentence that begins "the motor helper".
+pub data HelperFailed { how: Text }
+
+// Dropping a Helper kills its process.
+pub type Helper {
+  child: exec.Child,
+  input: net.ConnId,
+  output: net.ConnId,
+  lines: streams.LineReader,
+  unanswered: Size = 0,
+  reading: Reading? = none,
+}
+
+// Starts the operator's program, or else the built-in simulator.
+pub fn Helper.start(program: cli.Setting?) -> Helper {
+  options = exec.Start {
+    input: :pipe,
+    output: :pipe,
+    error: :inherit,
+    input_permit: exec.any_input(),  // It's only sent numbers.
+    // A helper may be a script, so whatever it starts ends with it. If the daemon is killed, they
+    // all get a moment to turn the motors off.
+    group: :tree(0s),
+    parent_death_signal: :term,
+    ends_group: :after(grace),
+  }
+
+  started = match program {
+    some(chosen) => exec.start("{chosen.setting()}", options)
+    none => exec.start("/proc/self/exe motors", options)
+  }
+
+  child = match take started {
+    :started(running) => running
+    :not_runnable => fail HelperFailed { how: "isn't a program" }
+    :failed(cause) => fail HelperFailed { how: "didn't start: {cause}" }
+  }
+
+  input = Exec.stream(child, :input) else panic("the input is a pipe")
+  output = Exec.stream(child, :output) else panic("the output is a pipe")
+  Helper { child, input, output, lines: streams.LineReader.new(helper_protocol.max_line_bytes) }
+}
+
+// Returns none unless the helper is keeping up.
+pub fn Helper.fresh_reading(self) -> Reading? {
+  if @unanswered < behind_frames { @reading } else { none }
+}
+
+// Takes in the answers that have arrived.
+pub fn Helper.listen(edit self) {
+  var arrived = List<u8>()
+  if Net.read_some(@output, edit arrived, 4096) is not :ok(_) { fail HelperFailed { how: "quit" } }
+
+  while @next_line(edit arrived) {
+    @reading = helper_protocol.parse_reading(@lines.line())
+      else fail HelperFailed { how: "answered with something other than the arm's height" }
+    if @unanswered == 0 { fail HelperFailed { how: "answered a frame twice" } }
+    @unanswered -= 1
+  }
+
+  limit = if @reading is none { max_unanswered_at_start } else { max_unanswered }
+  if @unanswered >= limit { fail HelperFailed { how: "isn't answering" } }
+}
+
+fn Helper.next_line(edit self, edit arrived: List<u8>) -> Bool {
+  @lines.next_from_buffer(edit arrived, false) catch _ {
+    fail HelperFailed { how: "answered with too long a line" }
+  }
+}
+
+pub fn Helper.send(edit self, frame: Frame) {
+  line = helper_protocol.frame_line(frame)
+  match Net.write_some(@input, line) {
+    :sent(count) if count == line.size => @unanswered += 1
+    :sent(_) => fail HelperFailed { how: "isn't reading its frames" }
+    :closed | :secured => fail HelperFailed { how: "quit" }
+  }
+}
+
+// Ends the helper's input, which asks it to exit.
+pub fn Helper.finish(take self) {
+  Net.close(@input)
+  _ = tasks.uncanceled(grace, () => exec.wait_for_end(@child))
+}

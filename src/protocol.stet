@@ -1,0 +1,89 @@
+// The lines that programs send to the daemon's socket. README.md describes them.
+import ./helper_protocol { parse_power }
+import ./motors { Lease, Power, Time, Wheels }
+import ./requests { Source }
+
+pub const max_line_bytes = 256
+
+const name_bytes = ascii_set_where(c => c is 'a'..='z' | 'A'..='Z' | '0'..='9' | '-' | '_' | '.')
+
+pub type Name = Text
+  where 1 <= it.size <= 32 and it.skip(0, name_bytes) == it.size,
+    "must be 1 to 32 letters, digits, dots, dashes or underscores"
+
+pub type Message =
+  | hello(Source, Name)
+  | wheels(Lease<Wheels>)
+  | arm(Lease<Power>)
+  | release_wheels
+  | release_arm
+  | stop
+  | reset(sent_at: Time)
+  | status
+
+pub table Mistake | text: Str {
+  unknown         | "expected hello, wheels, arm, release, stop, reset or status"
+  hello           | "expected hello joystick|autonomous|test NAME, with a name of 1 to 32 letters, digits, dots, dashes or underscores"
+  wheels          | "expected wheels LEFT RIGHT UNTIL, in whole numbers, with powers from -100 to 100"
+  arm             | "expected arm POWER UNTIL, in whole numbers, with a power from -100 to 100"
+  release         | "expected release wheels, or release arm"
+  reset           | "expected reset NOW, in whole milliseconds since the machine started"
+  too_long        | "the line is too long"
+  no_hello        | "say hello first"
+  second_hello    | "this connection has already said hello"
+}
+
+pub fn parse(line: [u8]) -> Message {
+  words = line.words().list()
+  verb = words.first() else fail Mistake.unknown
+  rest = words[1..]
+
+  // A stop is never refused for its capitals, or for what follows it.
+  if verb.equals_no_case_ascii("stop") { return :stop }
+
+  match verb {
+    "hello" => parse_hello(rest) else fail Mistake.hello
+    "wheels" => :wheels(parse_wheels(rest) else fail Mistake.wheels)
+    "arm" => :arm(parse_arm(rest) else fail Mistake.arm)
+    "release" if rest is ["wheels"] => :release_wheels
+    "release" if rest is ["arm"] => :release_arm
+    "release" => fail Mistake.release
+    "reset" => :reset(parse_reset(rest) else fail Mistake.reset)
+    "status" => :status
+    else => fail Mistake.unknown
+  }
+}
+
+fn parse_hello(words: [[u8]]) -> Message? {
+  [source, name] = words else return none
+  :hello(try Source.from_name(try source.utf8()), try Name.of(try name.utf8()))
+}
+
+fn parse_wheels(words: [[u8]]) -> Lease<Wheels>? {
+  [left, right, until] = words else return none
+  power = Wheels { left: try parse_power(left), right: try parse_power(right) }
+  Lease { power, until: try until.to_int() }
+}
+
+fn parse_arm(words: [[u8]]) -> Lease<Power>? {
+  [power, until] = words else return none
+  Lease { power: try parse_power(power), until: try until.to_int() }
+}
+
+fn parse_reset(words: [[u8]]) -> Time? {
+  [sent_at] = words else return none
+  sent_at.to_int()
+}
+
+pub fn Message.line(self) -> Text {
+  match self {
+    :hello(source, name) => "hello {source.name} {name}\n"
+    :wheels(lease) => "wheels {lease.power.left} {lease.power.right} {lease.until}\n"
+    :arm(lease) => "arm {lease.power} {lease.until}\n"
+    :release_wheels => "release wheels\n"
+    :release_arm => "release arm\n"
+    :stop => "stop\n"
+    :reset(sent_at) => "reset {sent_at}\n"
+    :status => "status\n"
+  }
+}

@@ -3,18 +3,22 @@ import cli
 import system
 import ./helper { Helper, HelperFailed }
 import ./journal { Journal }
-import ./motors { Time }
+import ./motors { Power, Time, Wheels }
+import ./requests { Request }
 import ./robot { Robot }
+import ./status { Status }
 import ./uptime
 
 pub type Controller {
   state: Robot,
+  helper_program: cli.Setting?,
   helper: Helper?,  // none once it has failed
   journal: Journal = Journal.new(),
 }
 
 pub fn Controller.start(helper_program: cli.Setting?) -> Controller {
   var controller = Controller {
+    helper_program,
     helper: Helper.start(helper_program),
     state: Robot.new(uptime.now()),
   }
@@ -40,6 +44,10 @@ fn Controller.tick(edit self, now: Time) {
   }
 
   // This comes last, since writing to the log could block.
+  @log_news()
+}
+
+fn Controller.log_news(edit self) {
   for line in @journal.news(@state) { log(line) }
 }
 
@@ -49,6 +57,44 @@ fn Controller.tick_with_helper(edit self, now: Time) {
   @state.tick(now, running.fresh_reading()?.height)
   running.send(@state.frame)
 }
+
+pub fn Controller.ask_wheels(edit self, take request: Request<Wheels>) {
+  @state.ask_wheels(request, uptime.now())
+}
+
+pub fn Controller.ask_arm(edit self, take request: Request<Power>) {
+  @state.ask_arm(request, uptime.now())
+}
+
+pub fn Controller.release_wheels(edit self, sender_id: Int) { @state.release_wheels(sender_id) }
+pub fn Controller.release_arm(edit self, sender_id: Int) { @state.release_arm(sender_id) }
+
+// The motors don't have to wait for the next tick to hear of this.
+pub fn Controller.stop(edit self, process: Int) {
+  now = uptime.now()
+  was_running = @state.latch is none
+  @state.stop(:asked(process), now)
+  if was_running { @tick(now) }
+}
+
+// Also replaces a helper that has failed.
+pub fn Controller.reset(edit self, process: Int, sent_at: Time) {
+  if @state.latch is none { return }
+  @state.reset(sent_at, uptime.now())
+  log("reset by process {process}")
+  @log_news()  // The journal has to see the stop end, or it wouldn't tell of another like it.
+
+  if @helper is none {
+    @helper = Helper.start(@helper_program) catch HelperFailed(failure) {
+      @state.stop(:helper_failed(failure.how), uptime.now())
+      fail failure
+    }
+  }
+
+  @tick(uptime.now())
+}
+
+pub fn Controller.status(self) -> Status { Status.of(@state, @helper?.fresh_reading()) }
 
 pub fn Controller.shut_down(edit self) {
   now = uptime.now()

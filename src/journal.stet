@@ -1,7 +1,7 @@
 // Puts into words who has control and why, and what has changed.
 import ./motors { Time }
 import ./requests { Requests, Sender }
-import ./robot { Control, Robot, StopCause }
+import ./robot { Control, Refusal, Robot, StopCause }
 
 // What the log has said so far.
 pub type Journal {
@@ -69,5 +69,14 @@ pub fn describe_stop(cause: StopCause) -> Text {
     :stalled => "the daemon was frozen or asleep"
     :helper_failed(how) => "the motor helper {how}"
     :shutdown => "the daemon is shutting down"
+  }
+}
+
+pub fn describe_refusal(refusal: Refusal) -> Text {
+  match refusal {
+    :deadline_too_far => "a deadline can be at most {robot.max_request_ms} ms ahead"
+    :reset_from_future => "that time hasn't come yet"
+    :reset_before_stop => "the robot was stopped after that reset was sent"
+    :not_neutral(sender) => "{describe_sender(sender)} isn't at neutral"
   }
 }

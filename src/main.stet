@@ -5,7 +5,10 @@ import ./daemon
 import ./simulator
 
 // Decides who drives a practice robot.
-data Options { command: Command }
+data Options {
+  socket: cli.File?,  // the daemon's socket, if it isn't robot.sock
+  command: Command,
+}
 
 type Command =
   | serve(Serve)  // run the daemon, which starts with the robot stopped
@@ -15,12 +18,13 @@ data Serve {
   helper: cli.Setting?,  // the motor helper to run, in place of the built-in simulator
 }
 
-Options is cli.Cli { command as "COMMAND" }
+Options is cli.Cli { socket as "--socket PATH", command as "COMMAND" }
 Serve is cli.Cli { helper as "--helper PROGRAM" }
 
 fn run(options: Options) {
+  socket: Path = if options.socket is some(file) { file.path() } else { "robot.sock" }
   match options.command {
-    :serve(serve) => daemon.serve(serve.helper)
+    :serve(serve) => daemon.serve(socket, serve.helper)
     :motors => simulator.run()
   }
 }

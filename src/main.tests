@@ -1,6 +1,12 @@
 // These tests run the real main on a simulated machine.
 import exec { Script }
+import json
+import net
+import streams
+import tasks
 import server/scenarios { CommandResult, HostProcess, run_command, start_command, wait }
+import ./status { Status }
+import ./uptime
 
 with scenarios
 
@@ -18,6 +24,54 @@ fn start_daemon(options: Str = "") -> HostProcess {
 // Returns the causes of the stops in the daemon's log.
 fn stops(server: HostProcess) -> List<Text> {
   server.stderr().lines().filter_map(line => copy line.cut_text(" stopped: ").1)
+}
+
+// A student's program, at the other end of the socket.
+type Program { connection: net.Conn, lines: streams.LineReader }
+
+fn connect() -> Program {
+  Program { connection: net.connect_at("robot.sock"), lines: streams.LineReader.new(4096) }
+}
+
+fn join(who: Str) -> Program {
+  var program = connect()
+  expect program.ask("hello {who}") == "ok"
+  program
+}
+
+fn Program.say(self, line: Str) { @connection.add("{line}\n") }
+
+fn Program.reply(edit self) -> Text {
+  expect tasks.limit_waits(1s, () => @connection.next_line(edit @lines))
+  @lines.line().utf8_lossy()
+}
+
+fn Program.ask(edit self, line: Str) -> Text {
+  @say(line)
+  @reply()
+}
+
+// Asks for this during the next second.
+fn Program.request(self, what: Str) { @say("{what} {uptime.now() + 1000}") }
+
+fn ask_once(line: Str) -> Text {
+  var program = connect()
+  program.ask(line)
+}
+
+fn reset() -> Text {
+  wait(2ms)
+  ask_once("reset {uptime.now()}")
+}
+
+fn look() -> Status { json.decode<Status>(ask_once("status").trim_prefix("ok ")) }
+
+fn with_running_robot(scene: fn(HostProcess)) {
+  with_machine(() => {
+    server = start_daemon()
+    expect reset() == "ok"
+    scene(server)
+  })
 }
 
 test "the built-in helper answers each frame, and gives up at anything else" {
@@ -64,5 +118,60 @@ test "each way that a helper fails is a stop, and the daemon carries on" {
     wait(12s)
     expect stops(server) == ["the daemon started", "the motor helper {how}"]
     expect server.exit_code() is none
+  })
+}
+
+test "a sender that goes quiet loses the wheels, though it's still connected" {
+  with_running_robot(server => {
+    ann = join("joystick ann")
+    ann.request("wheels 60 -40")
+    wait(500ms)
+    expect look() is Status { left: 60, right: -40, .. }
+    wait(500ms)
+    expect look() is Status { left: 0, right: 0, stopped: none, .. }
+    expect server.stderr().contains("ran out of time")
+    ann.say("release wheels")
+  })
+}
+
+test "a sender that disconnects or releases loses control at once" {
+  with_running_robot(_ => {
+    ann = join("joystick ann")
+    ann.request("wheels 60 60")
+    ann.request("arm 60")
+    wait(100ms)
+    ann.say("release arm")
+    wait(40ms)
+    expect look() is Status { left: 1..=60, arm: 0, .. }
+    Net.close(ann.connection)
+    wait(40ms)
+    expect look().left == 0
+  })
+}
+
+test "a stop holds until the inputs are at neutral and someone resets it" {
+  with_running_robot(_ => {
+    ann = join("joystick ann")
+    ann.request("wheels 60 60")
+    wait(100ms)
+    expect ask_once("stop") == "ok" and look().left == 0
+    expect reset().ends_with("isn't at neutral")
+    ann.request("wheels 0 0")
+    wait(100ms)
+    expect look().stopped is not none
+    expect reset() == "ok" and look().stopped is none
+  })
+}
+
+test "a mistake is answered, and the connection carries on" {
+  with_running_robot(_ => {
+    var program = connect()
+    expect program.ask("arm 5 0") == "error say hello first"
+    expect program.ask("hello test bo") == "ok"
+    expect program.ask("hello joystick bo") == "error this connection has already said hello"
+    expect program.ask("arm 5 {Clock.now().ms()}")
+      == "error a deadline can be at most 1000 ms ahead"
+    expect program.ask("x".repeat(10_000)) == "error the line is too long"
+    expect program.ask("stop") == "ok"
   })
 }

@@ -1,0 +1,110 @@
+// The connections to the daemon's socket. Nothing here waits for any one of them.
+import net
+import sockets
+import streams
+import tasks
+import ./motors { Time }
+import ./protocol { Message, Mistake }
+import ./requests { Sender }
+import ./uptime
+
+const max_clients = 256
+
+// Each client gets this much read in a round, so one that floods the socket can't starve the rest.
+const round_bytes = 4096
+
+// Replies are dropped for a client that's this far behind. It's still heard, as it may say stop.
+const max_unsent_bytes = 64 << 10
+
+pub type Client {
+  pub readonly id: Int,
+  pub readonly process: Int,
+  pub sender: Sender? = none,  // set by its hello
+  pub readonly has_ended: Bool = false,
+  connection: net.Conn,
+  heard_at: Time,
+  inbox: List<u8> = [],
+  lines: streams.LineReader,
+  unsent: List<u8> = [],
+}
+
+// Returns none when all that was read has been handled.
+pub fn Client.next_message(edit self) -> Message? {
+  has_line = @lines.next_from_buffer(edit @inbox, @has_ended) catch _ { fail Mistake.too_long }
+  if has_line { protocol.parse(@lines.line()) } else { none }
+}
+
+pub fn Client.reply(edit self, line: Str) {
+  if @unsent.size < max_unsent_bytes { @unsent.extend("{line}\n") }
+}
+
+fn Client.read(edit self) {
+  @heard_at = uptime.now()
+  if Net.read_some(@connection, edit @inbox, round_bytes) is not :ok(_) { @has_ended = true }
+}
+
+fn Client.flush(edit self) {
+  if @unsent.is_empty() { return }
+  match Net.write_some(@connection, @unsent) {
+    :sent(count) => @unsent.remove_range(0, count)
+    :closed | :secured => @unsent.clear()  // What it sent before it left still has to be read.
+  }
+}
+
+pub type Clients { listener: net.Conn, all: List<Client> = [], next_id: Int = 0 }
+
+pub fn Clients.listen(socket: Path) -> Clients { Clients { listener: net.listen_at(socket) } }
+
+// Waits up to this long for input, and reads what there is.
+pub fn Clients.receive(edit self, timeout: Duration) {
+  watched = @all.map(client => client.connection.id()) + [@listener.id()]
+  :ready(indexes) = tasks.limit_waits(timeout, () => Net.wait_for_any(watched, [])) else return
+  for index in indexes {
+    if index < watched.size - 1 { @all[index].read() } else { @accept_waiting() }
+  }
+}
+
+fn Clients.accept_waiting(edit self) {
+  tasks.limit_waits(1ms, () => {
+    for _ in 0..32 {
+      :ok(connection) = Net.accept(@listener) else break
+      @add(connection)
+    }
+  })
+}
+
+fn Clients.add(edit self, take connection: net.Conn) {
+  if @all.count(client => not client.has_ended) >= max_clients { @evict_one() }
+
+  // The system also reports 0 for a process in another container.
+  process = if Sockets.peer_credentials(connection) is :known(peer) { peer.process } else { 0 }
+  lines = streams.LineReader.new(protocol.max_line_bytes)
+  var client = Client { id: @next_id, process, connection, heard_at: uptime.now(), lines }
+  client.read()
+  @all.push(client)
+  @next_id += 1
+}
+
+// A newcomer may want to say stop, so it's never turned away. The process with the most connections
+// is probably leaking them, and loses its quietest.
+fn Clients.evict_one(edit self) {
+  var held = Map<Int, Int>()
+  for client in @all { held.increment(client.process) }
+
+  victim = @all.find_max_by(
+    client => (not client.has_ended, held[client.process], -client.heard_at)
+  ) else panic("there are max_clients to choose from")
+  @all[victim].has_ended = true
+}
+
+// Gives each client a turn, sends the replies, and closes the connections that have ended.
+pub fn Clients.take_turns(edit self, turn: fn(edit Client)) {
+  // A reset goes last, so that it's judged against the requests that arrived with it.
+  @all.sort_by(client => client.inbox.contains("reset"))
+  for edit client in @all {
+    turn(edit client)
+    client.flush()
+  }
+
+  @all.retain(client => not client.has_ended)
+}

@@ -2,6 +2,10 @@
 import cli
 import io
 import ./daemon
+import ./motors { Power, Wheels }
+import ./protocol { Name }
+import ./remote
+import ./requests { Source }
 import ./simulator
 
 // Decides who drives a practice robot.
@@ -12,19 +16,50 @@ data Options {
 
 type Command =
   | serve(Serve)  // run the daemon, which starts with the robot stopped
+  | drive(Drive)  // ask for the wheels, the arm or both
+  | stop          // stop the robot until someone resets it
+  | reset         // end a stop, if every input is at neutral
+  | status        // show who has control, and why
   | motors        // be the built-in motor helper, which simulates a robot
 
 data Serve {
   helper: cli.Setting?,  // the motor helper to run, in place of the built-in simulator
 }
 
+data Drive {
+  source: Source = :test,   // what kind of program to be
+  name: Name = "drive",     // what the log should call it
+  wheels: (Power, Power)?,  // the power for each side, from -100 to 100
+  arm: Power?,              // the power for the arm, where positive is up
+  duration: Span = 1s,      // how long to keep asking
+} where wheels is not none or arm is not none, "give --wheels, --arm or both"
+
+type Span = Duration where it > 0s, "must be more than 0s"
+
 Options is cli.Cli { socket as "--socket PATH", command as "COMMAND" }
 Serve is cli.Cli { helper as "--helper PROGRAM" }
+
+Drive is cli.Cli {
+  source as "--as SOURCE"
+  name as "--name NAME"
+  wheels as "--wheels LEFT RIGHT"
+  arm as "--arm POWER"
+  duration as "--for DURATION"
+}
+
+fn Drive.course(self) -> remote.Course {
+  wheels = @wheels.map(((left, right)) => Wheels { left, right })
+  remote.Course { source: @source, name: @name, wheels, arm: @arm, duration: @duration }
+}
 
 fn run(options: Options) {
   socket: Path = if options.socket is some(file) { file.path() } else { "robot.sock" }
   match options.command {
     :serve(serve) => daemon.serve(socket, serve.helper)
+    :drive(drive) => remote.drive(socket, drive.course())
+    :stop => remote.stop(socket)
+    :reset => remote.reset(socket)
+    :status => remote.show_status(socket)
     :motors => simulator.run()
   }
 }

@@ -175,3 +175,42 @@ test "a mistake is answered, and the connection carries on" {
     expect program.ask("stop") == "ok"
   })
 }
+
+test "the commands drive the robot, show it, stop it and reset it" {
+  with_machine(() => {
+    _ = start_daemon()
+    expect run_command("drive --arm 100")
+      == CommandResult { exit_code: 1, stderr: "robot: the robot is stopped: the daemon started\n" }
+    expect run_command("reset") == CommandResult {}
+    expect run_command("drive --arm 100 --for 3s") == CommandResult {}
+
+    driver = start_command("drive --as joystick --name ann --wheels 100 -50 --for 1m")
+    wait(1s)
+    expect run_command("status").stdout.lines() is [
+      "running",
+      wheels,
+      "arm 0: nobody, as there's no live request",
+      "height 100: raised, so the wheels are slowed",
+      _,
+    ] and wheels.starts_with("wheels 30 -15: joystick ann (process ")
+
+    expect run_command("stop") == CommandResult {}
+    expect driver.wait_for_exit(100ms) == 1
+    expect run_command("reset") == CommandResult {}
+  })
+}
+
+test "a command fails if the daemon is missing or frozen" {
+  command = each("stop", "reset", "status", "drive --arm 1")
+  with_machine(() => {
+    expect run_command(command) is CommandResult { exit_code: 1, stderr, .. }
+      and stderr.starts_with("robot: can't reach the daemon")
+    start_daemon().signal(:stop)
+    expect run_command(command).stderr.starts_with("robot: the daemon didn't answer")
+  })
+}
+
+test "drive refuses a wrong option" {
+  options = each("", "--arm 101", "--wheels 5", "--arm 1 --for 0s", "--arm 1 --name a;b")
+  with_machine(() => { expect run_command("drive {options}").exit_code == 2 })
+}

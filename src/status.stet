@@ -33,3 +33,22 @@ pub fn Status.of(state: Robot, reading: Reading?) -> Status {
 }
 
 pub fn Status.to_json(self) -> Text { json.encode(self) }
+pub fn Status.from_json(text: Str) -> Status { json.decode<Status>(text) }
+
+// Returns the status for a person to read.
+pub fn Status.lines(self) -> List<Text> {
+  var lines: List<Text> = [
+    if @stopped is some(why) { "stopped: {why}" } else { "running" },
+    "wheels {@left} {@right}: {@wheels_driver}",
+    "arm {@arm}: {@arm_driver}",
+    match @arm_height {
+      none => "height unknown"
+      some(height) if motors.is_raised(height) =>
+        "height {height}: raised, so the wheels are slowed"
+      some(height) => "height {height}"
+    },
+  ]
+
+  if @helper_note is some(note) and not note.is_empty() { lines.push("helper: {note}") }
+  lines
+}

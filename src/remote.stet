@@ -1,0 +1,90 @@
+// The commands that talk to a running daemon.
+import error
+import net
+import streams
+import system
+import tasks
+import ./motors { Lease, Power, Wheels }
+import ./protocol { Message, Name }
+import ./requests { Source }
+import ./status { Status }
+import ./uptime
+
+const patience = 2s
+
+// `drive` renews its requests several times in each lifetime, so that one late renewal goes unfelt.
+const renew_every = 50ms
+const lifetime_ms = 250
+
+type Link { connection: net.Conn, lines: streams.LineReader }
+
+fn Link.open(socket: Path) -> Link {
+  connection = tasks.limit_waits(patience, () => net.connect_at(socket)) catch e {
+    fail error.other("can't reach the daemon: {e}")
+  }
+
+  Link { connection, lines: streams.LineReader.new(system.no_limit) }
+}
+
+fn Link.send(self, message: Message) {
+  tasks.limit_waits(patience, () => @connection.add(message.line()))
+}
+
+// Returns what follows the "ok" of the next reply, and fails with any refusal.
+fn Link.ask(edit self, message: Message) -> Text {
+  @send(message)
+  has_reply = tasks.limit_waits(patience, () => @connection.next_line(edit @lines)) catch e {
+    fail error.other("the daemon didn't answer: {e}")
+  }
+
+  if not has_reply { fail error.other("the daemon hung up") }
+  reply = @lines.line().utf8_lossy()
+  (verdict, rest) = reply.cut(' ')
+  if verdict != "ok" {
+    fail error.other("refused: {system.unquoted_line(rest else verdict)}")
+  }
+
+  rest else ""
+}
+
+fn Link.status(edit self) -> Status { Status.from_json(@ask(:status)) }
+
+pub fn stop(socket: Path) {
+  var link = Link.open(socket)
+  _ = link.ask(:stop)
+}
+
+pub fn reset(socket: Path) {
+  // A reset has to be from a later millisecond than the stop, even in `robot stop; robot reset`.
+  _ = tasks.sleep(1ms)
+  sent_at = uptime.now()
+
+  var link = Link.open(socket)
+  _ = link.ask(:reset(sent_at))
+}
+
+pub fn show_status(socket: Path) {
+  var link = Link.open(socket)
+  for line in link.status().lines() { Console.line(system.unquoted_line(line)) }
+}
+
+// What to ask for. A part that's none is left to other programs.
+pub data Course { source: Source, name: Name, wheels: Wheels?, arm: Power?, duration: Duration }
+
+// Keeps asking until the time is up. Fails if the robot is stopped, so that it won't block a reset.
+pub fn drive(socket: Path, course: Course) {
+  var link = Link.open(socket)
+  _ = link.ask(:hello(course.source, course.name))
+
+  ends = uptime.now() + course.duration.ms()
+  while uptime.now() < ends {
+    until = uptime.now() + lifetime_ms
+    if course.wheels is some(power) { link.send(:wheels(Lease { power, until })) }
+    if course.arm is some(power) { link.send(:arm(Lease { power, until })) }
+    if link.status().stopped is some(why) {
+      fail error.other("the robot is stopped: {system.unquoted_line(why)}")
+    }
+
+    if tasks.sleep(min(renew_every, Duration.from_ms(ends - uptime.now()))) is not :woke { return }
+  }
+}

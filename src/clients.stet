@@ -86,14 +86,15 @@ fn Clients.add(edit self, take connection: net.Conn) {
 }
 
 // A newcomer may want to say stop, so it's never turned away. The process with the most connections
-// is probably leaking them, and loses its quietest.
+// is probably leaking them, and loses its quietest, sparing those that have said hello.
 fn Clients.evict_one(edit self) {
   var held = Map<Int, Int>()
   for client in @all { held.increment(client.process) }
 
-  victim = @all.find_max_by(
-    client => (not client.has_ended, held[client.process], -client.heard_at)
-  ) else panic("there are max_clients to choose from")
+  victim = @all.find_max_by(client => {
+    (not client.has_ended, held[client.process], client.sender is none, -client.heard_at)
+  }) else panic("there are max_clients to choose from")
+
   @all[victim].has_ended = true
 }
 

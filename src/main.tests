@@ -214,3 +214,131 @@ test "drive refuses a wrong option" {
   options = each("", "--arm 101", "--wheels 5", "--arm 1 --for 0s", "--arm 1 --name a;b")
   with_machine(() => { expect run_command("drive {options}").exit_code == 2 })
 }
+
+// Returns how far the simulated robot has gone, in meters.
+fn distance() -> F64 {
+  note = look().helper_note else panic("the helper is answering")
+  note.cut(' ').0.trim_prefix("x=").to_float() else panic("the note begins with x")
+}
+
+test "while the daemon is frozen the motors stop, and what waited in the socket moves nothing" {
+  with_running_robot(server => {
+    ann = join("joystick ann")
+    ann.request("wheels 100 100")
+    wait(500ms)
+    before = distance()
+
+    server.signal(:stop)
+    ann.say("wheels 100 100 {uptime.now() + 500}")
+    wait(800ms)
+    server.signal(:cont)
+    wait(200ms)
+
+    // The last frame lasts 100 ms, and the reading in `before` may be two ticks old.
+    expect distance() - before < 0.15
+    expect look() is Status { left: 0, stopped: none, .. }
+    ann.say("release wheels")
+  })
+}
+
+test "a reset that waited in the socket doesn't undo a later stop" {
+  frozen_for = each(100ms, 5s)
+  stopper_is_first = each(true, false)
+  with_machine(() => {
+    server = start_daemon()
+    var one = join("test one"), two = join("test two")
+    if not stopper_is_first { swap(edit one, edit two) }
+
+    server.signal(:stop)
+    two.say("reset {uptime.now()}")
+    wait(frozen_for)
+    one.say("stop")
+    server.signal(:cont)
+
+    expect one.reply() == "ok"
+    expect two.reply() == "error the robot was stopped after that reset was sent"
+    expect look().stopped is not none
+  })
+}
+
+test "a reset is judged against a request that the daemon reads with it" {
+  with_machine(() => {
+    server = start_daemon()
+    var resetter = join("test bo")
+    ann = join("joystick ann")
+
+    server.signal(:stop)
+    ann.request("arm 50")
+    resetter.say("reset {uptime.now()}")
+    wait(50ms)
+    server.signal(:cont)
+
+    expect resetter.reply().ends_with("isn't at neutral")
+    ann.say("release arm")
+  })
+}
+
+test "a daemon that was frozen for long, or is started again, is stopped" {
+  with_running_robot(server => {
+    server.signal(:stop)
+    wait(2s)
+    server.signal(:cont)
+    expect look().stopped == "the daemon was frozen or asleep"
+
+    expect reset() == "ok"
+    expect run_command("serve").exit_code == 1 and look().stopped is none
+    server.signal(each(:kill, :term))
+    wait(100ms)
+    _ = start_daemon()
+    expect look().stopped == "the daemon started"
+  })
+}
+
+test "a reset starts another helper, and is refused if it can't" {
+  with_machine(() => {
+    Exec.register("arena", Script { steps: [:sleep(500ms)] })
+    server = start_daemon("--helper arena")
+    wait(1s)
+    expect reset() == "ok" and look().wheels_driver == "nobody, until the motor helper answers"
+    wait(1s)
+
+    Exec.register("arena", Script { runnable: false })
+    expect reset() == "error the motor helper isn't a program" and look().stopped is not none
+    wait(100ms)
+    expect stops(server)[1..].join(", ")
+      == "the motor helper quit, the motor helper quit, the motor helper isn't a program"
+  })
+}
+
+test "a program that leaks connections can't shut out a stop, or the driver" {
+  with_running_robot(_ => {
+    driver = start_command("drive --arm 5 --for 1m")
+    wait(100ms)
+    leaked = List.filled_by(300, _ => connect())
+    wait(500ms)
+    expect driver.exit_code() is none
+    expect run_command("stop") == CommandResult {}
+    expect leaked.count(program => Net.peek(program.connection) is :quiet) < 256
+  })
+}
+
+test "programs that act at once get the parts by priority, and a stop beats them all" {
+  with_running_robot(_ => {
+    courses = [
+      "test --wheels 9 9 --arm 9",
+      "autonomous --wheels 8 8 --arm -8",
+      "joystick --wheels 7 7",
+    ]
+    simulate(only: [], () => {
+      _ = tasks.all(
+        () => {
+          wait(400ms)
+          expect look() is Status { left: 7, right: 7, arm: -8, .. }
+          expect ask_once("stop") == "ok"
+          expect look() is Status { left: 0, right: 0, arm: 0, .. }
+        },
+        () => tasks.map(courses, course => run_command("drive --for 2s --as {course}")),
+      )
+    })
+  })
+}

@@ -43,7 +43,6 @@ fn Controller.tick(edit self, now: Time) {
     @state.tick(now, none)
   }
 
-  // This comes last, since writing to the log could block.
   @log_news()
 }
 

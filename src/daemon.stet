@@ -1,6 +1,7 @@
 // The daemon's event loop, and its answer to each message.
 import cli
 import error
+import serving
 import sockets
 import system
 import tasks
@@ -15,6 +16,9 @@ import ./robot { Refusal }
 // Runs until a signal asks it to stop.
 pub fn serve(socket: Path, helper_program: cli.Setting?) {
   _ = sockets.until_signal([:int, :term, :hup], helper.grace * 3, () => {
+    // From here on, a log that nobody reads loses lines, and doesn't hold up the ticks.
+    _serving = serving.begin()
+
     // The socket comes first, so that a second daemon gives up before it starts a second helper.
     var connected = Clients.listen(socket)
     var control = Controller.start(helper_program) catch HelperFailed(failure) {

@@ -38,7 +38,8 @@ pub fn Helper.start(program: cli.Setting?) -> Helper {
     input: :pipe,
     output: :pipe,
     error: :inherit,
-    input_permit: exec.any_input(),  // It's only sent numbers.
+    input_permit: exec.any_input(),     // It's only sent numbers.
+    overrides: exec.any_environment(),  // It may need a display, or a Python environment.
     // A helper may be a script, so whatever it starts ends with it. If the daemon is killed, they
     // all get a moment to turn the motors off.
     group: :tree(0s),

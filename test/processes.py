@@ -1,0 +1,194 @@
+#!/usr/bin/env python3
+# Tests the built program, $PROGRAM, with real processes, sockets and signals. It runs in an empty
+# folder.
+import contextlib, json, os, signal, socket, subprocess, sys, time
+
+PROGRAM = os.environ["PROGRAM"]
+
+# A motor helper that records its process id, and each frame with the time that it arrived.
+RECORDER = f"""#!{sys.executable}
+import os, sys, time
+open("helper.pid", "w").write(str(os.getpid()))
+with open("frames", "w", buffering=1) as frames:
+    for line in sys.stdin:
+        frames.write(f"{{time.clock_gettime_ns(time.CLOCK_BOOTTIME) // 10**6}} {{line}}")
+        print(0, flush=True)
+"""
+
+
+def now():
+    return time.clock_gettime_ns(time.CLOCK_BOOTTIME) // 10**6
+
+
+def wait_for(condition):
+    deadline = now() + 15_000
+    while not condition():
+        assert now() < deadline, "waited too long"
+        time.sleep(0.02)
+
+
+def connect():
+    connection = socket.socket(socket.AF_UNIX)
+    connection.connect("robot.sock")
+    connection.settimeout(15)
+    return connection
+
+
+def ask(line):
+    with connect() as connection:
+        connection.sendall(f"{line}\n".encode())
+        return connection.makefile().readline().strip()
+
+
+def status():
+    return json.loads(ask("status").removeprefix("ok "))
+
+
+def robot(*arguments):
+    return subprocess.run([PROGRAM, *arguments], capture_output=True).returncode
+
+
+def frames():
+    """Returns (arrived, left, right, until, arm, arm_until) for each frame."""
+    return [tuple(map(int, line.split())) for line in open("frames") if line.endswith("\n")]
+
+
+def helper_pid():
+    return int(open("helper.pid").read())
+
+
+@contextlib.contextmanager
+def running(*command, **options):
+    process = subprocess.Popen(command, **options)
+    try:
+        yield process
+    finally:
+        process.kill()
+        process.wait()
+
+
+@contextlib.contextmanager
+def daemon(**options):
+    with running(PROGRAM, "serve", "--helper", "./recorder", **options) as process:
+        wait_for(lambda: robot("status") == 0 and status()["arm_height"] is not None)
+        assert status()["stopped"] == "the daemon started"
+        assert robot("reset") == 0
+        yield process
+
+
+def driver(source, power):
+    return running(PROGRAM, "drive", "--as", source, "--wheels", power, power, "--for", "1m")
+
+
+def test_a_frozen_sender_loses_the_wheels_and_blocks_a_reset():
+    with daemon(), driver("joystick", "60") as joystick:
+        wait_for(lambda: status()["left"] == 60)
+        joystick.send_signal(signal.SIGSTOP)
+        os.waitpid(joystick.pid, os.WUNTRACED)
+        last_deadline = now() + 250
+        wait_for(lambda: now() > last_deadline and status()["left"] == 0)
+        assert all(until <= last_deadline for _, left, _, until, _, _ in frames() if left)
+
+        assert robot("stop") == 0
+        time.sleep(0.002)
+        assert ask(f"reset {now()}") == f"error joystick drive (process {joystick.pid}) isn't at neutral"
+        joystick.kill()
+        joystick.wait()
+        assert robot("reset") == 0
+
+
+def test_a_handover_is_smooth():
+    with daemon(), driver("autonomous", "-50"), driver("joystick", "50") as joystick:
+        wait_for(lambda: status()["left"] == 50)
+        joystick.send_signal(signal.SIGSTOP)
+        wait_for(lambda: status()["left"] == -50)
+        sent = frames()
+        for before, after in zip(sent, sent[1:]):
+            # On a busy machine a frame can run out, and power then starts again from nothing.
+            ran_out = after[0] >= before[3]
+            assert abs(after[1] - before[1]) <= 5 or after[1] == 0 or ran_out and abs(after[1]) <= 5
+
+
+def test_a_frozen_daemon_leaves_no_power_on():
+    with daemon() as process, driver("test", "60"):
+        wait_for(lambda: status()["left"] == 60)
+        process.send_signal(signal.SIGSTOP)
+        os.waitpid(process.pid, os.WUNTRACED)
+        last_deadline = now() + 100
+        time.sleep(1.2)
+        process.send_signal(signal.SIGCONT)
+        assert status()["stopped"] == "the daemon was frozen or asleep"
+        assert all(until <= last_deadline for _, left, _, until, _, _ in frames() if left)
+
+
+def test_a_failed_helper_is_a_stop_and_a_reset_replaces_it():
+    with daemon():
+        for kind, how in [(signal.SIGSTOP, "isn't answering"), (signal.SIGKILL, "quit")]:
+            pid = helper_pid()
+            os.kill(pid, kind)
+            wait_for(lambda: status()["stopped"] == f"the motor helper {how}")
+            wait_for(lambda: not os.path.exists(f"/proc/{pid}"))
+            assert robot("reset") == 0
+            wait_for(lambda: status()["arm_height"] == 0)
+
+
+def test_the_helper_ends_with_the_daemon_and_a_restart_is_stopped():
+    for kind, code in [(signal.SIGKILL, -9), (signal.SIGTERM, 0)]:
+        with daemon() as process, driver("test", "60"):
+            wait_for(lambda: status()["left"] == 60)
+            assert robot("serve") == 1
+            process.send_signal(kind)
+            assert process.wait() == code
+            wait_for(lambda: not os.path.exists(f"/proc/{helper_pid()}"))
+    assert frames()[-1][1:] == (0, 0, 0, 0, 0)
+
+
+def test_a_stop_counts_from_a_program_that_reads_nothing_and_leaves():
+    with daemon():
+        with connect() as connection:
+            connection.sendall(b"status\n" * 20_000 + b"stop")
+        wait_for(lambda: status()["stopped"] == f"process {os.getpid()} said stop")
+
+
+FLOOD = """
+import socket, time
+sockets = [socket.socket(socket.AF_UNIX) for _ in range(400)]
+for each in sockets: each.connect("robot.sock")
+print("connected", flush=True)
+while True:
+    for each in sockets:
+        try: each.send(b"status\\n" * 1000, socket.MSG_DONTWAIT)
+        except OSError: pass
+    time.sleep(0.01)
+"""
+
+
+def test_a_flood_from_every_connection_holds_up_neither_ticks_nor_a_stop():
+    with daemon(), connect() as stop_button:
+        with running(sys.executable, "-c", FLOOD, stdout=subprocess.PIPE) as flood:
+            flood.stdout.readline()
+            time.sleep(2)
+            assert status()["stopped"] is None  # A gap in the ticks would have stopped it.
+            began = now()
+            stop_button.sendall(b"stop\n")
+            assert stop_button.recv(3) == b"ok\n"
+            print("a stop in a flood took", now() - began, "ms")
+            assert robot("stop") == 0
+
+
+def test_a_log_that_nobody_reads_holds_up_nothing():
+    with daemon(stderr=subprocess.PIPE):
+        for _ in range(400):
+            assert ask("stop") == "ok"
+            time.sleep(0.002)
+            assert ask(f"reset {now()}") == "ok"
+
+
+with open("recorder", "w") as script:
+    script.write(RECORDER)
+os.chmod("recorder", 0o755)
+
+for name, test in list(globals().items()):
+    if name.startswith("test_"):
+        print(name, flush=True)
+        test()

@@ -32,6 +32,8 @@ pub type Robot {
 }
   // A stopped robot's motors have no power.
   claim if @latch is not none { @frame.wheels.power == Wheels {} and @frame.arm.power == 0 }
+  // Making or withdrawing a request doesn't itself touch the motors or the stop.
+  claim every method except [tick, stop, reset] { @frame == old @frame and @latch == old @latch }
   // Only a reset ends a stop.
   claim every method except [reset] {
     if old @latch is not none { @latch is not none }
@@ -152,8 +154,15 @@ pub fn Robot.tick(edit self, now: Time, arm_height: Height?) {
     @frame.arm.power == 0
   }
 
-  // A tick stops the robot only after a stall.
-  claim (@latch is none) == (old @latch is none and now - old @ticked_at <= 1000)
+  // A tick stops the robot after a stall, and otherwise leaves the stop and the requests alone.
+  claim if now - old @ticked_at > 1000 {
+    @latch is some(stop) and stop.at == now
+  } else {
+    @latch == old @latch
+  }
+
+  claim @ticked_at == now
+  claim @wheel_requests == old @wheel_requests and @arm_requests == old @arm_requests
 
   if now - @ticked_at > max_tick_gap_ms { @stop(:stalled, now) }
   @ticked_at = now

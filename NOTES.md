@@ -17,3 +17,17 @@ SPEC.md leaves these open. Each has the answer that the program gives today.
 5. The wheels and the arm each obey the highest-priority program that has a live request for them.
 6. The robot never lurches: power changes by a small step on each tick, unless it's being cut.
 7. The wheels slow down while the arm is raised.
+
+## Other rules
+- A request that arrives already expired still replaces its sender's last one. One that's refused doesn't.
+- `stop` needs no hello, may be in any capitals, and may have anything after a space. A last line counts even without its newline.
+- A reset of a robot that isn't stopped does nothing, and is answered `ok`.
+- A name is 1 to 32 letters, digits, dots, dashes or underscores. A line is at most 256 bytes, from a program or from the helper.
+- There are at most 256 connections. A newcomer is never refused: the process with the most loses its quietest, and those that never said hello go first.
+- A program that leaves 64 KB of replies unread loses later ones, but is still obeyed.
+- While the helper is four frames behind, the motors get no power. It has failed if it quits, answers wrongly, or is silent for a second, or for ten while it starts. It's then killed, and the next reset starts another.
+- If the helper can't be started at first, or another daemon has the socket, the daemon exits with 1.
+- SIGINT, SIGTERM and SIGHUP cut the power and end the daemon with 0. The socket's file stays, and the next daemon replaces it.
+- The log goes to standard error. If nobody reads it, lines are lost and the robot carries on.
+- `robot drive` exits with 1 as soon as the robot is stopped, so that it doesn't block the reset.
+- The simulated robot starts again from the origin, with its arm down, whenever its helper does.

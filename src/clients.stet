@@ -9,6 +9,8 @@ import ./requests { Sender }
 import ./uptime
 
 const max_clients = 256
+const newcomers_per_round = 32
+const accept_time = 1ms
 
 // Each client gets this much read in a round, so one that floods the socket can't starve the rest.
 const round_bytes = 4096
@@ -39,8 +41,10 @@ pub fn Client.reply(edit self, line: Str) {
 }
 
 fn Client.read(edit self) {
-  @heard_at = uptime.now()
-  if Net.read_some(@connection, edit @inbox, round_bytes) is not :ok(_) { @has_ended = true }
+  match Net.read_some(@connection, edit @inbox, round_bytes) {
+    :ok(count) => if count > 0 { @heard_at = uptime.now() }
+    :closed | :broken => @has_ended = true
+  }
 }
 
 fn Client.flush(edit self) {
@@ -55,18 +59,20 @@ pub type Clients { listener: net.Conn, all: List<Client> = [], next_id: Int = 0 
 
 pub fn Clients.listen(socket: Path) -> Clients { Clients { listener: net.listen_at(socket) } }
 
-// Waits up to this long for input, and reads what there is.
+// Waits about this long, or until there's input. Then takes in newcomers, and reads what there is.
 pub fn Clients.receive(edit self, timeout: Duration) {
-  watched = @all.map(client => client.connection.id()) + [@listener.id()]
-  :ready(indexes) = tasks.limit_waits(timeout, () => Net.wait_for_any(watched, [])) else return
-  for index in indexes {
-    if index < watched.size - 1 { @all[index].read() } else { @accept_waiting() }
-  }
+  // The listener gets a turn of its own. `wait_for_any` would always call it ready, and in a race
+  // it would always lose to a flood.
+  watched = @all.map(client => client.connection.id())
+  _ = tasks.limit_waits(timeout - accept_time, () => Net.wait_for_any(watched, []))
+  @accept_waiting()
+  for edit client in @all { client.read() }
 }
 
+// Takes in a crowd together, so that a stop doesn't wait a round for each one ahead of it.
 fn Clients.accept_waiting(edit self) {
-  tasks.limit_waits(1ms, () => {
-    for _ in 0..32 {
+  tasks.limit_waits(accept_time, () => {
+    for _ in 0..newcomers_per_round {
       :ok(connection) = Net.accept(@listener) else break
       @add(connection)
     }
@@ -79,9 +85,7 @@ fn Clients.add(edit self, take connection: net.Conn) {
   // The system also reports 0 for a process in another container.
   process = if Sockets.peer_credentials(connection) is :known(peer) { peer.process } else { 0 }
   lines = streams.LineReader.new(protocol.max_line_bytes)
-  var client = Client { id: @next_id, process, connection, heard_at: uptime.now(), lines }
-  client.read()
-  @all.push(client)
+  @all.push(Client { id: @next_id, process, connection, heard_at: uptime.now(), lines })
   @next_id += 1
 }
 

@@ -27,7 +27,9 @@ fn Link.open(socket: Path) -> Link {
 }
 
 fn Link.send(self, message: Message) {
-  tasks.limit_waits(patience, () => @connection.add(message.line()))
+  tasks.limit_waits(patience, () => @connection.add(message.line())) catch e {
+    fail error.other("the daemon isn't listening: {e}")
+  }
 }
 
 // Returns what follows the "ok" of the next reply, and fails with any refusal.

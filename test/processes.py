@@ -91,7 +91,8 @@ def test_a_frozen_sender_loses_the_wheels_and_blocks_a_reset():
 
         assert robot("stop") == 0
         time.sleep(0.002)
-        assert ask(f"reset {now()}") == f"error joystick drive (process {joystick.pid}) isn't at neutral"
+        refusal = f"error joystick drive (process {joystick.pid}) isn't at neutral"
+        assert ask(f"reset {now()}") == refusal
         joystick.kill()
         joystick.wait()
         assert robot("reset") == 0
@@ -174,6 +175,19 @@ def test_a_flood_from_every_connection_holds_up_neither_ticks_nor_a_stop():
             assert stop_button.recv(3) == b"ok\n"
             print("a stop in a flood took", now() - began, "ms")
             assert robot("stop") == 0
+
+
+def test_an_idle_daemon_sleeps_between_ticks():
+    with daemon() as process, connect():
+
+        def wakes():
+            fields = open(f"/proc/{process.pid}/status").read().split()
+            return int(fields[fields.index("voluntary_ctxt_switches:") + 1])
+
+        began, before = now(), wakes()
+        time.sleep(1)
+        ticks = (now() - began) / 20
+        assert wakes() - before < 8 * ticks  # Polling every millisecond would take 20 a tick.
 
 
 def test_a_log_that_nobody_reads_holds_up_nothing():

@@ -31,21 +31,34 @@ pub table Merit | text: Str {
 // Each sender's latest request, in the order they arrived. One that has expired stays, since it
 // still says where its sender's controls were left.
 pub type Requests<P> { pub readonly latest: List<Request<P>> = [] }
+  // No sender has an older request left over, which could drive a motor or block a reset.
+  claim every request in @latest {
+    @latest.count(other => other.sender.id == request.sender.id) == 1
+  }
 
 pub fn Requests.new<P>() -> Requests<P> { Requests {} }
 
 pub fn Requests.put<P: Copy>(edit self, take request: Request<P>) {
-  claim identical(
-    @latest,
-    (old @latest).filter(other => other.sender.id != (old request).sender.id) + [old request],
-  )
+  claim @is_with(old request, old self)
 
   @withdraw(request.sender.id)
   @latest.push(request)
 }
 
 pub fn Requests.withdraw<P>(edit self, sender_id: Int) {
+  claim @is_without(sender_id, old self)
+
   @latest.retain(request => request.sender.id != sender_id)
+}
+
+// Whether these are the other senders' requests from `before`, in order, and then `added`.
+pub spec fn Requests.is_with<P>(self, added: Request<P>, before: Requests<P>) -> Bool {
+  identical(@latest, before.latest.filter(other => other.sender.id != added.sender.id) + [added])
+}
+
+// Whether these are the other senders' requests from `before`, in order, and no more.
+pub spec fn Requests.is_without<P>(self, sender_id: Int, before: Requests<P>) -> Bool {
+  identical(@latest, before.latest.filter(other => other.sender.id != sender_id))
 }
 
 // Returns the live request with the highest priority. Among equals the holder keeps control, so

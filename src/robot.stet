@@ -34,24 +34,40 @@ pub type Robot {
   claim if @latch is not none { @frame.wheels.power == Wheels {} and @frame.arm.power == 0 }
   // Making or withdrawing a request doesn't itself touch the motors or the stop.
   claim every method except [tick, stop, reset] { @frame == old @frame and @latch == old @latch }
+  // Only a tick moves the time that the next tick, and a stall, are measured from.
+  claim every method except [tick] { @ticked_at == old @ticked_at }
+  // A part's requests change only when someone asks for that part or lets go of it.
+  claim every method except [ask_wheels, release_wheels] { @wheel_requests == old @wheel_requests }
+  claim every method except [ask_arm, release_arm] { @arm_requests == old @arm_requests }
   // Only a reset ends a stop.
   claim every method except [reset] {
     if old @latch is not none { @latch is not none }
   }
 
 pub fn Robot.new(now: Time) -> Robot {
-  claim result.latch is not none
+  claim result.latch is some(stop) and stop.at == now
+  claim result.wheel_requests.latest.is_empty() and result.arm_requests.latest.is_empty()
 
   Robot { latch: Stop { cause: :startup, at: now }, ticked_at: now }
 }
 
 // Requests are taken while the robot is stopped too, so that a reset can see them.
 pub fn Robot.ask_wheels(edit self, take request: Request<Wheels>, now: Time) {
+  claim fails == ((old request).lease.until > now + 1000)
+  claim if fails {
+    self == old self
+  } else {
+    @wheel_requests.is_with(old request, old @wheel_requests)
+  }
+
   check_deadline(request.lease.until, now)
   @wheel_requests.put(request)
 }
 
 pub fn Robot.ask_arm(edit self, take request: Request<Power>, now: Time) {
+  claim fails == ((old request).lease.until > now + 1000)
+  claim if fails { self == old self } else { @arm_requests.is_with(old request, old @arm_requests) }
+
   check_deadline(request.lease.until, now)
   @arm_requests.put(request)
 }
@@ -60,8 +76,17 @@ fn check_deadline(until: Time, now: Time) {
   if until > now + max_request_ms { fail Refusal.deadline_too_far }
 }
 
-pub fn Robot.release_wheels(edit self, sender_id: Int) { @wheel_requests.withdraw(sender_id) }
-pub fn Robot.release_arm(edit self, sender_id: Int) { @arm_requests.withdraw(sender_id) }
+pub fn Robot.release_wheels(edit self, sender_id: Int) {
+  claim @wheel_requests.is_without(sender_id, old @wheel_requests)
+
+  @wheel_requests.withdraw(sender_id)
+}
+
+pub fn Robot.release_arm(edit self, sender_id: Int) {
+  claim @arm_requests.is_without(sender_id, old @arm_requests)
+
+  @arm_requests.withdraw(sender_id)
+}
 
 // A repeated stop replaces the last one, so that it too defeats any reset that's on its way.
 pub fn Robot.stop(edit self, take cause: StopCause, now: Time) {
@@ -79,6 +104,7 @@ pub fn Robot.reset(edit self, sent_at: Time, now: Time) {
     succeeds == (stop.at < sent_at <= now and (old self).is_all_neutral())
   }
 
+  claim if old @latch is none { succeeds }
   claim if succeeds { @latch is none } else { @latch == old @latch }
   claim @frame == old @frame
 
@@ -154,7 +180,7 @@ pub fn Robot.tick(edit self, now: Time, arm_height: Height?) {
     @frame.arm.power == 0
   }
 
-  // A tick stops the robot after a stall, and otherwise leaves the stop and the requests alone.
+  // A tick stops the robot after a stall, and otherwise leaves the stop alone.
   claim if now - old @ticked_at > 1000 {
     @latch is some(stop) and stop.at == now
   } else {
@@ -162,7 +188,6 @@ pub fn Robot.tick(edit self, now: Time, arm_height: Height?) {
   }
 
   claim @ticked_at == now
-  claim @wheel_requests == old @wheel_requests and @arm_requests == old @arm_requests
 
   if now - @ticked_at > max_tick_gap_ms { @stop(:stalled, now) }
   @ticked_at = now

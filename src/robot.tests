@@ -108,3 +108,12 @@ test "after a short stall power starts from nothing, and a long one latches a st
   robot.tick(1201, 0)
   expect robot.latch == Stop { cause: :stalled, at: 1201 }
 }
+
+test "a request that has already expired replaces its sender's last one, but a refused one doesn't" {
+  var robot = running()
+  robot.drive(ann, 50, until: 900)
+  robot.lift(ann, 50, until: 900)
+  expect robot.drive(ann, 0, until: 5000) fails Refusal.deadline_too_far
+  robot.lift(ann, 50, until: Int.min_value())
+  expect robot.run(1) == [5] and robot.arm_control == :idle
+}

@@ -66,6 +66,7 @@ pub spec fn Requests.is_without<P>(self, sender_id: Int, before: Requests<P>) ->
 pub fn Requests.choose<P: Copy>(self, holder_id: Int?, now: Time) -> Request<P>? {
   claim (result is not none) == @has_live(now)
   claim if result is some(chosen) { @has(chosen) and @is_best(chosen, now) }
+  claim if result is some(chosen) { @wins_ties(chosen, holder_id, now) }
 
   var best: Request<P>? = none
   for request in @latest {
@@ -89,6 +90,18 @@ pub spec fn Requests.has_live<P>(self, now: Time) -> Bool {
 pub spec fn Requests.is_best<P>(self, chosen: Request<P>, now: Time) -> Bool {
   chosen.lease.until > now + 40 and every other in @latest {
     other.lease.until <= now + 40 or other.sender.source.priority <= chosen.sender.source.priority
+  }
+}
+
+// Whether the request is the holder's, or else the holder isn't among its live equals and none of
+// them arrived after it.
+pub spec fn Requests.wins_ties<P>(self, chosen: Request<P>, holder_id: Int?, now: Time) -> Bool {
+  holder_id == chosen.sender.id or any place, request in @latest {
+    request.sender == chosen.sender and every at, other in @latest {
+      if other.lease.until > now + 40 and other.sender.source == chosen.sender.source {
+        holder_id != other.sender.id and at <= place
+      }
+    }
   }
 }
 

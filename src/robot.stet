@@ -30,10 +30,15 @@ pub type Robot {
   pub readonly frame: Frame = Frame {},
   pub readonly ticked_at: Time,
 }
-  // A stopped robot's motors have no power.
+  // A stopped robot's motors have no power, and nobody has control of them.
   claim if @latch is not none { @frame.wheels.power == Wheels {} and @frame.arm.power == 0 }
+  claim if @latch is not none { @wheel_control == :stopped and @arm_control == :stopped }
   // Making or withdrawing a request doesn't itself touch the motors or the stop.
   claim every method except [tick, stop, reset] { @frame == old @frame and @latch == old @latch }
+  // Control changes hands only on a tick, or at a stop.
+  claim every method except [tick, stop] {
+    @wheel_control == old @wheel_control and @arm_control == old @arm_control
+  }
   // Only a tick moves the time that the next tick, and a stall, are measured from.
   claim every method except [tick] { @ticked_at == old @ticked_at }
   // A part's requests change only when someone asks for that part or lets go of it.
@@ -163,21 +168,27 @@ pub fn Robot.tick(edit self, now: Time, arm_height: Height?) {
   claim if @latch is none and arm_height is some(height) and @wheel_requests.has_live(now) {
     any request in @wheel_requests.latest {
       @wheel_requests.is_best(request, now)
+        and @wheel_requests.wins_ties(request, driver_id(old @wheel_control), now)
+        and @wheel_control is :driven(driver, _)
+        and driver == request.sender
         and @frame.wheels.until == min(request.lease.until, now + 100)
         and wheels_follow((old @frame).wheels_at(now), @frame.wheels.power, request, height)
     }
   } else {
-    @frame.wheels.power == Wheels {}
+    @frame.wheels.power == Wheels {} and @wheel_control is not :driven(_, _)
   }
 
   claim if @latch is none and arm_height is not none and @arm_requests.has_live(now) {
     any request in @arm_requests.latest {
       @arm_requests.is_best(request, now)
+        and @arm_requests.wins_ties(request, driver_id(old @arm_control), now)
+        and @arm_control is :driven(driver, _)
+        and driver == request.sender
         and @frame.arm.until == min(request.lease.until, now + 100)
         and is_one_step((old @frame).arm_at(now), @frame.arm.power, request.lease.power)
     }
   } else {
-    @frame.arm.power == 0
+    @frame.arm.power == 0 and @arm_control is not :driven(_, _)
   }
 
   // A tick stops the robot after a stall, and otherwise leaves the stop alone.
@@ -212,6 +223,10 @@ pub fn Robot.tick(edit self, now: Time, arm_height: Height?) {
   if award(@arm_requests, edit @arm_control, now) is some(lease) {
     @frame.arm = Lease { ..lease, power: ramp(arm, lease.power) }
   }
+}
+
+spec fn driver_id(control: Control) -> Int? {
+  if control is :driven(driver, _) { driver.id } else { none }
 }
 
 // A small change, or a cut.

@@ -28,12 +28,16 @@ pub fn Controller.start(helper_program: cli.Setting?) -> Controller {
 }
 
 // Each tick is timed from the last, so a late one isn't made up for with a burst of acceleration.
-pub fn Controller.time_to_tick(self) -> Duration {
-  Duration.from_ms(@state.ticked_at + robot.tick_ms - uptime.now())
-}
+fn Controller.due_at(self) -> Time { @state.ticked_at + robot.tick_ms }
+
+pub fn Controller.time_to_tick(self) -> Duration { Duration.from_ms(@due_at() - uptime.now()) }
 
 pub fn Controller.tick_if_due(edit self) {
-  if @time_to_tick() <= 0s { @tick(uptime.now()) }
+  // A tick that's due isn't put off.
+  claim last uptime.now returned time and @state.ticked_at > time - 20
+
+  now = uptime.now()
+  if now >= @due_at() { @tick(now) }
 }
 
 fn Controller.tick(edit self, now: Time) {

@@ -6,7 +6,14 @@ import ./motors { Power, Wheels }
 import ./protocol { Name }
 import ./remote
 import ./requests { Source }
+import ./robot { Robot }
 import ./simulator
+import ./uptime
+
+// The acceleration limit is for one tick, so those that can power a motor are at least 20 ms apart
+// by the clock. A stop and a reset tick sooner, with the robot at rest.
+claim before Robot.tick(state, now, _) { now >= state.ticked_at + 20 or state.is_at_rest() }
+claim before Robot.tick(_, now, _) { last uptime.now returned now }
 
 // Decides who drives a practice robot.
 data Options {

@@ -5,10 +5,11 @@ import net
 import streams
 import tasks
 import server/scenarios { CommandResult, HostProcess, run_command, start_command, wait }
+import ./bench { Bench, Recorder }
 import ./status { Status }
 import ./uptime
 
-with scenarios
+with scenarios, Bench = Recorder.new()
 
 // The daemon's built-in helper is another copy of main.
 fn with_machine(scene: fn()) {
@@ -340,5 +341,30 @@ test "programs that act at once get the parts by priority, and a stop beats them
         () => tasks.map(courses, course => run_command("drive --for 2s --as {course}")),
       )
     })
+  })
+}
+
+// Runs the daemon with a helper that records its frames, and resets the robot.
+fn with_bench(scene: fn(HostProcess)) {
+  scenarios.run(main, autostart: false, other_programs: _ => bench.run(), () => {
+    server = start_daemon("--helper bench")
+    expect reset() == "ok"
+    scene(server)
+  })
+}
+
+test "frames come 20 ms apart, however often programs wake the daemon" {
+  pause = each(1ms, 7ms, 600ms)
+  with_bench(_ => {
+    ann = join("joystick ann")
+    began = uptime.now()
+    while uptime.now() < began + 600 {
+      ann.request("wheels 100 -100")
+      wait(pause)
+    }
+
+    frames = Bench.since(began)
+    expect frames.size >= 29
+    for at in 1..frames.size { expect frames[at].at - frames[at - 1].at == 20 }
   })
 }

@@ -120,9 +120,16 @@ pub fn Robot.reset(edit self, sent_at: Time, now: Time) {
   @latch = none
 }
 
-spec fn Robot.is_all_neutral(self) -> Bool {
+pub spec fn Robot.is_all_neutral(self) -> Bool {
   (every request in @wheel_requests.latest { request.lease.power == Wheels { left: 0, right: 0 } })
     and (every request in @arm_requests.latest { request.lease.power == 0 })
+}
+
+// Whether the motors have no power, and a tick couldn't give them any.
+pub spec fn Robot.is_at_rest(self) -> Bool {
+  @frame.wheels.power == Wheels {}
+    and @frame.arm.power == 0
+    and (@latch is not none or @is_all_neutral())
 }
 
 fn Robot.sender_off_neutral(self) -> Sender? {

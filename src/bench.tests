@@ -1,0 +1,36 @@
+// A motor helper for scenes. It records what the daemon tells the motors, and answers as it's told.
+import io
+import ./uptime
+
+// A frame, and when it came. It's read without helper_protocol, whose mistakes it mustn't share.
+pub data Heard { at: Int, left: Int, right: Int, wheels_until: Int, arm: Int, arm_until: Int }
+
+pub fn Heard.powers(self) -> (Int, Int, Int) { (@left, @right, @arm) }
+
+pub type Recorder { frames: List<Heard> = [] }
+
+pub shared port Bench = Recorder { hear, since, latest }
+
+pub fn Recorder.new() -> Recorder { Recorder {} }
+
+// Returns what to write in answer to the frame.
+fn Recorder.hear(edit self, frame: Heard) -> Text {
+  @frames.push(frame)
+  "0\n"
+}
+
+fn Recorder.since(self, time: Int) -> List<Heard> { @frames.filter(frame => frame.at >= time) }
+fn Recorder.latest(self) -> Heard { @frames.last() else panic("no frame has come") }
+
+pub fn run() -> u8 {
+  io.stdin().each_line(256, line => {
+    [left, right, wheels_until, arm, arm_until] =
+      line.words().filter_map(word => word.to_int()) else panic("a frame is five numbers")
+    frame = Heard { at: uptime.now(), left, right, wheels_until, arm, arm_until }
+    io.write_stdout(Bench.hear(frame))
+  }) catch _ {
+    return 1
+  }
+
+  0
+}

@@ -7,17 +7,24 @@ pub data Heard { at: Int, left: Int, right: Int, wheels_until: Int, arm: Int, ar
 
 pub fn Heard.powers(self) -> (Int, Int, Int) { (@left, @right, @arm) }
 
-pub type Recorder { frames: List<Heard> = [] }
+pub type Recorder { frames: List<Heard> = [], height: Int = 0, lag: Int = 0, unanswered: Int = 0 }
 
-pub shared port Bench = Recorder { hear, since, latest }
+pub shared port Bench = Recorder { hear, since, latest, set_height, set_lag }
 
 pub fn Recorder.new() -> Recorder { Recorder {} }
 
 // Returns what to write in answer to the frame.
 fn Recorder.hear(edit self, frame: Heard) -> Text {
   @frames.push(frame)
-  "0\n"
+  answers = max(@unanswered + 1 - @lag, 0)
+  @unanswered += 1 - answers
+  "{@height}\n".repeat(answers)
 }
+
+fn Recorder.set_height(edit self, height: Int) { @height = height }
+
+// From now on it leaves this many frames unanswered.
+fn Recorder.set_lag(edit self, frames: Int) { @lag = frames }
 
 fn Recorder.since(self, time: Int) -> List<Heard> { @frames.filter(frame => frame.at >= time) }
 fn Recorder.latest(self) -> Heard { @frames.last() else panic("no frame has come") }

@@ -28,8 +28,8 @@ pub type Helper {
   input: net.ConnId,
   output: net.ConnId,
   lines: streams.LineReader,
-  unanswered: Size = 0,
-  reading: Reading? = none,
+  pub readonly unanswered: Size = 0,
+  pub readonly reading: Reading? = none,
 }
 
 // Starts the operator's program, or else the built-in simulator.
@@ -65,11 +65,18 @@ pub fn Helper.start(program: cli.Setting?) -> Helper {
 
 // Returns none unless the helper is keeping up.
 pub fn Helper.fresh_reading(self) -> Reading? {
+  claim result == if @unanswered < 4 { @reading } else { none }
+
   if @unanswered < behind_frames { @reading } else { none }
 }
 
 // Takes in the answers that have arrived.
 pub fn Helper.listen(edit self) {
+  // Each answer makes up for one frame.
+  claim if succeeds {
+    @unanswered == old @unanswered - helper_protocol.parse_reading.calls.size
+  }
+
   var arrived = List<u8>()
   if Net.read_some(@output, edit arrived, 4096) is not :ok(_) { fail HelperFailed { how: "quit" } }
 
@@ -91,6 +98,9 @@ fn Helper.next_line(edit self, edit arrived: List<u8>) -> Bool {
 }
 
 pub fn Helper.send(edit self, frame: Frame) {
+  claim if succeeds { @unanswered == old @unanswered + 1 }
+  claim @reading == old @reading
+
   line = helper_protocol.frame_line(frame)
   match Net.write_some(@input, line) {
     :sent(count) if count == line.size => @unanswered += 1

@@ -2,6 +2,7 @@
 import cli
 import io
 import ./daemon
+import ./helper { Helper }
 import ./motors { Power, Wheels }
 import ./protocol { Name }
 import ./remote
@@ -14,6 +15,23 @@ import ./uptime
 // by the clock. A stop and a reset tick sooner, with the robot at rest.
 claim before Robot.tick(state, now, _) { now >= state.ticked_at + 20 or state.is_at_rest() }
 claim before Robot.tick(_, now, _) { last uptime.now returned now }
+
+// The helper is only sent what the latest tick worked out.
+claim before Helper.send(_, frame) {
+  last Robot.tick(state, _, _) returned _ and frame == state.frame
+}
+
+// A helper that's four frames behind, or has yet to answer, is told to cut the power.
+claim before Helper.send(running, frame) {
+  if running.unanswered >= 4 or running.reading is none { frame.is_off() }
+}
+
+// A tick goes by the arm's height in the helper's latest answer.
+claim before Robot.tick(_, _, arm_height) {
+  if arm_height is some(height) {
+    last Helper.listen(running) returned _ and running.reading?.height == height
+  }
+}
 
 // Decides who drives a practice robot.
 data Options {

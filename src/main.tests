@@ -368,3 +368,64 @@ test "frames come 20 ms apart, however often programs wake the daemon" {
     for at in 1..frames.size { expect frames[at].at - frames[at - 1].at == 20 }
   })
 }
+
+// Returns a joystick that has every motor at 50, for another 700 ms.
+fn under_way() -> Program {
+  ann = join("joystick ann")
+  ann.request("wheels 50 50")
+  ann.request("arm 50")
+  wait(300ms)
+  expect Bench.latest().powers() == (50, 50, 50)
+  ann
+}
+
+// Waits, and returns the powers in the frames that came meanwhile.
+fn powers_during(time: Duration) -> List<(Int, Int, Int)> {
+  last = Bench.latest()
+  wait(time)
+  Bench.since(last.at + 1).map(frame => frame.powers())
+}
+
+test "the motors get no power while the helper is four frames behind, and then start from nothing" {
+  with_bench(_ => {
+    _ann = under_way()
+    Bench.set_lag(3)
+    expect powers_during(200ms) == List.filled(10, (50, 50, 50))
+
+    Bench.set_lag(4)
+    expect powers_during(200ms) == [(50, 50, 50)] + List.filled(9, (0, 0, 0))
+    expect look() is Status { stopped: none, arm_height: none, .. }
+
+    // The arm has gone up meanwhile, and the wheels don't go by its old height.
+    Bench.set_height(26)
+    Bench.set_lag(0)
+    expect powers_during(100ms) == [(0, 0, 0), (5, 5, 5), (10, 10, 10), (15, 15, 15), (15, 15, 20)]
+  })
+}
+
+test "a helper has failed after a second's silence, or ten while it starts, and no sooner" {
+  (answer, limit) = each(("0\n", 1s), ("", 10s))
+  with_machine(() => {
+    Exec.register("arena", Script { steps: [:read_until("\n"), :stdout(answer), :sleep(1h)] })
+    server = start_command("serve --helper arena")
+    wait(limit - 20ms)
+    expect stops(server) == ["the daemon started"]
+    wait(60ms)
+    expect stops(server) == ["the daemon started", "the motor helper isn't answering"]
+  })
+}
+
+test "an answer may come in pieces, and be 256 bytes long but no more" {
+  size = each(256, 257)
+  with_machine(() => {
+    rest = "2 {"x".repeat(size - 4)}\n"
+    Exec.register("arena", Script {
+      steps: [:stdout("4"), :sleep(30ms), :stdout(rest), :sleep(1h)],
+    })
+
+    server = start_command("serve --helper arena")
+    wait(50ms)
+    expect look().arm_height == if size == 256 { 42 } else { none }
+    expect stops(server).has("the motor helper answered with too long a line") == (size == 257)
+  })
+}

@@ -76,3 +76,5 @@ pub data Frame {
 
 pub fn Frame.wheels_at(self, now: Time) -> Wheels { @wheels.power_at(now) else Wheels {} }
 pub fn Frame.arm_at(self, now: Time) -> Power { @arm.power_at(now) else 0 }
+
+pub spec fn Frame.is_off(self) -> Bool { @wheels.power == Wheels {} and @arm.power == 0 }

@@ -31,7 +31,7 @@ pub type Robot {
   pub readonly ticked_at: Time,
 }
   // A stopped robot's motors have no power, and nobody has control of them.
-  claim if @latch is not none { @frame.wheels.power == Wheels {} and @frame.arm.power == 0 }
+  claim if @latch is not none { @frame.is_off() }
   claim if @latch is not none { @wheel_control == :stopped and @arm_control == :stopped }
   // Making or withdrawing a request doesn't itself touch the motors or the stop.
   claim every method except [tick, stop, reset] { @frame == old @frame and @latch == old @latch }
@@ -127,9 +127,7 @@ pub spec fn Robot.is_all_neutral(self) -> Bool {
 
 // Whether the motors have no power, and a tick couldn't give them any.
 pub spec fn Robot.is_at_rest(self) -> Bool {
-  @frame.wheels.power == Wheels {}
-    and @frame.arm.power == 0
-    and (@latch is not none or @is_all_neutral())
+  @frame.is_off() and (@latch is not none or @is_all_neutral())
 }
 
 fn Robot.sender_off_neutral(self) -> Sender? {

@@ -10,13 +10,26 @@ import ./status { Status }
 import ./uptime
 
 pub type Controller {
-  state: Robot,
+  pub readonly state: Robot,
   helper_program: cli.Setting?,
   helper: Helper?,  // none once it has failed
   journal: Journal = Journal.new(),
 }
+  // The robot never runs without a helper.
+  claim if @helper is none { @state.latch is not none }
+  // Only a reset ends a stop.
+  claim every method except [reset] {
+    if old @state.latch is not none { @state.latch is not none }
+  }
+
+// Whether the helper has been sent the robot's present frame, or else has been killed.
+spec fn Controller.has_told_helper(self) -> Bool {
+  @helper is none or last Helper.send(_, frame) returned _ and frame == @state.frame
+}
 
 pub fn Controller.start(helper_program: cli.Setting?) -> Controller {
+  claim if succeeds { result.state.latch is not none and result.has_told_helper() }
+
   var controller = Controller {
     helper_program,
     helper: Helper.start(helper_program),
@@ -41,17 +54,15 @@ pub fn Controller.tick_if_due(edit self) {
 }
 
 fn Controller.tick(edit self, now: Time) {
+  claim @has_told_helper()
+
   @tick_with_helper(now) catch HelperFailed(failure) {
     @helper = none
     @state.stop(:helper_failed(failure.how), now)
     @state.tick(now, none)
   }
 
-  @log_news()
-}
-
-fn Controller.log_news(edit self) {
-  for line in @journal.news(@state) { log(line) }
+  log_news(edit @journal, @state)
 }
 
 fn Controller.tick_with_helper(edit self, now: Time) {
@@ -74,6 +85,9 @@ pub fn Controller.release_arm(edit self, sender_id: Int) { @state.release_arm(se
 
 // The motors don't have to wait for the next tick to hear of this.
 pub fn Controller.stop(edit self, process: Int) {
+  claim last uptime.now returned time and @state.latch is some(stop) and stop.at == time
+  claim if old @state.latch is none { @has_told_helper() }
+
   now = uptime.now()
   was_running = @state.latch is none
   @state.stop(:asked(process), now)
@@ -85,7 +99,9 @@ pub fn Controller.reset(edit self, process: Int, sent_at: Time) {
   if @state.latch is none { return }
   @state.reset(sent_at, uptime.now())
   log("reset by process {process}")
-  @log_news()  // The journal has to see the stop end, or it wouldn't tell of another like it.
+
+  // The journal has to see the stop end, or it wouldn't tell of another like it.
+  log_news(edit @journal, @state)
 
   if @helper is none {
     @helper = Helper.start(@helper_program) catch HelperFailed(failure) {
@@ -100,10 +116,17 @@ pub fn Controller.reset(edit self, process: Int, sent_at: Time) {
 pub fn Controller.status(self) -> Status { Status.of(@state, @helper?.fresh_reading()) }
 
 pub fn Controller.shut_down(edit self) {
+  claim @state.latch is not none
+  claim before Helper.finish(_) { last Helper.send(_, frame) returned _ and frame.is_off() }
+
   now = uptime.now()
   @state.stop(:shutdown, now)
   @tick(now)
   if take @helper.take() is some(running) { running.finish() }
+}
+
+fn log_news(edit written: Journal, state: Robot) {
+  for line in written.news(state) { log(line) }
 }
 
 fn log(line: Str) { Log.line("{Clock.now()} {system.unquoted_line(line)}") }

@@ -429,3 +429,22 @@ test "an answer may come in pieces, and be 256 bytes long but no more" {
     expect stops(server).has("the motor helper answered with too long a line") == (size == 257)
   })
 }
+
+test "a stop or a signal reaches the helper at once, wherever it falls between ticks" {
+  delay = Duration.from_ms(each(0..20))
+  is_signal = each(false, true)
+  with_bench(server => {
+    ann = under_way()
+    wait(delay)
+    if is_signal { server.signal(:term) } else { ann.say("stop") }
+    said_at = uptime.now()
+    wait(100ms)
+
+    frames = Bench.since(said_at - 20)
+    cut = frames.find_where(frame => frame.powers() == (0, 0, 0)) else panic("the power wasn't cut")
+    expect frames[cut..].all(frame => frame.powers() == (0, 0, 0))
+
+    // The listener's turn takes 1 ms. In a scene, a helper needs 4 ms to answer and read again.
+    expect frames[cut].at <= max(said_at + 1, frames[cut - 1].at + 4)
+  })
+}

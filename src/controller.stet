@@ -54,6 +54,10 @@ pub fn Controller.tick_if_due(edit self) {
 }
 
 fn Controller.tick(edit self, now: Time) {
+  // Only a robot at rest may tick early.
+  proved require now >= @state.ticked_at + 20 or @state.is_at_rest()
+  claim before Robot.tick(state, time, _) { time >= state.ticked_at + 20 or state.is_at_rest() }
+
   claim @has_told_helper()
 
   @tick_with_helper(now) catch HelperFailed(failure) {

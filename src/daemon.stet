@@ -37,6 +37,15 @@ pub fn serve(socket: Path, helper_program: cli.Setting?) {
 
 // Answers all that has been read from a client.
 fn hear(edit control: Controller, edit client: Client) {
+  // A program that has left has no requests.
+  claim if client.has_ended {
+    (every request in control.state.wheel_requests.latest { request.sender.id != client.id })
+      and (every request in control.state.arm_requests.latest { request.sender.id != client.id })
+  }
+
+  // Every stop is acted on.
+  claim after protocol.parse returned :stop { Controller.stop called }
+
   loop {
     // This keeps the ticks on time in a flood, and notices a stall before any reset that waited it
     // out.
@@ -61,6 +70,41 @@ fn hear(edit control: Controller, edit client: Client) {
 
 // Requests and releases get a reply only if they're refused, so a simple program needn't read any.
 fn answer(edit control: Controller, edit client: Client, message: Message) {
+  // Anyone may say stop, and only a reset ends it.
+  claim if message is :stop { succeeds and control.state.latch is not none }
+  claim if message is not :reset(_) and old control.state.latch is not none {
+    control.state.latch is not none
+  }
+
+  // A request or a release is for the part that it names, from the program that sent it.
+  claim if message is :hello(source, _) and succeeds {
+    client.sender is some(sender) and sender.id == client.id and sender.source == source
+  }
+
+  claim if message is :wheels(lease) and client.sender is some(sender) {
+    fails Refusal.deadline_too_far
+      or control.state.wheel_requests.is_with(
+        Request { sender, lease },
+        old control.state.wheel_requests,
+      )
+  }
+
+  claim if message is :arm(lease) and client.sender is some(sender) {
+    fails Refusal.deadline_too_far
+      or control.state.arm_requests.is_with(
+        Request { sender, lease },
+        old control.state.arm_requests,
+      )
+  }
+
+  claim if message is :release_wheels {
+    control.state.wheel_requests.is_without(client.id, old control.state.wheel_requests)
+  }
+
+  claim if message is :release_arm {
+    control.state.arm_requests.is_without(client.id, old control.state.arm_requests)
+  }
+
   match message {
     :hello(source, name) => {
       if client.sender is not none { fail Mistake.second_hello }

@@ -33,6 +33,19 @@ claim before Robot.tick(_, _, arm_height) {
   }
 }
 
+// A request or a reset reaches the rules as it was sent, so none gains time on the way.
+claim before Robot.ask_wheels(_, request, now) {
+  last protocol.parse returned :wheels(request.lease) and last uptime.now returned now
+}
+
+claim before Robot.ask_arm(_, request, now) {
+  last protocol.parse returned :arm(request.lease) and last uptime.now returned now
+}
+
+claim before Robot.reset(_, sent_at, now) {
+  last protocol.parse returned :reset(sent_at) and last uptime.now returned now
+}
+
 // Decides who drives a practice robot.
 data Options {
   socket: cli.File?,  // the daemon's socket, if it isn't robot.sock

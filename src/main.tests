@@ -448,3 +448,60 @@ test "a stop or a signal reaches the helper at once, wherever it falls between t
     expect frames[cut].at <= max(said_at + 1, frames[cut - 1].at + 4)
   })
 }
+
+test "a release lets go of just that part, and for just that program" {
+  (part, after) = each(("wheels", (10, 10, 50)), ("arm", (50, 50, 10)))
+  with_bench(_ => {
+    ann = under_way()
+    bo = join("test bo")
+    bo.request("wheels 10 10")
+    bo.request("arm 10")
+    wait(20ms)
+    ann.say("release {part}")
+    expect powers_during(300ms).last() == after
+    bo.say("release {part}")
+  })
+}
+
+test "a frame lasts 100 ms, or until its request's deadline if that's sooner" {
+  with_bench(_ => {
+    ann = join("joystick ann")
+    began = uptime.now()
+    ann.say("wheels 9 -8 {began + 200}\narm 7 {began + 400}")
+    wait(600ms)
+
+    frames = Bench.since(began)
+    expect frames.any(frame => frame.powers() == (9, -8, 7))
+    for frame in frames {
+      if frame.left != 0 {
+        expect frame.wheels_until == min(frame.at + 100, began + 200)
+      }
+
+      if frame.arm != 0 { expect frame.arm_until == min(frame.at + 100, began + 400) }
+    }
+
+    ann.say("release wheels")
+  })
+}
+
+test "a time that's too far ahead is refused" {
+  with_machine(() => {
+    _ = start_daemon()
+    var ann = join("joystick ann")
+    too_far = "error a deadline can be at most 1000 ms ahead"
+    expect ann.ask("wheels 1 1 {uptime.now() + 1010}") == too_far
+    expect ann.ask("arm 1 {uptime.now() + 1010}") == too_far
+    expect ann.ask("reset {uptime.now() + 10}") == "error that time hasn't come yet"
+    expect reset() == "ok"
+  })
+}
+
+test "a reset of a running robot does nothing, whatever its time" {
+  time = each(0, Int.max_value())
+  with_bench(server => {
+    _ann = under_way()
+    log = server.stderr()
+    expect ask_once("reset {time}") == "ok"
+    expect powers_during(100ms) == List.filled(5, (50, 50, 50)) and server.stderr() == log
+  })
+}

@@ -20,9 +20,9 @@ SPEC.md leaves these open. Each has the answer that the program gives today.
 
 ## Other rules
 - A request that arrives already expired still replaces its sender's last one. One that's refused doesn't.
-- `stop` needs no hello, may be in any capitals, and may have anything after a space. A last line counts even without its newline.
+- `stop` needs no hello, may be in any capitals, and may have anything after a space, however long. A last line counts even without its newline.
 - A reset of a robot that isn't stopped does nothing, and is answered `ok`.
-- A name is 1 to 32 letters, digits, dots, dashes or underscores. A line is at most 256 bytes with its newline, from a program or from the helper.
+- A name is 1 to 32 letters, digits, dots, dashes or underscores. Any line but a stop is at most 256 bytes with its newline, from a program or from the helper.
 - There are at most 256 connections. A newcomer is never refused: the process with the most loses its quietest, and those that never said hello go first.
 - A program that leaves 64 KB of replies unread loses later ones, but is still obeyed.
 - While the helper is four frames behind, the motors get no power. It has failed if it quits, answers wrongly, or is silent for a second, or for ten while it starts. It's then killed, and the next reset starts another.

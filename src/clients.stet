@@ -1,10 +1,10 @@
 // The connections to the daemon's socket. Nothing here waits for any one of them.
 import net
 import sockets
-import streams
 import tasks
+import ./inbox { Inbox }
 import ./motors { Time }
-import ./protocol { Message, Mistake }
+import ./protocol { Message }
 import ./requests { Sender }
 import ./uptime
 
@@ -25,15 +25,14 @@ pub type Client {
   pub readonly has_ended: Bool = false,
   connection: net.Conn,
   heard_at: Time,
-  inbox: List<u8> = [],
-  lines: streams.LineReader,
+  inbox: Inbox = Inbox.new(),
   unsent: List<u8> = [],
 }
 
 // Returns none when all that was read has been handled.
 pub fn Client.next_message(edit self) -> Message? {
-  has_line = @lines.next_from_buffer(edit @inbox, @has_ended) catch _ { fail Mistake.too_long }
-  if has_line { protocol.parse(@lines.line()) } else { none }
+  line = try @inbox.next_line(@has_ended)
+  protocol.parse(line)
 }
 
 pub fn Client.reply(edit self, line: Str) {
@@ -41,7 +40,7 @@ pub fn Client.reply(edit self, line: Str) {
 }
 
 fn Client.read(edit self) {
-  match Net.read_some(@connection, edit @inbox, round_bytes) {
+  match Net.read_some(@connection, edit @inbox.unread, round_bytes) {
     :ok(count) => if count > 0 { @heard_at = uptime.now() }
     :closed | :broken => @has_ended = true
   }
@@ -84,8 +83,7 @@ fn Clients.add(edit self, take connection: net.Conn) {
 
   // The system also reports 0 for a process in another container.
   process = if Sockets.peer_credentials(connection) is :known(peer) { peer.process } else { 0 }
-  lines = streams.LineReader.new(protocol.max_line_bytes)
-  @all.push(Client { id: @next_id, process, connection, heard_at: uptime.now(), lines })
+  @all.push(Client { id: @next_id, process, connection, heard_at: uptime.now() })
   @next_id += 1
 }
 
@@ -105,7 +103,7 @@ fn Clients.evict_one(edit self) {
 // Gives each client a turn, sends the replies, and closes the connections that have ended.
 pub fn Clients.take_turns(edit self, turn: fn(edit Client)) {
   // A reset goes last, so that it's judged against the requests that arrived with it.
-  @all.sort_by(client => client.inbox.contains("reset"))
+  @all.sort_by(client => client.inbox.unread.contains("reset"))
   for edit client in @all {
     turn(edit client)
     client.flush()

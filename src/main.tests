@@ -505,3 +505,13 @@ test "a reset of a running robot does nothing, whatever its time" {
     expect powers_during(100ms) == List.filled(5, (50, 50, 50)) and server.stderr() == log
   })
 }
+
+test "a stop counts however long its reason is, and nothing in the reason is obeyed" {
+  size = each(10, 245, 300, 10_000)
+  with_bench(_ => {
+    var ann = under_way()
+    expect ann.ask("stop {"x".repeat(size)} status") == "ok"
+    expect powers_during(100ms).last() == (0, 0, 0)
+    expect ann.ask("hello test bo") == "error this connection has already said hello"
+  })
+}

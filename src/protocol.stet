@@ -35,12 +35,13 @@ pub table Mistake | text: Str {
 
 pub fn parse(line: [u8]) -> Message {
   words = line.words().list()
-  verb = words.first() else fail Mistake.unknown
-  rest = words[1..]
 
   // A stop is never refused for its capitals, or for what follows it.
-  if verb.equals_no_case_ascii("stop") { return :stop }
+  if words.first() is some(first) and first.equals_no_case_ascii("stop") { return :stop }
+  if line.size > max_line_bytes { fail Mistake.too_long }
 
+  verb = words.first() else fail Mistake.unknown
+  rest = words[1..]
   match verb {
     "hello" => parse_hello(rest) else fail Mistake.hello
     "wheels" => :wheels(parse_wheels(rest) else fail Mistake.wheels)

@@ -23,3 +23,10 @@ test "a mistake is refused, and never rounded or capped" {
 test "any bytes are a message or a mistake" (verb: Mistake, rest: List<u8>) {
   _ = parse(concat([verb.name, " ", rest])) catch Mistake(_) {}
 }
+
+test "a line may have 256 bytes and a name 32, but a stop may be any length" {
+  expect parse("status".pad_end(256)) == :status
+  expect parse("status".pad_end(257)) fails Mistake.too_long
+  expect parse("stop".pad_end(257)) == :stop
+  expect parse("hello test {"a".repeat(32)}") is :hello(:test, _)
+}

@@ -515,3 +515,66 @@ test "a stop counts however long its reason is, and nothing in the reason is obe
     expect ann.ask("hello test bo") == "error this connection has already said hello"
   })
 }
+
+fn Program.is_connected(self) -> Bool { Net.peek(@connection) is :quiet }
+
+test "there's room for 256 connections, and then the quietest makes way" {
+  with_machine(() => {
+    _ = start_daemon()
+    var programs = List<Program>()
+    for _ in 0..256 { programs.push(join("test bo")) }
+    programs[0].say("release arm")
+    wait(20ms)
+    expect programs.all(program => program.is_connected())
+
+    expect ask_once("stop") == "ok"
+    expect not programs[1].is_connected()
+    expect programs.count(program => program.is_connected()) == 255
+  })
+}
+
+test "a stop counts without its newline" {
+  with_running_robot(_ => {
+    program = connect()
+    program.connection.add("stop")
+    Net.close(program.connection)
+    wait(20ms)
+    expect look().stopped is not none
+  })
+}
+
+test "the commands use the socket that they're given, and report a refusal" {
+  with_machine(() => {
+    _ = start_daemon("--socket club.sock")
+    expect run_command("status").exit_code == 1
+    expect run_command("--socket club.sock status").stdout == """
+      stopped: the daemon started
+      wheels 0 0: nobody, as the robot is stopped
+      arm 0: nobody, as the robot is stopped
+      height 0
+      helper: x=0.00 y=0.00 heading=0
+
+      """
+
+    var ann = Program { connection: net.connect_at("club.sock"), lines: streams.LineReader.new(99) }
+    expect ann.ask("hello joystick ann\narm 1 0") == "ok"
+    expect run_command("--socket club.sock reset") is CommandResult { exit_code: 1, stderr, .. }
+      and stderr.starts_with("robot: refused: joystick ann (process ")
+    ann.say("release arm")
+    expect run_command("--socket club.sock reset") == CommandResult {}
+  })
+}
+
+test "drive holds its power steady, and loses it within 250 ms of freezing" {
+  with_bench(_ => {
+    driver = start_command("drive --wheels 20 -10 --arm 5 --for 1m")
+    wait(200ms)
+    expect powers_during(2s) == List.filled(100, (20, -10, 5))
+
+    driver.signal(:stop)
+    frozen_at = uptime.now()
+    expect powers_during(1s).last() == (0, 0, 0)
+    expect Bench.since(frozen_at)
+      .all(frame => max(frame.wheels_until, frame.arm_until) <= frozen_at + 250)
+  })
+}

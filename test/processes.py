@@ -151,6 +151,26 @@ def test_a_stop_counts_from_a_program_that_reads_nothing_and_leaves():
         wait_for(lambda: status()["stopped"] == f"process {os.getpid()} said stop")
 
 
+def test_replies_wait_for_a_slow_reader_but_not_without_limit():
+    def replies_kept(count):
+        assert robot("reset") == 0
+        with connect() as connection:
+            connection.sendall(b"status\n" * count + b"stop\n")
+            wait_for(lambda: status()["stopped"] is not None)
+            connection.settimeout(1)
+            replies = b""
+            with contextlib.suppress(TimeoutError):
+                while more := connection.recv(1 << 16):
+                    replies += more
+            return replies, connection.getsockopt(socket.SOL_SOCKET, socket.SO_SNDBUF)
+
+    with daemon():
+        replies, _ = replies_kept(300)  # That's nearly 64 KB of them.
+        assert replies.count(b"\n") == 301
+        replies, system_buffer = replies_kept(50_000)
+        assert replies.endswith(b"\n") and len(replies) < (64 << 10) + 2 * system_buffer
+
+
 FLOOD = """
 import socket, time
 sockets = [socket.socket(socket.AF_UNIX) for _ in range(400)]

@@ -1,11 +1,11 @@
 // These tests run the real main on a simulated machine.
 import exec { Script }
-import json
 import net
 import streams
 import tasks
 import server/scenarios { CommandResult, HostProcess, run_command, start_command, wait }
 import ./bench { Bench, Recorder }
+import ./programs { Program, ask_once, connect, join, look, reset }
 import ./status { Status }
 import ./uptime
 
@@ -26,46 +26,6 @@ fn start_daemon(options: Str = "") -> HostProcess {
 fn stops(server: HostProcess) -> List<Text> {
   server.stderr().lines().filter_map(line => copy line.cut_text(" stopped: ").1)
 }
-
-// A student's program, at the other end of the socket.
-type Program { connection: net.Conn, lines: streams.LineReader }
-
-fn connect() -> Program {
-  Program { connection: net.connect_at("robot.sock"), lines: streams.LineReader.new(4096) }
-}
-
-fn join(who: Str) -> Program {
-  var program = connect()
-  expect program.ask("hello {who}") == "ok"
-  program
-}
-
-fn Program.say(self, line: Str) { @connection.add("{line}\n") }
-
-fn Program.reply(edit self) -> Text {
-  expect tasks.limit_waits(1s, () => @connection.next_line(edit @lines))
-  @lines.line().utf8_lossy()
-}
-
-fn Program.ask(edit self, line: Str) -> Text {
-  @say(line)
-  @reply()
-}
-
-// Asks for this during the next second.
-fn Program.request(self, what: Str) { @say("{what} {uptime.now() + 1000}") }
-
-fn ask_once(line: Str) -> Text {
-  var program = connect()
-  program.ask(line)
-}
-
-fn reset() -> Text {
-  wait(2ms)
-  ask_once("reset {uptime.now()}")
-}
-
-fn look() -> Status { json.decode<Status>(ask_once("status").trim_prefix("ok ")) }
 
 fn with_running_robot(scene: fn(HostProcess)) {
   with_machine(() => {
@@ -515,8 +475,6 @@ test "a stop counts however long its reason is, and nothing in the reason is obe
     expect ann.ask("hello test bo") == "error this connection has already said hello"
   })
 }
-
-fn Program.is_connected(self) -> Bool { Net.peek(@connection) is :quiet }
 
 test "there's room for 256 connections, and then the quietest makes way" {
   with_machine(() => {

@@ -1,0 +1,50 @@
+// What a scene says to the daemon's socket.
+import json
+import net
+import streams
+import tasks
+import server/scenarios { wait }
+import ./status { Status }
+import ./uptime
+
+// A student's program, at the other end of the socket.
+pub data Program { connection: net.Conn, lines: streams.LineReader }
+
+pub fn connect() -> Program {
+  Program { connection: net.connect_at("robot.sock"), lines: streams.LineReader.new(4096) }
+}
+
+pub fn join(who: Str) -> Program {
+  var program = connect()
+  expect program.ask("hello {who}") == "ok"
+  program
+}
+
+pub fn Program.say(self, line: Str) { @connection.add("{line}\n") }
+
+pub fn Program.reply(edit self) -> Text {
+  expect tasks.limit_waits(1s, () => @connection.next_line(edit @lines))
+  @lines.line().utf8_lossy()
+}
+
+pub fn Program.ask(edit self, line: Str) -> Text {
+  @say(line)
+  @reply()
+}
+
+// Asks for this during the next second.
+pub fn Program.request(self, what: Str) { @say("{what} {uptime.now() + 1000}") }
+
+pub fn Program.is_connected(self) -> Bool { Net.peek(@connection) is :quiet }
+
+pub fn ask_once(line: Str) -> Text {
+  var program = connect()
+  program.ask(line)
+}
+
+pub fn reset() -> Text {
+  wait(2ms)
+  ask_once("reset {uptime.now()}")
+}
+
+pub fn look() -> Status { json.decode<Status>(ask_once("status").trim_prefix("ok ")) }

@@ -1,0 +1,169 @@
+// Plays generated sessions against the whole daemon, and looks for harm in what the motors are
+// told. Nothing here works out what the power should be. model.tests does that.
+import net
+import server/scenarios { HostProcess, start_command, wait }
+import ./bench { Bench, Heard, Recorder }
+import ./daemon
+import ./programs { Program, ask_once, join }
+import ./uptime
+
+with scenarios, Bench = Recorder.new()
+
+table Student | source: Str {
+  ann         | "joystick"
+  bo          | "autonomous"
+  cy          | "autonomous"
+}
+
+type Part = wheels | arm
+
+table Push | power: Int {
+  back     | -100
+  neutral  | 0
+  ahead    | 100
+}
+
+table Span | ms: Int {
+  instant  | 1
+  brief    | 30
+  short    | 130
+  long     | 900
+}
+
+type Step =
+  | ask(Student, Part, Push, lasts: Span)
+  | reconnect(Student)
+  | stop
+  | reset
+  | wait(Span)
+  | ask_while_frozen(Student, Part, lasts: Span, frozen_for: Span)
+  | move_arm(is_raised: Bool)
+  | lag(is_behind: Bool)
+
+data Wish { power: Int, until: Int }
+
+type Session {
+  server: HostProcess,
+  programs: List<Program>,
+  wishes: Map<(Student, Part), Wish> = Map(),
+  is_stopped: Bool = true,
+  raised_at: Int? = none,
+  seen: Int = 0,  // how many frames have been checked
+}
+
+fn seat(who: Student) -> Program { join("{who.source} {who.name}") }
+
+fn Session.ask(edit self, who: Student, part: Part, power: Int, lasts: Span) {
+  until = uptime.now() + lasts.ms
+  powers = if part is :wheels { "{power} {-power}" } else { "{power}" }
+  @programs[Int(who)].say("{part.name} {powers} {until}")
+  @wishes[(who, part)] = Wish { power, until }
+}
+
+fn Session.take_step(edit self, step: Step) {
+  var before = copy @wishes
+  was_stopped = @is_stopped
+  match step {
+    :ask(who, part, push, lasts) => @ask(who, part, push.power, lasts)
+    :reconnect(who) => {
+      Net.close(@programs[Int(who)].connection)
+      @programs[Int(who)] = seat(who)
+      @wishes.retain(((owner, _), _) => owner != who)
+    }
+    :stop => {
+      expect ask_once("stop") == "ok"
+      @is_stopped = true
+    }
+    :reset => {
+      may_run = not @is_stopped or @wishes.all((_, wish) => wish.power == 0)
+      expect (programs.reset() == "ok") == may_run
+      @is_stopped = not may_run
+    }
+    :wait(span) => wait(Duration.from_ms(span.ms))
+    :ask_while_frozen(who, part, lasts, frozen_for) => {
+      @server.signal(:stop)
+      @ask(who, part, 100, lasts)
+      wait(Duration.from_ms(frozen_for.ms))
+      @server.signal(:cont)
+    }
+    :move_arm(is_raised) => {
+      Bench.set_height(if is_raised { 26 } else { 25 })
+      @raised_at = if is_raised { @raised_at else uptime.now() } else { none }
+    }
+    :lag(is_behind) => Bench.set_lag(if is_behind { 4 } else { 0 })
+  }
+
+  wait(10ms)  // The step has taken effect by then.
+
+  frames = Bench.since(0)
+  for at in max(@seen, 1)..frames.size {
+    frame = frames[at]
+    if was_stopped and @is_stopped { expect frame.powers() == (0, 0, 0) }
+    if frame.left != 0 or frame.right != 0 {
+      expect is_wanted(:wheels, frame.wheels_until, before)
+        or is_wanted(:wheels, frame.wheels_until, @wishes)
+    }
+
+    if frame.arm != 0 {
+      expect is_wanted(:arm, frame.arm_until, before) or is_wanted(:arm, frame.arm_until, @wishes)
+    }
+
+    expect_no_lurch(frames[..at], frame)
+
+    // The helper reports the height within a tick, and may be up to four frames behind.
+    if @raised_at is some(time) and frames[..at].count(earlier => earlier.at > time) >= 4 {
+      expect frame.left.abs() <= max(30, frames[at - 1].left.abs() - 5)
+    }
+  }
+
+  @seen = frames.size
+}
+
+// Whether someone's latest request for the part lasts until then.
+fn is_wanted(part: Part, until: Int, wishes: Map<(Student, Part), Wish>) -> Bool {
+  wishes.any(((_, asked), wish) => asked == part and wish.until >= until)
+}
+
+// Power is cut, or else moves at most five points from what the motor has, at most once in 20 ms.
+fn expect_no_lurch(earlier: [Heard], frame: Heard) {
+  last = earlier[earlier.size - 1]
+  for (was, until, power) in [
+    (last.left, last.wheels_until, frame.left),
+    (last.right, last.wheels_until, frame.right),
+    (last.arm, last.arm_until, frame.arm),
+  ] {
+    expect power == 0 or (power - if frame.at < until { was } else { 0 }).abs() <= 5
+  }
+
+  if frame.powers() != (0, 0, 0) and last.powers() != (0, 0, 0) { expect frame.at - last.at >= 20 }
+}
+
+fn serve() -> u8 {
+  daemon.serve("robot.sock", none) catch _ { return 1 }
+  0
+}
+
+// Random inputs are seldom all neutral, so each stretch begins with the robot at speed.
+test "no session moves a stopped robot, outlasts its requests or lurches" (
+  stretches: [[Step; 12]; 3],
+) {
+  opening = Student.all.map(who => Step.reconnect(who)) + [
+    :lag(false),
+    :reset,
+    :ask(:cy, :wheels, :ahead, :long),
+    :ask(:cy, :arm, :back, :long),
+    :wait(:short),
+    :wait(:short),
+  ]
+
+  scenarios.run(serve, autostart: false, other_programs: _ => bench.run(), () => {
+    server = start_command("")
+    wait(100ms)
+    var session = Session { server, programs: Student.all.map(who => seat(who)) }
+    for stretch in stretches {
+      for step in opening { session.take_step(step) }
+      expect Bench.latest().left >= 30 and Bench.latest().arm <= -30
+      for step in stretch { session.take_step(step) }
+    }
+  })
+}

@@ -55,6 +55,8 @@ fn Client.flush(edit self) {
 }
 
 pub type Clients { listener: net.Conn, all: List<Client> = [], next_id: Int = 0 }
+  // Requests are kept by their connection's id, so no id is given out twice.
+  claim every method { @next_id >= old @next_id }
 
 pub fn Clients.listen(socket: Path) -> Clients { Clients { listener: net.listen_at(socket) } }
 
@@ -79,6 +81,8 @@ fn Clients.accept_waiting(edit self) {
 }
 
 fn Clients.add(edit self, take connection: net.Conn) {
+  claim @all.last()?.id == old @next_id and @next_id > old @next_id
+
   if @all.count(client => not client.has_ended) >= max_clients { @evict_one() }
 
   // The system also reports 0 for a process in another container.

@@ -74,7 +74,18 @@ pub data Frame {
   arm: Lease<Power> = Lease { power: 0, until: 0 },
 }
 
-pub fn Frame.wheels_at(self, now: Time) -> Wheels { @wheels.power_at(now) else Wheels {} }
-pub fn Frame.arm_at(self, now: Time) -> Power { @arm.power_at(now) else 0 }
+pub fn Frame.wheels_at(self, now: Time) -> Wheels {
+  claim result == if now < @wheels.until { @wheels.power } else { Wheels { left: 0, right: 0 } }
 
-pub spec fn Frame.is_off(self) -> Bool { @wheels.power == Wheels {} and @arm.power == 0 }
+  @wheels.power_at(now) else Wheels {}
+}
+
+pub fn Frame.arm_at(self, now: Time) -> Power {
+  claim result == if now < @arm.until { @arm.power } else { 0 }
+
+  @arm.power_at(now) else 0
+}
+
+pub spec fn Frame.is_off(self) -> Bool {
+  @wheels.power == Wheels { left: 0, right: 0 } and @arm.power == 0
+}

@@ -64,11 +64,29 @@ A line that's refused gets `error` and the reason.
 
 ## What's proved, and what's tested
 These are proved of the rules in src/robot.stet, for all requests and times:
-- A tick never grants power beyond the deadline of a request for that motor.
-- A stopped robot's motors are granted no power, and only a reset ends a stop. A new robot is stopped.
-- A reset works exactly when every input is at neutral and its time is after the latest stop and not in the future.
-- While the robot is running and its arm's height is known, each part moves toward a live request of the highest priority, and has no power if there is none.
+- A request is refused exactly when its deadline is over a second ahead, and then nothing changes. Otherwise it replaces just its sender's last one for that part, and a release withdraws just that one. A tick, a stop and a reset leave the requests alone.
+- A tick never grants power beyond the deadline of the request that it obeys, or for more than 100 ms.
+- A stopped robot's motors are granted no power, and only a reset ends a stop. A new robot is stopped, and so is one that goes over a second between ticks.
+- A reset of a stopped robot works exactly when every input is at neutral and its time is after the latest stop and not in the future.
+- While the robot is running and its arm's height is known, each part moves toward a live request of the highest priority, and has no power if there is none. Among equals, whoever has control keeps it, or else the latest request wins.
 - On each tick, a motor's power changes by at most 5 points or is cut to zero.
 - While the arm is reported raised, each wheel is at 30 or less, or is slowing by at least 5 a tick.
 
-Everything else is only tested: ties between equals, the protocols, the socket, the timing of ticks, the log, watching the helper, and that the simulator keeps to its deadlines. The tests compare the rules with a plain model, run the whole program on a simulated machine, and freeze, kill and flood real processes. Nothing checks that a helper of your own keeps to its deadlines.
+These are proved of the daemon around those rules, in src/main.stet and the modules that it calls:
+- A tick that powers a motor comes at least 20 ms after the tick before, by the clock.
+- The helper is sent each tick's frame, or else is dropped, and is sent no other frames. Without a helper the robot is stopped.
+- While the helper has four frames unanswered, or has never answered, its frames grant no power.
+- A line that's read as a stop stops the robot. If it was running, the helper is sent a frame with no power, or is dropped, before the daemon goes on to anything else.
+- Requests and resets reach the rules with the powers and times that were read. Requests and releases count for the connection that sent them, and the requests of one that has ended are withdrawn.
+
+**The proofs begin at a line that has been parsed, and end at a frame that's handed over to be written.** They don't say that the daemon keeps running, or how soon it gets to anything. These are only tested:
+- reading and writing the lines of both protocols, including the arm's height
+- the socket, its limits, and noticing that a program has left
+- that ticks aren't late, and how soon a stop is read
+- noticing that the helper has failed, and killing it
+- that the simulator keeps to its deadlines
+- the log, the status and the commands
+
+The tests compare the rules with a plain model, run the whole program on a simulated machine with a helper that records its frames, search generated sessions for harm in those frames, and freeze, kill and flood real processes.
+
+Nothing checks that a helper of your own keeps to its deadlines or reports the true height, or that requests expire while the machine sleeps, which rests on Linux's boot clock.

@@ -15,6 +15,30 @@ with open("frames", "w", buffering=1) as frames:
         print(0, flush=True)
 """
 
+# A helper that does what README.md asks and no more, for a motor that keeps its power until it's
+# told otherwise. The file "power" is that motor. It answers with what's in the file "answer".
+BRIDGE = f"""#!{sys.executable}
+import os, select, sys, time
+open("helper.pid", "w").write(str(os.getpid()))
+frames = open(0, "rb", buffering=0)
+
+def set_power(power):
+    open("power.new", "w").write(str(power))
+    os.rename("power.new", "power")
+
+left = until = 0
+while True:
+    if select.select([frames], [], [], 0.01)[0]:
+        line = frames.readline()
+        if not line:
+            break
+        left, _, until, _, _ = map(int, line.split())
+        print(open("answer").read(), end="", flush=True)
+    set_power(left if time.clock_gettime_ns(time.CLOCK_BOOTTIME) // 10**6 < until else 0)
+time.sleep(0.1)  # A motor takes a moment to hear.
+set_power(0)
+"""
+
 
 def now():
     return time.clock_gettime_ns(time.CLOCK_BOOTTIME) // 10**6
@@ -68,8 +92,8 @@ def running(*command, **options):
 
 
 @contextlib.contextmanager
-def daemon(**options):
-    with running(PROGRAM, "serve", "--helper", "./recorder", **options) as process:
+def daemon(helper="./recorder", **options):
+    with running(PROGRAM, "serve", "--helper", helper, **options) as process:
         wait_for(lambda: robot("status") == 0 and status()["arm_height"] is not None)
         assert status()["stopped"] == "the daemon started"
         assert robot("reset") == 0
@@ -142,6 +166,28 @@ def test_the_helper_ends_with_the_daemon_and_a_restart_is_stopped():
             assert process.wait() == code
             wait_for(lambda: not os.path.exists(f"/proc/{helper_pid()}"))
     assert frames()[-1][1:] == (0, 0, 0, 0, 0)
+
+
+def set_answer(text):
+    open("answer.new", "w").write(text)
+    os.rename("answer.new", "answer")
+
+
+def power_left_on_after(ending):
+    set_answer("0\n")
+    with daemon("./bridge") as process, driver("test", "60"):
+        wait_for(lambda: open("power").read() == "60")
+        ending(process)
+        wait_for(lambda: not os.path.exists(f"/proc/{helper_pid()}"))
+        return int(open("power").read())
+
+
+def test_a_helper_that_answers_wrongly_gets_to_cut_the_power():
+    assert power_left_on_after(lambda _: set_answer("101\n")) == 0
+
+
+def test_the_helper_of_a_killed_daemon_gets_to_cut_the_power():
+    assert power_left_on_after(lambda process: process.kill()) == 0
 
 
 def test_a_stop_counts_from_a_program_that_reads_nothing_and_leaves():
@@ -218,9 +264,10 @@ def test_a_log_that_nobody_reads_holds_up_nothing():
             assert ask(f"reset {now()}") == "ok"
 
 
-with open("recorder", "w") as script:
-    script.write(RECORDER)
-os.chmod("recorder", 0o755)
+for name, text in [("recorder", RECORDER), ("bridge", BRIDGE)]:
+    with open(name, "w") as script:
+        script.write(text)
+    os.chmod(name, 0o755)
 
 for name, test in list(globals().items()):
     if name.startswith("test_"):

@@ -60,6 +60,12 @@ fn Controller.tick(edit self, now: Time) {
 
   claim @has_told_helper()
 
+  // A helper that has failed is told to cut the power.
+  claim if old @helper is not none and @helper is none {
+    (any Helper.send(_, frame) returned _ { frame.is_off() })
+      or any Helper.send(_, frame) failed { frame.is_off() }
+  }
+
   @tick_with_helper(now) catch HelperFailed(failure) {
     @helper = none
     @state.stop(:helper_failed(failure.how), now)

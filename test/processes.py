@@ -182,12 +182,20 @@ def power_left_on_after(ending):
         return int(open("power").read())
 
 
-def test_a_helper_that_answers_wrongly_gets_to_cut_the_power():
-    assert power_left_on_after(lambda _: set_answer("101\n")) == 0
+def test_however_a_helper_is_ended_it_gets_to_cut_the_power():
+    for answer in ["101\n", "0\n0\n", "0 " + "x" * 300 + "\n", ""]:
+        assert power_left_on_after(lambda _: set_answer(answer)) == 0, answer
 
+    for kind in [signal.SIGKILL, signal.SIGUSR1, signal.SIGTERM, signal.SIGINT, signal.SIGHUP]:
+        assert power_left_on_after(lambda process: process.send_signal(kind)) == 0, kind
 
-def test_the_helper_of_a_killed_daemon_gets_to_cut_the_power():
-    assert power_left_on_after(lambda process: process.kill()) == 0
+    def fail_and_then(action):
+        set_answer("101\n")
+        wait_for(lambda: status()["stopped"] is not None)
+        action()
+
+    assert power_left_on_after(lambda process: fail_and_then(process.terminate)) == 0
+    assert power_left_on_after(lambda process: fail_and_then(process.kill)) == 0
 
 
 def test_a_stop_counts_from_a_program_that_reads_nothing_and_leaves():

@@ -60,7 +60,7 @@ A line that's refused gets `error` and the reason.
 ## Write a motor helper
 `robot serve --helper PROGRAM` runs your own in place of the simulator. On each tick it reads a line `LEFT RIGHT UNTIL ARM UNTIL`, and has to answer at once with the arm's height, from 0 to 100, and any note for `robot status`, as in `42 near the wall`. Other output belongs on standard error.
 
-**The helper has to cut the wheels at the first UNTIL and the arm at the second,** even if no other line comes. They're at most 100 ms ahead, and are what stops the robot if the daemon freezes or dies. It should exit when its input ends.
+**The helper has to cut the wheels at the first UNTIL and the arm at the second,** even if no other line comes. They're at most 100 ms ahead, and are what stops the robot if the daemon freezes or dies. **When its input ends, it has to cut the power and exit.** It gets a second for that before it's killed, even if it has failed or the daemon was killed.
 
 ## What's proved, and what's tested
 These are proved of the rules in src/robot.stet, for all requests and times:
@@ -74,16 +74,16 @@ These are proved of the rules in src/robot.stet, for all requests and times:
 
 These are proved of the daemon around those rules, in src/main.stet and the modules that it calls:
 - A tick that powers a motor comes at least 20 ms after the tick before, by the clock.
-- The helper is sent each tick's frame, or else is dropped, and is sent no other frames. Without a helper the robot is stopped.
+- The helper is sent each tick's frame, or else has failed, and is sent no other frames. One that fails is sent a frame with no power, if it will take one, and isn't killed in that tick. Without a helper the robot is stopped.
 - While the helper has four frames unanswered, or has never answered, its frames grant no power.
-- A line that's read as a stop stops the robot. If it was running, the helper is sent a frame with no power, or is dropped, before the daemon goes on to anything else.
+- A line that's read as a stop stops the robot. If it was running, the helper is sent a frame with no power, or has failed, before the daemon goes on to anything else.
 - Requests and resets reach the rules with the powers and times that were read. Requests and releases count for the connection that sent them, and the requests of one that has ended are withdrawn.
 
 **The proofs begin at a line that has been parsed, and end at a frame that's handed over to be written.** They don't say that the daemon keeps running, or how soon it gets to anything. These are only tested:
 - reading and writing the lines of both protocols, including the arm's height
 - the socket, its limits, and noticing that a program has left
 - that ticks aren't late, and how soon a stop is read
-- noticing that the helper has failed, and killing it
+- noticing that the helper has failed, and giving it a second to exit
 - that the simulator keeps to its deadlines
 - the log, the status and the commands
 

@@ -1,7 +1,7 @@
 // Joins the robot's rules to the motor helper and the log.
 import cli
 import system
-import ./helper { Helper, HelperFailed }
+import ./helper { Dismissed, Helper, HelperFailed }
 import ./journal { Journal }
 import ./motors { Power, Time, Wheels }
 import ./requests { Request }
@@ -12,19 +12,28 @@ import ./uptime
 pub type Controller {
   pub readonly state: Robot,
   helper_program: cli.Setting?,
-  helper: Helper?,  // none once it has failed
+  helper: Helper?,               // none once it has failed
+  dismissed: Dismissed? = none,  // the one that failed, until it's gone
   journal: Journal = Journal.new(),
 }
   // The robot never runs without a helper.
   claim if @helper is none { @state.latch is not none }
+  // Two helpers never have the motors at once.
+  claim @helper is none or @dismissed is none
   // Only a reset ends a stop.
   claim every method except [reset] {
     if old @state.latch is not none { @state.latch is not none }
   }
 
-// Whether the helper has been sent the robot's present frame, or else has been killed.
+// Whether the helper has been sent the robot's present frame, or else has failed.
 spec fn Controller.has_told_helper(self) -> Bool {
   @helper is none or last Helper.send(_, frame) returned _ and frame == @state.frame
+}
+
+// Whether a frame with no power has been sent, or else the helper wouldn't take it.
+spec fn has_sent_off() -> Bool {
+  (any Helper.send(_, frame) returned _ { frame.is_off() })
+    or any Helper.send(_, frame) failed { frame.is_off() }
 }
 
 pub fn Controller.start(helper_program: cli.Setting?) -> Controller {
@@ -60,16 +69,21 @@ fn Controller.tick(edit self, now: Time) {
 
   claim @has_told_helper()
 
-  // A helper that has failed is told to cut the power.
-  claim if old @helper is not none and @helper is none {
-    (any Helper.send(_, frame) returned _ { frame.is_off() })
-      or any Helper.send(_, frame) failed { frame.is_off() }
-  }
+  // A helper that has failed is told to cut the power, and isn't killed in the same tick.
+  claim if old @helper is not none and @helper is none { has_sent_off() and @dismissed is not none }
+
+  if @dismissed is some(leaving) and leaving.is_done(now) { @dismissed = none }
 
   @tick_with_helper(now) catch HelperFailed(failure) {
-    @helper = none
     @state.stop(:helper_failed(failure.how), now)
     @state.tick(now, none)
+
+    // One that has quit, or isn't reading, can't be told.
+    if edit @helper is some(failed) {
+      failed.send(@state.frame) catch HelperFailed(_) {}
+    }
+
+    @dismiss_helper(now)
   }
 
   log_news(edit @journal, @state)
@@ -80,6 +94,12 @@ fn Controller.tick_with_helper(edit self, now: Time) {
   running.listen()
   @state.tick(now, running.fresh_reading()?.height)
   running.send(@state.frame)
+}
+
+fn Controller.dismiss_helper(edit self, now: Time) {
+  proved require @state.latch is not none
+
+  if take @helper.take() is some(running) { @dismissed = running.dismiss(now) }
 }
 
 pub fn Controller.ask_wheels(edit self, take request: Request<Wheels>) {
@@ -107,6 +127,7 @@ pub fn Controller.stop(edit self, process: Int) {
 // Also replaces a helper that has failed.
 pub fn Controller.reset(edit self, process: Int, sent_at: Time) {
   if @state.latch is none { return }
+  if @dismissed is not none { fail HelperFailed { how: "that failed hasn't exited yet" } }
   @state.reset(sent_at, uptime.now())
   log("reset by process {process}")
 
@@ -127,12 +148,14 @@ pub fn Controller.status(self) -> Status { Status.of(@state, @helper?.fresh_read
 
 pub fn Controller.shut_down(edit self) {
   claim @state.latch is not none
-  claim before Helper.finish(_) { last Helper.send(_, frame) returned _ and frame.is_off() }
+  claim if old @helper is not none { has_sent_off() }
+  claim before Helper.send(_, frame) { frame.is_off() }
 
   now = uptime.now()
   @state.stop(:shutdown, now)
   @tick(now)
-  if take @helper.take() is some(running) { running.finish() }
+  @dismiss_helper(now)
+  if take @dismissed.take() is some(leaving) { leaving.wait_for_exit() }
 }
 
 fn log_news(edit written: Journal, state: Robot) {

@@ -1,12 +1,12 @@
-// The motor helper's process. Only starting and finishing it wait, so one that hangs can't hold up
-// a tick.
+// The motor helper's process. Only starting it and `wait_for_exit` wait, so one that hangs can't
+// hold up a tick.
 import cli
 import exec
 import net
 import streams
 import tasks
 import ./helper_protocol { Reading }
-import ./motors { Frame }
+import ./motors { Frame, Time }
 
 // With this many frames unanswered, the last one that the helper saw is running out.
 const behind_frames = 4
@@ -22,7 +22,7 @@ pub const grace = 1s
 // `how` completes a sentence that begins "the motor helper".
 pub data HelperFailed { how: Text }
 
-// Dropping a Helper kills its process.
+// Dropping a Helper kills its process, and a motor may then keep its power. So `dismiss` it.
 pub type Helper {
   child: exec.Child,
   input: net.ConnId,
@@ -41,9 +41,10 @@ pub fn Helper.start(program: cli.Setting?) -> Helper {
     input_permit: exec.any_input(),     // It's only sent numbers.
     overrides: exec.any_environment(),  // It may need a display, or a Python environment.
     // A helper may be a script, so whatever it starts ends with it. If the daemon is killed, they
-    // all get a moment to turn the motors off.
+    // all get a moment to see their input end and turn the motors off. A signal has to be named for
+    // that, so it's one that ends nothing.
     group: :tree(0s),
-    parent_death_signal: :term,
+    parent_death_signal: :cont,
     ends_group: :after(grace),
   }
 
@@ -109,8 +110,18 @@ pub fn Helper.send(edit self, frame: Frame) {
   }
 }
 
-// Ends the helper's input, which asks it to exit.
-pub fn Helper.finish(take self) {
+// Ends the helper's input, which asks it to cut the power and exit.
+pub fn Helper.dismiss(take self, now: Time) -> Dismissed {
   Net.close(@input)
+  Dismissed { child: take @child, kill_at: now + grace.ms() }
+}
+
+// A helper that has been asked to exit. Dropping this kills it.
+pub type Dismissed { child: exec.Child, kill_at: Time }
+
+// Whether it has exited, or has had its time to.
+pub fn Dismissed.is_done(self, now: Time) -> Bool { now >= @kill_at or Exec.has_ended(@child) }
+
+pub fn Dismissed.wait_for_exit(take self) {
   _ = tasks.uncanceled(grace, () => exec.wait_for_end(@child))
 }

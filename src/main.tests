@@ -271,6 +271,18 @@ test "a reset starts another helper, and is refused if it can't" {
   })
 }
 
+test "a failed helper has a second to exit, and until it's gone a reset starts no other" {
+  (lingers, gone_after) = each((300ms, 300ms), (1h, 1s))
+  with_machine(() => {
+    Exec.register("arena", Script { steps: [:stdout("hello\n"), :sleep(lingers)] })
+    _ = start_command("serve --helper arena")
+    wait(gone_after - 50ms)
+    expect reset() == "error the motor helper that failed hasn't exited yet"
+    wait(100ms)
+    expect reset() == "ok"
+  })
+}
+
 test "a program that leaks connections can't shut out a stop, or the driver" {
   with_running_robot(_ => {
     driver = start_command("drive --arm 5 --for 1m")

@@ -15,6 +15,8 @@ with open("frames", "w", buffering=1) as frames:
         print(0, flush=True)
 """
 
+STUBBORN = RECORDER + "time.sleep(60)\n"
+
 # A helper that does what README.md asks and no more, for a motor that keeps its power until it's
 # told otherwise. The file "power" is that motor. It answers with what's in the file "answer".
 BRIDGE = f"""#!{sys.executable}
@@ -198,6 +200,12 @@ def test_however_a_helper_is_ended_it_gets_to_cut_the_power():
     assert power_left_on_after(lambda process: fail_and_then(process.kill)) == 0
 
 
+def test_a_helper_that_never_exits_doesnt_outlive_a_killed_daemon():
+    with daemon("./stubborn") as process:
+        process.kill()
+        wait_for(lambda: not os.path.exists(f"/proc/{helper_pid()}"))
+
+
 def test_a_stop_counts_from_a_program_that_reads_nothing_and_leaves():
     with daemon():
         with connect() as connection:
@@ -272,7 +280,7 @@ def test_a_log_that_nobody_reads_holds_up_nothing():
             assert ask(f"reset {now()}") == "ok"
 
 
-for name, text in [("recorder", RECORDER), ("bridge", BRIDGE)]:
+for name, text in [("recorder", RECORDER), ("stubborn", STUBBORN), ("bridge", BRIDGE)]:
     with open(name, "w") as script:
         script.write(text)
     os.chmod(name, 0o755)

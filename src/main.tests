@@ -387,6 +387,17 @@ test "a helper has failed after a second's silence, or ten while it starts, and 
   })
 }
 
+test "a helper that's slow to start may take a while to catch up" {
+  with_machine(() => {
+    answers: List<exec.ScriptStep> = [:stdout("0\n".repeat(10)), :sleep(20ms)]
+    steps = [exec.ScriptStep.sleep(3s)] + List.filled(15, answers).join([]) + [:sleep(1h)]
+    Exec.register("arena", Script { steps })
+    server = start_command("serve --helper arena")
+    wait(3.5s)
+    expect stops(server) == ["the daemon started"]
+  })
+}
+
 test "an answer may come in pieces, and be 256 bytes long but no more" {
   size = each(256, 257)
   with_machine(() => {

@@ -1,0 +1,49 @@
+// Runs the daemon with generated helpers that fall behind, and answer in fits and starts.
+import exec { Script, ScriptStep }
+import server/scenarios { start_command, wait }
+import ./daemon
+import ./programs { look }
+
+with scenarios
+
+table Pause | ms: Int {
+  one_tick  | 20
+  half      | 500
+  nearly_1s | 900
+}
+
+// How many of the frames that are waiting it answers.
+table Share | percent: Int {
+  one       | 0
+  half      | 50
+  all       | 100
+}
+
+fn serve() -> u8 {
+  daemon.serve("robot.sock", none) catch _ { return 1 }
+  0
+}
+
+test "a helper has failed only once it's silent for a second, however it fell behind" (
+  bursts: [(Pause, Share); 4],
+  has_long_notes: Bool,
+) {
+  answer = "0 {"x".repeat(if has_long_notes { 250 } else { 0 })}\n"
+  var elapsed = each(0, 1500, 6000), answered = 0
+  var steps: List<ScriptStep> = [:sleep(Duration.from_ms(elapsed))]
+  for (pause, share) in bursts {
+    elapsed += pause.ms
+    count = max((elapsed / 20 - answered) * share.percent / 100, 1)
+    answered += count
+    steps.append([:sleep(Duration.from_ms(pause.ms)), :stdout(answer.repeat(count))])
+  }
+
+  scenarios.run(serve, autostart: false, () => {
+    Exec.register("/proc/self/exe", Script { steps: steps + [:sleep(1h)] })
+    _ = start_command("")
+    wait(Duration.from_ms(elapsed + 900))
+    expect look().stopped == "the daemon started"
+    wait(1s)
+    expect look().stopped == "the motor helper isn't answering"
+  })
+}

@@ -11,10 +11,12 @@ import ./motors { Frame, Time }
 // With this many frames unanswered, the last one that the helper saw is running out.
 const behind_frames = 4
 
-// A helper that leaves this many frames unanswered has failed. That's a second's worth, or ten
-// seconds' while it starts. Either fits in its pipe.
-const max_unanswered = 50
-const max_unanswered_at_start = 500
+// Once it has started, a helper has failed if it's silent for this many frames, a second's worth.
+const max_silent_frames = 50
+
+// It has also failed if it's ten seconds' worth behind, as it may be while it starts. That many fit
+// in its pipe.
+const max_unanswered = 500
 
 // How long a helper has to exit, before it's killed.
 pub const grace = 1s
@@ -28,6 +30,7 @@ pub type Helper {
   input: net.ConnId,
   output: net.ConnId,
   lines: streams.LineReader,
+  silent_frames: Size = 0,  // how many have been sent since its last answer
   pub readonly unanswered: Size = 0,
   pub readonly reading: Reading? = none,
 }
@@ -86,10 +89,13 @@ pub fn Helper.listen(edit self) {
       else fail HelperFailed { how: "answered with something other than the arm's height" }
     if @unanswered == 0 { fail HelperFailed { how: "answered a frame twice" } }
     @unanswered -= 1
+    @silent_frames = 0
   }
 
-  limit = if @reading is none { max_unanswered_at_start } else { max_unanswered }
-  if @unanswered >= limit { fail HelperFailed { how: "isn't answering" } }
+  has_gone_silent = @reading is not none and @silent_frames >= max_silent_frames
+  if has_gone_silent or @unanswered >= max_unanswered {
+    fail HelperFailed { how: "isn't answering" }
+  }
 }
 
 fn Helper.next_line(edit self, edit arrived: List<u8>) -> Bool {
@@ -104,7 +110,10 @@ pub fn Helper.send(edit self, frame: Frame) {
 
   line = helper_protocol.frame_line(frame)
   match Net.write_some(@input, line) {
-    :sent(count) if count == line.size => @unanswered += 1
+    :sent(count) if count == line.size => {
+      @unanswered += 1
+      @silent_frames += 1
+    }
     :sent(_) => fail HelperFailed { how: "isn't reading its frames" }
     :closed | :secured => fail HelperFailed { how: "quit" }
   }

@@ -29,7 +29,7 @@ test "a helper has failed only once it's silent for a second, however it fell be
   has_long_notes: Bool,
 ) {
   answer = "0 {"x".repeat(if has_long_notes { 250 } else { 0 })}\n"
-  var elapsed = each(0, 1500, 6000), answered = 0
+  var elapsed = each(0, 1500, 5400), answered = 0  // None gets ten seconds behind.
   var steps: List<ScriptStep> = [:sleep(Duration.from_ms(elapsed))]
   for (pause, share) in bursts {
     elapsed += pause.ms
@@ -44,6 +44,18 @@ test "a helper has failed only once it's silent for a second, however it fell be
     wait(Duration.from_ms(elapsed + 900))
     expect look().stopped == "the daemon started"
     wait(1s)
+    expect look().stopped == "the motor helper isn't answering"
+  })
+}
+
+test "a helper that answers too seldom has failed once it's ten seconds behind" {
+  trickle: List<ScriptStep> = [:sleep(500ms), :stdout("0\n")]
+  scenarios.run(serve, autostart: false, () => {
+    Exec.register("/proc/self/exe", Script { steps: List.filled(40, trickle).join([]) })
+    _ = start_command("")
+    wait(10.3s)
+    expect look().stopped == "the daemon started"
+    wait(200ms)
     expect look().stopped == "the motor helper isn't answering"
   })
 }

@@ -239,6 +239,19 @@ test "a reset is judged against a request that the daemon reads with it" {
   })
 }
 
+test "a stop that waited in the socket comes before the next frame" {
+  with_bench(server => {
+    ann = under_way()
+    server.signal(:stop)
+    ann.say("stop")
+    wait(300ms)
+    thawed_at = uptime.now()
+    server.signal(:cont)
+    wait(100ms)
+    expect Bench.since(thawed_at).all(frame => frame.powers() == (0, 0, 0))
+  })
+}
+
 test "a daemon that was frozen for long, or is started again, is stopped" {
   with_running_robot(server => {
     server.signal(:stop)

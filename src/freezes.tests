@@ -1,0 +1,99 @@
+// Has programs act while the daemon is frozen, and checks that it then goes by all that they did.
+import net
+import server/scenarios { HostProcess, start_command, wait }
+import ./bench { Bench, Recorder }
+import ./daemon
+import ./programs { Program, connect, join }
+import ./uptime
+
+with scenarios, Bench = Recorder.new()
+
+// In order of priority.
+table Student | source: Str {
+  ann         | "joystick"
+  bo          | "autonomous"
+  cy          | "test"
+}
+
+table Push | power: Int {
+  back     | -100
+  neutral  | 0
+  ahead    | 100
+}
+
+type Act = ask(Student, Push) | release(Student) | reconnect(Student)
+
+// The students' programs, and what each last asked of the wheels.
+data Club { programs: List<Program>, wishes: List<Int?> = [none, none, none] }
+
+fn seat(who: Student) -> Program {
+  program = connect()
+  program.say("hello {who.source} {who.name}")
+  program
+}
+
+fn Club.new() -> Club { Club { programs: Student.all.map(who => seat(who)) } }
+
+fn Club.act(edit self, act: Act) {
+  match act {
+    :ask(who, push) => {
+      @programs[Int(who)].request("wheels {push.power} 0")
+      @wishes[Int(who)] = push.power
+    }
+    :release(who) => {
+      @programs[Int(who)].say("release wheels")
+      @wishes[Int(who)] = none
+    }
+    :reconnect(who) => {
+      Net.close(@programs[Int(who)].connection)
+      @programs[Int(who)] = seat(who)
+      @wishes[Int(who)] = none
+    }
+  }
+}
+
+fn serve() -> u8 {
+  daemon.serve("robot.sock", none) catch _ { return 1 }
+  0
+}
+
+fn with_daemon(scene: fn(HostProcess)) {
+  scenarios.run(serve, autostart: false, other_programs: _ => bench.run(), () => {
+    server = start_command("")
+    wait(100ms)
+    scene(server)
+  })
+}
+
+type Stop = by_student(Student) | by_newcomer | without_newline
+
+test "the first frame after a freeze goes by all that was sent meanwhile" (
+  acts: [Act; 4],
+  stop: Stop?,
+) {
+  with_daemon(server => {
+    expect programs.reset() == "ok"
+    var club = Club.new()
+    club.act(:ask(:cy, :ahead))
+    wait(100ms)
+
+    server.signal(:stop)
+    wait(200ms)  // The last frame has run out, so power starts again from nothing.
+    for act in acts { club.act(act) }
+    newcomer = connect()
+    match stop {
+      some(:by_student(who)) => club.programs[Int(who)].say("stop")
+      some(:by_newcomer) => newcomer.say("stop")
+      some(:without_newline) => newcomer.connection.add("stop")
+      none => {}
+    }
+
+    Net.close(newcomer.connection)
+    thawed_at = uptime.now()
+    server.signal(:cont)
+    wait(30ms)
+
+    wanted = club.wishes.filter_map(wish => wish).first() else 0
+    expect Bench.since(thawed_at)[0].left == if stop is none { 5 * wanted.sign() } else { 0 }
+  })
+}

@@ -11,6 +11,7 @@ import ./uptime
 const max_clients = 256
 const newcomers_per_round = 32
 const accept_time = 1ms
+const overrun_ms = 5
 
 // Each client gets this much read in a round, so one that floods the socket can't starve the rest.
 const round_bytes = 4096
@@ -39,10 +40,17 @@ pub fn Client.reply(edit self, line: Str) {
   if @unsent.size < max_unsent_bytes { @unsent.extend("{line}\n") }
 }
 
+// Reads until there's no more, since only then does it show that the program has left.
 fn Client.read(edit self) {
-  match Net.read_some(@connection, edit @inbox.unread, round_bytes) {
-    :ok(count) => if count > 0 { @heard_at = uptime.now() }
-    :closed | :broken => @has_ended = true
+  while @inbox.unread.size < round_bytes {
+    match Net.read_some(@connection, edit @inbox.unread, round_bytes - @inbox.unread.size) {
+      :ok(0) => return
+      :ok(_) => @heard_at = uptime.now()
+      :closed | :broken => {
+        @has_ended = true
+        return
+      }
+    }
   }
 }
 
@@ -66,7 +74,12 @@ pub fn Clients.receive(edit self, timeout: Duration) {
   // it would always lose to a flood.
   watched = @all.map(client => client.connection.id())
   _ = tasks.limit_waits(timeout - accept_time, () => Net.wait_for_any(watched, []))
+
+  // A turn that the daemon was frozen in times out without looking, so it's taken again.
+  began = uptime.now()
   @accept_waiting()
+  if uptime.now() - began > overrun_ms { @accept_waiting() }
+
   for edit client in @all { client.read() }
 }
 

@@ -9,6 +9,9 @@ import ./robot { Robot }
 import ./status { Status }
 import ./uptime
 
+// How long a tick that's due may wait for messages that have been read to be handled.
+const max_tick_delay_ms = 5
+
 pub type Controller {
   pub readonly state: Robot,
   helper_program: cli.Setting?,
@@ -60,6 +63,14 @@ pub fn Controller.tick_if_due(edit self) {
 
   now = uptime.now()
   if now >= @due_at() { @tick(now) }
+}
+
+// Use this between messages, so that a tick goes by all that was read at `read_at`. It doesn't wait
+// for a whole flood, or to notice a stall, which has to defeat any reset that waited it out.
+pub fn Controller.tick_if_overdue(edit self, read_at: Time) {
+  now = uptime.now()
+  can_wait = now < read_at + max_tick_delay_ms and not @state.has_stalled(now)
+  if now >= @due_at() and not can_wait { @tick(now) }
 }
 
 fn Controller.tick(edit self, now: Time) {

@@ -9,9 +9,11 @@ import ./clients { Client, Clients }
 import ./controller { Controller }
 import ./helper { HelperFailed }
 import ./journal
+import ./motors { Time }
 import ./protocol { Message, Mistake }
 import ./requests { Request, Sender }
 import ./robot { Refusal }
+import ./uptime
 
 // Runs until a signal asks it to stop.
 pub fn serve(socket: Path, helper_program: cli.Setting?) {
@@ -27,7 +29,8 @@ pub fn serve(socket: Path, helper_program: cli.Setting?) {
 
     while not tasks.is_canceled() {
       connected.receive(control.time_to_tick())
-      connected.take_turns((edit client) => hear(edit control, edit client))
+      read_at = uptime.now()
+      connected.take_turns((edit client) => hear(edit control, edit client, read_at))
       control.tick_if_due()
     }
 
@@ -36,7 +39,7 @@ pub fn serve(socket: Path, helper_program: cli.Setting?) {
 }
 
 // Answers all that has been read from a client.
-fn hear(edit control: Controller, edit client: Client) {
+fn hear(edit control: Controller, edit client: Client, read_at: Time) {
   // A program that has left has no requests.
   claim if client.has_ended {
     (every request in control.state.wheel_requests.latest { request.sender.id != client.id })
@@ -47,9 +50,7 @@ fn hear(edit control: Controller, edit client: Client) {
   claim after protocol.parse returned :stop { Controller.stop called }
 
   loop {
-    // This keeps the ticks on time in a flood, and notices a stall before any reset that waited it
-    // out.
-    control.tick_if_due()
+    control.tick_if_overdue(read_at)
     {
       message = client.next_message() else break
       answer(edit control, edit client, message)

@@ -71,11 +71,12 @@ test "the first frame after a freeze goes by all that was sent meanwhile" (
   acts: [Act; 4],
   stop: Stop?,
 ) {
+  phase = each(0ms, 10ms)  // The freeze comes in the listener's turn, or in the wait before it.
   with_daemon(server => {
     expect programs.reset() == "ok"
     var club = Club.new()
     club.act(:ask(:cy, :ahead))
-    wait(100ms)
+    wait(100ms + phase)
 
     server.signal(:stop)
     wait(200ms)  // The last frame has run out, so power starts again from nothing.

@@ -240,10 +240,15 @@ test "a reset is judged against a request that the daemon reads with it" {
 }
 
 test "a stop that waited in the socket comes before the next frame" {
+  phase = Duration.from_ms(each(0..20))
+  is_newcomer = each(false, true)
   with_bench(server => {
     ann = under_way()
+    wait(phase)
     server.signal(:stop)
-    ann.say("stop")
+    wait(10ms)
+    newcomer = connect()
+    if is_newcomer { newcomer.say("stop") } else { ann.say("stop") }
     wait(300ms)
     thawed_at = uptime.now()
     server.signal(:cont)

@@ -142,6 +142,8 @@ fn Robot.sender_off_neutral(self) -> Sender? {
   none
 }
 
+pub fn Robot.has_stalled(self, now: Time) -> Bool { now - @ticked_at > max_tick_gap_ms }
+
 // Works out the next frame. `arm_height` is none if the helper hasn't reported it lately, and then
 // nothing moves.
 pub fn Robot.tick(edit self, now: Time, arm_height: Height?) {
@@ -205,7 +207,7 @@ pub fn Robot.tick(edit self, now: Time, arm_height: Height?) {
 
   claim @ticked_at == now
 
-  if now - @ticked_at > max_tick_gap_ms { @stop(:stalled, now) }
+  if @has_stalled(now) { @stop(:stalled, now) }
   @ticked_at = now
   if @latch is not none { return }
 

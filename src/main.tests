@@ -313,6 +313,17 @@ test "a program that leaks connections can't shut out a stop, or the driver" {
   })
 }
 
+test "a stop doesn't wait long behind a crowd of silent newcomers" {
+  with_running_robot(server => {
+    server.signal(:stop)
+    _crowd = List.filled_by(1000, _ => connect())
+    server.signal(:cont)
+    began = uptime.now()
+    expect ask_once("stop") == "ok"
+    expect uptime.now() - began <= 30
+  })
+}
+
 test "programs that act at once get the parts by priority, and a stop beats them all" {
   with_running_robot(_ => {
     courses = [

@@ -1,7 +1,7 @@
 #!/usr/bin/env python3
 # Tests the built program, $PROGRAM, with real processes, sockets and signals. It runs in an empty
 # folder.
-import contextlib, json, os, signal, socket, subprocess, sys, time
+import contextlib, json, os, resource, signal, socket, subprocess, sys, time
 
 PROGRAM = os.environ["PROGRAM"]
 
@@ -257,6 +257,14 @@ def test_a_flood_from_every_connection_holds_up_neither_ticks_nor_a_stop():
             assert stop_button.recv(3) == b"ok\n"
             print("a stop in a flood took", now() - began, "ms")
             assert robot("stop") == 0
+
+
+def test_a_crowd_cant_shut_out_a_stop_by_using_up_the_daemons_files():
+    limit_files = lambda: resource.setrlimit(resource.RLIMIT_NOFILE, (256, 256))
+    with daemon(preexec_fn=limit_files), contextlib.ExitStack() as crowd:
+        for _ in range(400):
+            crowd.enter_context(connect())
+        assert robot("stop") == 0
 
 
 def test_an_idle_daemon_sleeps_between_ticks():

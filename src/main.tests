@@ -313,14 +313,21 @@ test "a program that leaks connections can't shut out a stop, or the driver" {
   })
 }
 
-test "a stop doesn't wait long behind a crowd of silent newcomers" {
+test "a stop doesn't wait long behind a crowd of newcomers, whatever they do" {
+  size = each(31, 32, 33, 300, 1000)
+  (says_hello, leaves) = (each(false, true), each(false, true))
   with_running_robot(server => {
     server.signal(:stop)
-    _crowd = List.filled_by(1000, _ => connect())
+    crowd = List.filled_by(size, _ => connect())
+    for program in crowd {
+      if says_hello { program.say("hello test bo") }
+      if leaves { Net.close(program.connection) }
+    }
+
     server.signal(:cont)
     began = uptime.now()
     expect ask_once("stop") == "ok"
-    expect uptime.now() - began <= 30
+    expect uptime.now() - began <= 30  // A newcomer may wait a tick, even when it's alone.
   })
 }
 

@@ -260,11 +260,12 @@ def test_a_flood_from_every_connection_holds_up_neither_ticks_nor_a_stop():
 
 
 def test_a_crowd_cant_shut_out_a_stop_by_using_up_the_daemons_files():
-    limit_files = lambda: resource.setrlimit(resource.RLIMIT_NOFILE, (256, 256))
-    with daemon(preexec_fn=limit_files), contextlib.ExitStack() as crowd:
-        for _ in range(400):
-            crowd.enter_context(connect())
-        assert robot("stop") == 0
+    for files in [64, 128, 256, 280, 512]:
+        limit_files = lambda: resource.setrlimit(resource.RLIMIT_NOFILE, (files, files))
+        with daemon(preexec_fn=limit_files), contextlib.ExitStack() as crowd:
+            for _ in range(600):
+                crowd.enter_context(connect())
+            assert robot("stop") == 0 and robot("reset") == 0, files
 
 
 def test_an_idle_daemon_sleeps_between_ticks():

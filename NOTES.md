@@ -23,7 +23,7 @@ SPEC.md leaves these open. Each has the answer that the program gives today.
 - `stop` needs no hello, may be in any capitals, and may have anything after a space, however long. A last line counts even without its newline.
 - A reset of a robot that isn't stopped does nothing, and is answered `ok`.
 - A name is 1 to 32 letters, digits, dots, dashes or underscores. Any line but a stop is at most 256 bytes with its newline, from a program or from the helper.
-- There are at most 256 connections. A newcomer is never refused: the process with the most loses its quietest, and those that never said hello go first.
+- There are at most 256 connections, or half the daemon's limit on open files if that's fewer. A newcomer is never refused: the process with the most loses its quietest, and those that never said hello go first.
 - Up to 4 KB is read from each connection in a round. A tick waits for that to be handled, but for no more than 5 ms, and not for what's still to be read.
 - A program that leaves 64 KB of replies unread loses later ones, but is still obeyed.
 - While the helper is four frames behind, the motors get no power. It has failed if it quits, answers wrongly, is silent for a second once it has started, or falls ten seconds behind. It's then told to cut the power, its input is ended, and it's killed if it hasn't exited in a second. A reset is refused until it's gone, and then starts another.

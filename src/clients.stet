@@ -2,6 +2,7 @@
 import net
 import sockets
 import tasks
+import unix
 import ./inbox { Inbox }
 import ./motors { Time }
 import ./protocol { Message }
@@ -62,23 +63,41 @@ fn Client.flush(edit self) {
   }
 }
 
-pub type Clients { listener: net.Conn, all: List<Client> = [], next_id: Int = 0 }
+pub type Clients {
+  listener: net.Conn,
+  room: Int,
+  all: List<Client> = [],
+  next_id: Int = 0,
+  had_newcomers: Bool = false,  // in the last round, so more may be waiting
+}
   // Requests are kept by their connection's id, so no id is given out twice.
   claim every method { @next_id >= old @next_id }
 
-pub fn Clients.listen(socket: Path) -> Clients { Clients { listener: net.listen_at(socket) } }
+pub fn Clients.listen(socket: Path) -> Clients {
+  // Making room for a newcomer comes after accepting it, so there have to be files to spare.
+  room = match Process.resource_limit(:files) {
+    :ok(files, _) => min(max_clients, files / 2)
+    :failed(_) => max_clients
+  }
+
+  Clients { listener: net.listen_at(socket), room }
+}
 
 // Waits about this long, or until there's input. Then takes in newcomers, and reads what there is.
 pub fn Clients.receive(edit self, timeout: Duration) {
   // The listener gets a turn of its own. `wait_for_any` would always call it ready, and in a race
   // it would always lose to a flood.
-  watched = @all.map(client => client.connection.id())
-  _ = tasks.limit_waits(timeout - accept_time, () => Net.wait_for_any(watched, []))
+  if not @had_newcomers {
+    watched = @all.map(client => client.connection.id())
+    _ = tasks.limit_waits(timeout - accept_time, () => Net.wait_for_any(watched, []))
+  }
 
   // A turn that the daemon was frozen in times out without looking, so it's taken again.
   began = uptime.now()
+  first_id = @next_id
   @accept_waiting()
   if uptime.now() - began > overrun_ms { @accept_waiting() }
+  @had_newcomers = @next_id > first_id
 
   for edit client in @all { client.read() }
 }
@@ -96,7 +115,7 @@ fn Clients.accept_waiting(edit self) {
 fn Clients.add(edit self, take connection: net.Conn) {
   claim @all.last()?.id == old @next_id and @next_id > old @next_id
 
-  if @all.count(client => not client.has_ended) >= max_clients { @evict_one() }
+  if @all.count(client => not client.has_ended) >= @room { @evict_one() }
 
   // The system also reports 0 for a process in another container.
   process = if Sockets.peer_credentials(connection) is :known(peer) { peer.process } else { 0 }
@@ -112,7 +131,7 @@ fn Clients.evict_one(edit self) {
 
   victim = @all.find_max_by(client => {
     (not client.has_ended, held[client.process], client.sender is none, -client.heard_at)
-  }) else panic("there are max_clients to choose from")
+  }) else panic("there's room for at least one")
 
   @all[victim].has_ended = true
 }

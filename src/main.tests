@@ -239,6 +239,25 @@ test "a reset is judged against a request that the daemon reads with it" {
   })
 }
 
+test "a reset is judged against an earlier request, whatever else its sender has said" {
+  before = each("hello joystick preset\n", "hello joystick ann\n{"arm 0 0\n".repeat(600)}")
+  with_machine(() => {
+    server = start_daemon()
+    var resetter = join("test bo")
+    ann = connect()
+    wait(20ms)
+
+    server.signal(:stop)
+    ann.request("{before}arm 50")
+    wait(50ms)
+    resetter.say("reset {uptime.now()}")
+    server.signal(:cont)
+
+    expect resetter.reply().ends_with("isn't at neutral")
+    ann.say("release arm")
+  })
+}
+
 test "a stop that waited in the socket comes before the next frame" {
   phase = Duration.from_ms(each(0..20))
   is_newcomer = each(false, true)

@@ -23,6 +23,14 @@ table Push | power: Int {
 
 type Act = ask(Student, Push) | release(Student) | reconnect(Student)
 
+// What changes no input, but may hide one that follows it.
+type Noise =
+  | backlog(Student)
+  | stale_reset(Student)
+  | future_reset(Student)
+  | mistake(Student)
+  | crowd
+
 // The students' programs, and what each last asked of the wheels.
 data Club { programs: List<Program>, wishes: List<Int?> = [none, none, none] }
 
@@ -49,6 +57,16 @@ fn Club.act(edit self, act: Act) {
       @programs[Int(who)] = seat(who)
       @wishes[Int(who)] = none
     }
+  }
+}
+
+fn Club.make(self, noise: Noise) {
+  match noise {
+    :backlog(who) => @programs[Int(who)].say("{"release arm\n".repeat(1000)}release arm")
+    :stale_reset(who) => @programs[Int(who)].say("reset 0")
+    :future_reset(who) => @programs[Int(who)].say("reset {Clock.now().ms()}")
+    :mistake(who) => @programs[Int(who)].say("preset")
+    :crowd => for _ in 0..100 { _ = connect() }
   }
 }
 
@@ -96,5 +114,31 @@ test "the first frame after a freeze goes by all that was sent meanwhile" (
 
     wanted = club.wishes.filter_map(wish => wish).first() else 0
     expect Bench.since(thawed_at)[0].left == if stop is none { 5 * wanted.sign() } else { 0 }
+  })
+}
+
+test "a reset works exactly when all that was sent before it leaves every input at neutral" (
+  acts: [(Noise?, Act); 3],
+  comes_in_pieces: Bool,
+) {
+  with_daemon(server => {
+    var resetter = connect(), club = Club.new()
+    resetter.connection.add(if comes_in_pieces { "res" } else { "" })
+    wait(50ms)
+
+    server.signal(:stop)
+    for (noise, act) in acts {
+      if noise is some(some_noise) { club.make(some_noise) }
+      club.act(act)
+    }
+
+    wait(50ms)
+    resetter.say("{if comes_in_pieces { "et" } else { "reset" }} {uptime.now()}")
+    server.signal(:cont)
+
+    reply = resetter.reply()
+    is_neutral = club.wishes.all(wish => (wish else 0) == 0)
+    expect if is_neutral { reply == "ok" } else { reply.ends_with("isn't at neutral") }
+    expect (programs.look().stopped is none) == is_neutral
   })
 }

@@ -21,6 +21,7 @@ SPEC.md leaves these open. Each has the answer that the program gives today.
 ## Other rules
 - A request that arrives already expired still replaces its sender's last one. One that's refused doesn't.
 - `stop` needs no hello, may be in any capitals, and may have anything after a space, however long. A last line counts even without its newline.
+- A reset is judged on all that was sent before it. So it waits, with whatever follows it on its connection, for a round in which nothing comes, or else for 128 rounds, which is enough for Linux's default socket buffers. If a flood makes that take over a second, it's refused.
 - A reset of a robot that isn't stopped does nothing, and is answered `ok`.
 - A name is 1 to 32 letters, digits, dots, dashes or underscores. Any line but a stop is at most 256 bytes with its newline, from a program or from the helper.
 - There are at most 256 connections, or half the daemon's limit on open files if that's fewer. A newcomer is never refused: the process with the most loses its quietest, and those that never said hello go first.

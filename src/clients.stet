@@ -5,14 +5,14 @@ import tasks
 import unix
 import ./inbox { Inbox }
 import ./motors { Time }
-import ./protocol { Message }
+import ./protocol { Mistake }
 import ./requests { Sender }
 import ./uptime
 
 const max_clients = 256
 const newcomers_per_round = 32
 const accept_time = 1ms
-const overrun_ms = 5
+const overrun_ms = 5  // Accepting never takes this long, unless the daemon is held up.
 
 // Each client gets this much read in a round, so one that floods the socket can't starve the rest.
 const round_bytes = 4096
@@ -20,39 +20,68 @@ const round_bytes = 4096
 // Replies are dropped for a client that's this far behind. It's still heard, as it may say stop.
 const max_unsent_bytes = 64 << 10
 
+// A reset waits for a round in which nothing comes. If there's none, this many rounds read more
+// than a socket holds, and accept as many newcomers as can wait, by Linux's defaults.
+const max_reset_rounds = 128
+
+// A reset that has waited longer is refused, or it could work after `robot reset` had given up.
+const max_reset_wait_ms = 1000
+
+// A line from a program, with its wait if it's a reset that has been held.
+pub type Line { pub readonly bytes: List<u8>, wait: Wait? = none }
+
+type Wait { sent_at: Time, since: Time, rounds: Int = 0, is_over: Bool = false }
+type HeldReset { bytes: List<u8>, wait: Wait }
+
 pub type Client {
   pub readonly id: Int,
   pub readonly process: Int,
   pub sender: Sender? = none,  // set by its hello
   pub readonly has_ended: Bool = false,
+  is_evicted: Bool = false,
   connection: net.Conn,
   heard_at: Time,
   inbox: Inbox = Inbox.new(),
+  held: HeldReset? = none,  // comes before what's in the inbox
   unsent: List<u8> = [],
 }
 
 // Returns none when all that was read has been handled.
-pub fn Client.next_message(edit self) -> Message? {
-  line = try @inbox.next_line(@has_ended)
-  protocol.parse(line)
+pub fn Client.next_line(edit self) -> Line? {
+  if take @held.take() is some(held) { return Line { bytes: held.bytes, wait: held.wait } }
+  Line { bytes: try @inbox.next_line(@has_ended) }
+}
+
+// Keeps a reset to be the first line of the next turn, until all that other programs sent before it
+// has been heard. Returns false once it has.
+pub fn Client.hold_reset(edit self, line: Line, sent_at: Time) -> Bool {
+  wait = line.wait else Wait { sent_at, since: uptime.now() }
+  if @is_evicted or uptime.now() - wait.since > max_reset_wait_ms { fail Mistake.too_busy }
+  if wait.is_over { return false }
+  @held = HeldReset { bytes: line.bytes, wait }
+  true
 }
 
 pub fn Client.reply(edit self, line: Str) {
   if @unsent.size < max_unsent_bytes { @unsent.extend("{line}\n") }
 }
 
-// Reads until there's no more, since only then does it show that the program has left.
-fn Client.read(edit self) {
+// Reads until there's no more, since only then does it show that the program has left. Returns
+// whether it has sent anything or left.
+fn Client.read(edit self) -> Bool {
+  before = (@inbox.unread.size, @has_ended)
   while @inbox.unread.size < round_bytes {
     match Net.read_some(@connection, edit @inbox.unread, round_bytes - @inbox.unread.size) {
-      :ok(0) => return
+      :ok(0) => break
       :ok(_) => @heard_at = uptime.now()
       :closed | :broken => {
         @has_ended = true
-        return
+        break
       }
     }
   }
+
+  (@inbox.unread.size, @has_ended) != before
 }
 
 fn Client.flush(edit self) {
@@ -83,11 +112,12 @@ pub fn Clients.listen(socket: Path) -> Clients {
   Clients { listener: net.listen_at(socket), room }
 }
 
-// Waits about this long, or until there's input. Then takes in newcomers, and reads what there is.
+// Waits about this long, or until there's input, unless newcomers or a reset may be waiting. Then
+// takes in newcomers, and reads what there is.
 pub fn Clients.receive(edit self, timeout: Duration) {
   // The listener gets a turn of its own. `wait_for_any` would always call it ready, and in a race
   // it would always lose to a flood.
-  if not @had_newcomers {
+  if not @had_newcomers and @all.all(client => client.held is none) {
     watched = @all.map(client => client.connection.id())
     _ = tasks.limit_waits(timeout - accept_time, () => Net.wait_for_any(watched, []))
   }
@@ -99,7 +129,24 @@ pub fn Clients.receive(edit self, timeout: Duration) {
   if uptime.now() - began > overrun_ms { @accept_waiting() }
   @had_newcomers = @next_id > first_id
 
-  for edit client in @all { client.read() }
+  var is_quiet = not @had_newcomers
+  for edit client in @all {
+    if client.read() { is_quiet = false }
+  }
+
+  @advance_resets(is_quiet)
+}
+
+// Only the earliest reset's wait ends in a round, so that what follows it is heard before the next.
+fn Clients.advance_resets(edit self, is_quiet: Bool) {
+  for edit client in @all {
+    if edit client.held is some(held) { held.wait.rounds += 1 }
+  }
+
+  earliest = @all.find_min_by(client => client.held?.wait.sent_at else Time.max_value()) else return
+  if edit @all[earliest].held is some(held) {
+    held.wait.is_over = is_quiet or held.wait.rounds >= max_reset_rounds
+  }
 }
 
 // Takes in a crowd together, so that a stop doesn't wait a round for each one ahead of it.
@@ -115,7 +162,7 @@ fn Clients.accept_waiting(edit self) {
 fn Clients.add(edit self, take connection: net.Conn) {
   claim @all.last()?.id == old @next_id and @next_id > old @next_id
 
-  if @all.count(client => not client.has_ended) >= @room { @evict_one() }
+  if @all.count(client => not client.is_evicted) >= @room { @evict_one() }
 
   // The system also reports 0 for a process in another container.
   process = if Sockets.peer_credentials(connection) is :known(peer) { peer.process } else { 0 }
@@ -126,24 +173,23 @@ fn Clients.add(edit self, take connection: net.Conn) {
 // A newcomer may want to say stop, so it's never turned away. The process with the most connections
 // is probably leaking them, and loses its quietest, sparing those that have said hello.
 fn Clients.evict_one(edit self) {
-  var held = Map<Int, Int>()
-  for client in @all { held.increment(client.process) }
+  var counts = Map<Int, Int>()
+  for client in @all { counts.increment(client.process) }
 
   victim = @all.find_max_by(client => {
-    (not client.has_ended, held[client.process], client.sender is none, -client.heard_at)
+    (not client.is_evicted, counts[client.process], client.sender is none, -client.heard_at)
   }) else panic("there's room for at least one")
 
+  @all[victim].is_evicted = true
   @all[victim].has_ended = true
 }
 
-// Gives each client a turn, sends the replies, and closes the connections that have ended.
+// Gives each client a turn, sends the replies, and closes the connections that are done with.
 pub fn Clients.take_turns(edit self, turn: fn(edit Client)) {
-  // A reset goes last, so that it's judged against the requests that arrived with it.
-  @all.sort_by(client => client.inbox.unread.contains("reset"))
   for edit client in @all {
     turn(edit client)
     client.flush()
   }
 
-  @all.retain(client => not client.has_ended)
+  @all.retain(client => not client.has_ended or client.held is not none)
 }

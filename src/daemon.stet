@@ -38,7 +38,7 @@ pub fn serve(socket: Path, helper_program: cli.Setting?) {
   })
 }
 
-// Answers all that has been read from a client.
+// Answers all that has been read from a client, up to any reset that has to wait.
 fn hear(edit control: Controller, edit client: Client, read_at: Time) {
   // A program that has left has no requests.
   claim if client.has_ended {
@@ -51,8 +51,15 @@ fn hear(edit control: Controller, edit client: Client, read_at: Time) {
 
   loop {
     control.tick_if_overdue(read_at)
+    line = client.next_line() else break
     {
-      message = client.next_message() else break
+      message = protocol.parse(line.bytes)
+      if message is :reset(sent_at) and control.state.latch is not none {
+        // One that's sure to be refused doesn't wait, or it would hide the requests behind it.
+        control.state.check_reset_time(sent_at, uptime.now())
+        if client.hold_reset(line, sent_at) { break }
+      }
+
       answer(edit control, edit client, message)
     } catch e {
       client.reply(match e {

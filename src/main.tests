@@ -258,6 +258,69 @@ test "a reset is judged against an earlier request, whatever else its sender has
   })
 }
 
+test "resets that come together all work, and what follows each keeps its place" {
+  with_machine(() => {
+    server = start_daemon()
+    var all = List.filled_by(20, _ => join("test bo"))
+    server.signal(:stop)
+    for program in all {
+      program.say("reset {uptime.now()}\narm 9 {uptime.now() + 900}\ngo")
+    }
+
+    server.signal(:cont)
+
+    for edit program in all {
+      expect program.reply() == "ok" and program.reply().starts_with("error expected hello")
+    }
+
+    wait(60ms)
+    expect look().arm == 9
+  })
+}
+
+test "a reset counts though its sender has left, and so does a stop behind it" {
+  (rest, is_running) = each(("", true), ("\n", true), ("\nstop", false))
+  with_machine(() => {
+    server = start_daemon()
+    program = connect()
+    program.connection.add("reset {uptime.now()}{rest}")
+    Net.close(program.connection)
+    wait(30ms)
+    expect server.stderr().contains("reset by") and (look().stopped is none) == is_running
+  })
+}
+
+// Keeps the socket from ever being quiet for a round.
+fn Program.chatter(self, time: Duration) {
+  ends = uptime.now() + time.ms()
+  while uptime.now() < ends {
+    @connection.add("release arm\n".repeat(1000))
+    _ = tasks.sleep(1ms)
+  }
+}
+
+test "a reset works among programs that never pause, but not after waiting a second" {
+  (held_up_for, answer) = each(
+    (500ms, "ok"),
+    (980ms, "error other programs are sending too much to tell whether they're at neutral"),
+  )
+
+  with_machine(() => {
+    server = start_daemon()
+    var resetter = join("test bo")
+    ann = join("joystick ann")
+    resetter.say("reset {uptime.now()}")
+    ann.chatter(50ms)
+    expect Net.peek(resetter.connection) is :quiet
+    server.signal(:stop)
+    wait(held_up_for)
+    server.signal(:cont)
+    ann.chatter(150ms)
+    expect Net.peek(resetter.connection) is :has_input
+    expect resetter.reply() == answer and (look().stopped is none) == (answer == "ok")
+  })
+}
+
 test "a stop that waited in the socket comes before the next frame" {
   phase = Duration.from_ms(each(0..20))
   is_newcomer = each(false, true)
@@ -384,6 +447,7 @@ test "frames come 20 ms apart, however often programs wake the daemon" {
   pause = each(1ms, 7ms, 600ms)
   with_bench(_ => {
     ann = join("joystick ann")
+    wait(10ms)  // The reset's own frame has been recorded by then.
     began = uptime.now()
     while uptime.now() < began + 600 {
       ann.request("wheels 100 -100")

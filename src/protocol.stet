@@ -29,6 +29,7 @@ pub table Mistake | text: Str {
   release         | "expected release wheels, or release arm"
   reset           | "expected reset NOW, in whole milliseconds since the machine started"
   too_long        | "the line is too long"
+  too_busy        | "other programs are sending too much to tell whether they're at neutral"
   no_hello        | "say hello first"
   second_hello    | "this connection has already said hello"
 }

@@ -113,11 +113,15 @@ pub fn Robot.reset(edit self, sent_at: Time, now: Time) {
   claim if succeeds { @latch is none } else { @latch == old @latch }
   claim @frame == old @frame
 
-  stop = @latch else return
-  if sent_at > now { fail Refusal.reset_from_future }
-  if sent_at <= stop.at { fail Refusal.reset_before_stop }
+  if @latch is none { return }
+  @check_reset_time(sent_at, now)
   if @sender_off_neutral() is some(sender) { fail Refusal.not_neutral(sender) }
   @latch = none
+}
+
+pub fn Robot.check_reset_time(self, sent_at: Time, now: Time) {
+  if sent_at > now { fail Refusal.reset_from_future }
+  if @latch is some(stop) and sent_at <= stop.at { fail Refusal.reset_before_stop }
 }
 
 pub spec fn Robot.is_all_neutral(self) -> Bool {

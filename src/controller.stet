@@ -23,6 +23,13 @@ pub type Controller {
   claim if @helper is none { @state.latch is not none }
   // Two helpers never have the motors at once.
   claim @helper is none or @dismissed is none
+  // A part's requests change only when someone asks for that part or lets go of it.
+  claim every method except [ask_wheels, release_wheels] {
+    @state.wheel_requests == old @state.wheel_requests
+  }
+  claim every method except [ask_arm, release_arm] {
+    @state.arm_requests == old @state.arm_requests
+  }
   // Only a reset ends a stop.
   claim every method except [reset] {
     if old @state.latch is not none { @state.latch is not none }

@@ -113,6 +113,15 @@ fn answer(edit control: Controller, edit client: Client, message: Message) {
     control.state.arm_requests.is_without(client.id, old control.state.arm_requests)
   }
 
+  // Nothing else changes a request, so a stop or a reset can't make an input look neutral.
+  claim if message is not :wheels(_) | :release_wheels {
+    control.state.wheel_requests == old control.state.wheel_requests
+  }
+
+  claim if message is not :arm(_) | :release_arm {
+    control.state.arm_requests == old control.state.arm_requests
+  }
+
   match message {
     :hello(source, name) => {
       if client.sender is not none { fail Mistake.second_hello }

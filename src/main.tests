@@ -3,7 +3,7 @@ import exec { Script }
 import net
 import streams
 import tasks
-import server/scenarios { CommandResult, HostProcess, run_command, start_command, wait }
+import server/scenarios { CommandResult, HostProcess, main_host, run_command, start_command, wait }
 import ./bench { Bench, Recorder }
 import ./programs { Program, ask_once, connect, join, look, reset }
 import ./status { Status }
@@ -352,6 +352,27 @@ test "a daemon that was frozen for long, or is started again, is stopped" {
     wait(100ms)
     _ = start_daemon()
     expect look().stopped == "the daemon started"
+  })
+}
+
+test "a machine that wakes from a long pause is stopped, and its helper hasn't failed" {
+  with_bench(_ => {
+    _ann = under_way()
+    paused_at = uptime.now()
+    main_host().pause(1h)
+    wait(1h + 100ms)
+    expect look()
+      is Status { stopped: some("the daemon was frozen or asleep"), arm_height: some(_), .. }
+    expect Bench.since(paused_at)
+      .all(frame => max(frame.wheels_until, frame.arm_until) <= paused_at + 100)
+  })
+}
+
+test "a reset works straight after a stop" {
+  with_running_robot(_ => {
+    remote.stop("robot.sock")
+    remote.reset("robot.sock")
+    expect look().stopped is none
   })
 }
 

@@ -32,7 +32,11 @@ type Noise =
   | crowd
 
 // The students' programs, and what each last asked of the wheels.
-data Club { programs: List<Program>, wishes: List<Int?> = [none, none, none] }
+data Club {
+  programs: List<Program>,
+  wishes: List<Int?> = [none, none, none],
+  onlookers: List<Program> = [],
+}
 
 fn seat(who: Student) -> Program {
   program = connect()
@@ -60,13 +64,13 @@ fn Club.act(edit self, act: Act) {
   }
 }
 
-fn Club.make(self, noise: Noise) {
+fn Club.make(edit self, noise: Noise) {
   match noise {
     :backlog(who) => @programs[Int(who)].say("{"release arm\n".repeat(1000)}release arm")
     :stale_reset(who) => @programs[Int(who)].say("reset 0")
     :future_reset(who) => @programs[Int(who)].say("reset {Clock.now().ms()}")
     :mistake(who) => @programs[Int(who)].say("preset")
-    :crowd => for _ in 0..100 { _ = connect() }
+    :crowd => for _ in 0..80 { @onlookers.push(connect()) }
   }
 }
 

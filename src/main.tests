@@ -278,6 +278,38 @@ test "resets that come together all work, and what follows each keeps its place"
   })
 }
 
+test "resets are judged in the order they were sent, each with what came before it" {
+  ann_connected_first = each(true, false)
+  with_machine(() => {
+    server = start_daemon()
+    var ann = join("test one"), bo = join("test two")
+    if not ann_connected_first { swap(edit ann, edit bo) }
+
+    server.signal(:stop)
+    ann.say("arm 50 0\nreset {uptime.now()}\narm 0 0")
+    wait(10ms)
+    bo.say("reset {uptime.now()}")
+    server.signal(:cont)
+    expect ann.reply().ends_with("isn't at neutral") and bo.reply() == "ok"
+  })
+}
+
+test "a reset is refused if its connection makes way while it waits" {
+  with_machine(() => {
+    server = start_daemon()
+    var resetter = connect()  // With no hello, it's the first to go.
+    wait(20ms)
+    server.signal(:stop)
+    resetter.say("reset {uptime.now()}")
+    wait(10ms)
+    crowd = List.filled_by(300, _ => connect())
+    for program in crowd { program.say("hello test cy") }
+    server.signal(:cont)
+    expect resetter.reply().starts_with("error other programs are sending too much")
+    expect look().stopped is not none
+  })
+}
+
 test "a reset counts though its sender has left, and so does a stop behind it" {
   (rest, is_running) = each(("", true), ("\n", true), ("\nstop", false))
   with_machine(() => {
@@ -368,11 +400,15 @@ test "a machine that wakes from a long pause is stopped, and its helper hasn't f
   })
 }
 
-test "a reset works straight after a stop" {
-  with_running_robot(_ => {
-    remote.stop("robot.sock")
-    remote.reset("robot.sock")
-    expect look().stopped is none
+test "the reset command dates its reset after any stop that came before it" {
+  with_machine(() => {
+    listener = net.listen_at("robot.sock")
+    began = uptime.now()
+    expect remote.reset("robot.sock") fails _  // Nobody answers.
+
+    :ok(connection) = Net.accept(listener) else panic("it connected")
+    var command = Program { connection, lines: streams.LineReader.new(99) }
+    expect command.reply().trim_prefix("reset ").to_int() is some(sent_at) and sent_at > began
   })
 }
 

@@ -3,11 +3,14 @@
 ## Open questions
 SPEC.md leaves these open. Each has the answer that the program gives today.
 
-1. **When the last request runs out, should the motors ramp down or lose power?** They lose power at once, as they do at a stop, since a ramp would go on driving them on an expired request. If another program's request takes over, power ramps from where it was to what that one asks.
+1. **When the last request runs out, should the motors ramp down or lose power?** They lose power at once, as they do at a stop, since a ramp would go on driving them on an expired request. If another program's request takes over, power ramps from where it was to what that one asks. So if that one asks for zero, a robot at full power is still slowing down 360 ms after the first one's deadline. A cut would keep more strictly to "never drives a motor", and less to "smooth handovers".
 2. **Does an expired request count as neutral for a reset?** No. A program that last asked for motion blocks a reset until it sends zeros, lets go or disconnects, so that it can't thaw and move a robot that someone has just reset. The refusal names its process.
 3. **Which source wins?** Joystick, then autonomous, then test. A joystick that asks for zero is holding the robot still, so it wins too.
 4. **What if the arm goes up while the wheels are fast?** They slow down at the usual acceleration limit, rather than at once, since a jolt could tip the robot.
 5. **What are the numbers?** SPEC.md gives none. The tick, the acceleration limit, the raised height and the rest are our choices, and are constants in the source.
+6. **Should a reset expire, as a request does?** It doesn't. One whose sender was frozen for an hour still works, if there has been no stop since and the inputs are at neutral. It could be refused once it's a second old.
+7. **What if someone deletes the socket's file?** The daemon carries on with the programs that it has, and only they or a signal can stop it. A second daemon can then start, and `robot stop` reaches just that one. The first could watch its file, and stop the robot when it goes.
+8. **Will there be real motors?** We assume not. Only the helper keeps a frame's deadline, so if it crashes or freezes, the daemon can't cut the power. Real motors would need a watchdog of their own.
 
 ## Rules that must always hold
 1. An expired request never drives a motor, even if its sender, or the daemon, is frozen.
@@ -30,6 +33,6 @@ SPEC.md leaves these open. Each has the answer that the program gives today.
 - While the helper is four frames behind, the motors get no power. It has failed if it quits, answers wrongly, is silent for a second once it has started, or falls ten seconds behind. It's then told to cut the power, its input is ended, and it's killed if it hasn't exited in a second. A reset is refused until it's gone, and then starts another.
 - If the helper can't be started at first, or another daemon has the socket, the daemon exits with 1.
 - SIGINT, SIGTERM and SIGHUP cut the power and end the daemon with 0. The socket's file stays, and the next daemon replaces it.
-- The log goes to standard error. If nobody reads it, lines are lost and the robot carries on.
+- The log goes to standard error. If nobody reads it, lines are lost and the robot carries on. But a helper that writes there too may block, and then it has failed. A terminal that's paused with Ctrl-S can first hold the daemon up for half a second, during which the motors lose power.
 - `robot drive` exits with 1 as soon as the robot is stopped, so that it doesn't block the reset.
 - The simulated robot starts again from the origin, with its arm down, whenever its helper does.

@@ -77,16 +77,18 @@ These are proved of the daemon around those rules, in src/main.stet and the modu
 - The helper is sent each tick's frame, or else has failed, and is sent no other frames. One that fails is sent a frame with no power, if it will take one, and isn't killed in that tick. Without a helper the robot is stopped.
 - While the helper has four frames unanswered, or has never answered, its frames grant no power.
 - A line that's read as a stop stops the robot. If it was running, the helper is sent a frame with no power, or has failed, before the daemon goes on to anything else.
-- Requests and resets reach the rules with the powers and times that were read. Requests and releases count for the connection that sent them, and the requests of one that has ended are withdrawn.
+- Ticks, requests and resets are timed by Linux's boot clock, which counts a machine's sleep.
+- Requests and resets reach the rules with the powers and times that were read. Requests and releases count for the connection that sent them, no other message changes a request, and the requests of one that has ended are withdrawn.
 
 **The proofs begin at a line that has been parsed, and end at a frame that's handed over to be written.** They don't say that the daemon keeps running, or how soon it gets to anything. These are only tested:
 - reading and writing the lines of both protocols, including the arm's height
 - the socket, its limits, and noticing that a program has left
 - that ticks aren't late, and how soon a stop is read
+- that a tick or a reset goes by what was sent before it, and not just by what has been parsed
 - noticing that the helper has failed, and giving it a second to exit
 - that the simulator keeps to its deadlines
 - the log, the status and the commands
 
 The tests compare the rules with a plain model, run the whole program on a simulated machine with a helper that records its frames, search generated sessions for harm in those frames, and freeze, kill and flood real processes.
 
-Nothing checks that a helper of your own keeps to its deadlines or reports the true height, or that requests expire while the machine sleeps, which rests on Linux's boot clock.
+Nothing checks that a helper of your own keeps to its deadlines or reports the true height. A machine's sleep is only simulated.

@@ -60,7 +60,7 @@ A line that's refused gets `error` and the reason.
 ## Write a motor helper
 `robot serve --helper PROGRAM` runs your own in place of the simulator. On each tick it reads a line `LEFT RIGHT UNTIL ARM UNTIL`, and has to answer at once with the arm's height, from 0 to 100, and any note for `robot status`, as in `42 near the wall`. Other output belongs on standard error.
 
-**The helper has to cut the wheels at the first UNTIL and the arm at the second,** even if no other line comes. They're at most 100 ms ahead, and are what stops the robot if the daemon freezes or dies. **When its input ends, it has to cut the power and exit.** It gets a second for that before it's killed, even if it has failed or the daemon was killed.
+**The helper has to cut the wheels at the first UNTIL and the arm at the second,** even if no other line comes. They're at most 100 ms ahead, and are what stops the robot if the daemon freezes or dies. **When its input ends, or an answer meets a broken pipe, it has to cut the power and exit.** It gets a second for that before it's killed, even if it has failed or the daemon was killed.
 
 ## What's proved, and what's tested
 These are proved of the rules in src/robot.stet, for all requests and times:

@@ -29,13 +29,17 @@ def set_power(power):
     os.rename("power.new", "power")
 
 left = until = 0
+set_power(0)
 while True:
     if select.select([frames], [], [], 0.01)[0]:
         line = frames.readline()
         if not line:
             break
         left, _, until, _, _ = map(int, line.split())
-        print(open("answer").read(), end="", flush=True)
+        try:
+            os.write(1, open("answer", "rb").read())
+        except BrokenPipeError:
+            break
     set_power(left if time.clock_gettime_ns(time.CLOCK_BOOTTIME) // 10**6 < until else 0)
 time.sleep(0.1)  # A motor takes a moment to hear.
 set_power(0)

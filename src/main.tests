@@ -1,5 +1,6 @@
 // These tests run the real main on a simulated machine.
 import exec { Script }
+import io
 import net
 import streams
 import tasks
@@ -733,5 +734,19 @@ test "drive holds its power steady, and loses it within 250 ms of freezing" {
     expect powers_during(1s).last() == (0, 0, 0)
     expect Bench.since(frozen_at)
       .all(frame => max(frame.wheels_until, frame.arm_until) <= frozen_at + 250)
+  })
+}
+
+test "the robot doesn't drive on once its socket is deleted" {
+  with_bench(server => {
+    driver = start_command("drive --as autonomous --name ann --wheels 60 60 --for 3s")
+    wait(500ms)
+    expect Bench.latest().powers() == (60, 60, 0)
+
+    io.remove("robot.sock")
+    expect powers_during(100ms).last() == (0, 0, 0)
+    expect server.exit_code() == 1 and driver.exit_code() == 1
+    expect stops(server) == ["the daemon started", "the daemon's socket is gone from robot.sock"]
+    expect not io.exists("robot.sock")
   })
 }

@@ -750,3 +750,16 @@ test "the robot doesn't drive on once its socket is deleted" {
     expect not io.exists("robot.sock")
   })
 }
+
+test "a daemon whose socket is taken by a second one leaves it to that one" {
+  with_running_robot(first => {
+    driver = start_command("drive --wheels 60 60 --for 3s")
+    wait(500ms)
+    io.remove("robot.sock")
+    second = start_daemon()
+    expect first.exit_code() == 1 and driver.exit_code() == 1
+
+    expect run_command("status").stdout.starts_with("stopped: the daemon started\n")
+    expect run_command("reset") == CommandResult {} and second.exit_code() is none
+  })
+}

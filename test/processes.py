@@ -1,7 +1,7 @@
 #!/usr/bin/env python3
 # Tests the built program, $PROGRAM, with real processes, sockets and signals. It runs in an empty
 # folder.
-import contextlib, json, os, resource, signal, socket, subprocess, sys, time
+import contextlib, glob, json, os, resource, shutil, signal, socket, subprocess, sys, time
 
 PROGRAM = os.environ["PROGRAM"]
 
@@ -195,6 +195,8 @@ def test_however_a_helper_is_ended_it_gets_to_cut_the_power():
     for kind in [signal.SIGKILL, signal.SIGUSR1, signal.SIGTERM, signal.SIGINT, signal.SIGHUP]:
         assert power_left_on_after(lambda process: process.send_signal(kind)) == 0, kind
 
+    assert power_left_on_after(lambda _: os.remove("robot.sock")) == 0
+
     def fail_and_then(action):
         set_answer("101\n")
         wait_for(lambda: status()["stopped"] is not None)
@@ -291,6 +293,93 @@ def test_a_log_that_nobody_reads_holds_up_nothing():
             assert ask("stop") == "ok"
             time.sleep(0.002)
             assert ask(f"reset {now()}") == "ok"
+
+
+def test_a_daemon_that_loses_its_socket_cuts_the_power_and_exits():
+    def delete(_):
+        os.remove("robot.sock")
+
+    def rename(_):
+        os.rename("robot.sock", "old.sock")
+
+    def overwrite(_):
+        open("homework", "w").close()
+        os.rename("homework", "robot.sock")
+
+    def delete_in_a_flood(others):
+        flood = others.enter_context(running(sys.executable, "-c", FLOOD, stdout=subprocess.PIPE))
+        flood.stdout.readline()
+        time.sleep(0.1)
+        os.remove("robot.sock")
+
+    for lose, left in [
+        (delete, []),
+        (rename, ["old.sock"]),
+        (overwrite, ["robot.sock"]),
+        (delete_in_a_flood, []),
+    ]:
+        with daemon(stderr=subprocess.PIPE) as process, contextlib.ExitStack() as others:
+            ann = others.enter_context(driver("autonomous", "60"))
+            wait_for(lambda: status()["left"] == 60)
+            lose(others)
+            lost_at = now()
+            assert process.wait(15) == 1 and ann.wait(15) == 1
+            assert b"socket is gone from robot.sock\n" in process.stderr.read()
+            assert not os.path.exists(f"/proc/{helper_pid()}")
+            assert all(until <= lost_at + 100 for _, _, _, until, _, _ in frames())
+            assert frames()[-1][1:] == (0, 0, 0, 0, 0)
+            assert glob.glob("*.sock") == left
+        for name in left:
+            os.remove(name)
+
+
+def test_a_daemon_that_loses_its_sockets_folder_exits():
+    option = ["--socket", "run/robot.sock"]
+    for lose in [lambda: shutil.rmtree("run"), lambda: os.rename("run", "ran")]:
+        os.mkdir("run")
+        with running(PROGRAM, "serve", *option, stderr=subprocess.PIPE) as process:
+            wait_for(lambda: robot("status", *option) == 0)
+            lose()
+            assert process.wait(15) == 1
+            assert b"socket is gone from run/robot.sock\n" in process.stderr.read()
+            assert not os.path.exists("run")
+
+
+def test_a_daemon_doesnt_take_a_second_ones_socket_for_its_own():
+    with daemon() as first:
+        first.send_signal(signal.SIGSTOP)  # It never sees the path empty.
+        os.waitpid(first.pid, os.WUNTRACED)
+        os.remove("robot.sock")
+        with running(PROGRAM, "serve"):
+            wait_for(lambda: robot("status") == 0)
+            first.send_signal(signal.SIGCONT)
+            assert first.wait(15) == 1
+            assert status()["stopped"] == "the daemon started" and robot("reset") == 0
+
+
+def test_a_sockets_permissions_and_times_dont_matter():
+    with daemon(), driver("autonomous", "60"):
+        os.chmod("robot.sock", 0o770)
+        os.utime("robot.sock")
+        time.sleep(0.2)
+        wait_for(lambda: status()["left"] == 60)
+        assert robot("stop") == 0
+
+
+def test_a_log_thats_full_or_closed_doesnt_keep_a_daemon_with_no_socket_from_exiting():
+    for is_closed in [False, True]:
+        with daemon(stderr=subprocess.PIPE) as process:
+            if is_closed:
+                process.stderr.close()
+            else:
+                pipe = f"/proc/self/fd/{process.stderr.fileno()}"
+                log = os.open(pipe, os.O_WRONLY | os.O_NONBLOCK)
+                with contextlib.suppress(BlockingIOError):
+                    while True:
+                        os.write(log, b"x")
+                os.close(log)
+            os.remove("robot.sock")
+            assert process.wait(15) == 1
 
 
 for name, text in [("recorder", RECORDER), ("stubborn", STUBBORN), ("bridge", BRIDGE)]:

@@ -1,0 +1,208 @@
+// Meddles with the socket's path. Whatever is done, the daemon has to carry on if a stop can still
+// reach it there, and otherwise has to cut the power and leave.
+import file_details
+import io
+import net
+import streams
+import system
+import tasks
+import server/scenarios { HostProcess, start_command, wait }
+import ./bench { Bench, Recorder }
+import ./daemon
+import ./programs { Program }
+import ./uptime
+
+with scenarios, Bench = Recorder.new()
+
+const socket: Path = "run/robot.sock"
+const spare: Path = "run/spare"
+
+type Loss =
+  | deleted
+  | renamed
+  | folder_deleted
+  | folder_renamed
+  | replaced_by_file
+  | replaced_by_folder
+  | replaced_by_looping_link
+  | replaced_by_dead_socket
+  | replaced_by_live_socket
+
+// Returns the listener that took the path, if one did.
+fn Loss.inflict(self) -> net.Conn? {
+  match self {
+    :deleted => io.remove(socket)
+    :renamed => io.rename(socket, spare)
+    :folder_deleted => io.remove_tree("run")
+    :folder_renamed => io.rename("run", "ran")
+    :replaced_by_file => {
+      io.save(spare, "homework")
+      io.rename(spare, socket)
+    }
+    :replaced_by_folder => {
+      io.remove(socket)
+      io.make_folders(socket)
+    }
+    :replaced_by_looping_link => {
+      io.remove(socket)
+      file_details.make_symlink("robot.sock", socket)
+    }
+    :replaced_by_dead_socket | :replaced_by_live_socket => {
+      io.remove(socket)
+      listener = net.listen_at(socket)
+      if self is :replaced_by_live_socket { return listener }
+    }
+  }
+
+  none
+}
+
+// What leaves the path leading to the same socket.
+type Change = mode | times | second_name | replaced_by_link_to_it | new_neighbor
+
+fn Change.make(self) {
+  match self {
+    :mode => file_details.chmod(socket, 0o770)
+    :times => {
+      time = system.FileTime { seconds: 1, subsecond_nanos: 0 }
+      file_details.set_times(socket, time, time)
+    }
+    :second_name => file_details.make_hard_link(socket, spare)
+    :replaced_by_link_to_it => {
+      file_details.make_hard_link(socket, spare)
+      file_details.make_symlink("spare", "run/link")
+      io.rename("run/link", socket)
+    }
+    :new_neighbor => io.save(spare, "homework")
+  }
+}
+
+fn serve() -> u8 {
+  daemon.serve(socket, none) catch _ { return 1 }
+  0
+}
+
+fn with_machine(scene: fn()) {
+  scenarios.run(serve, autostart: false, other_programs: _ => bench.run(), () => {
+    io.make_folders("run")
+    scene()
+  })
+}
+
+fn start_daemon() -> HostProcess {
+  server = start_command("")
+  wait(100ms)
+  server
+}
+
+fn connect() -> Program {
+  Program { connection: net.connect_at(socket), lines: streams.LineReader.new(4096) }
+}
+
+// Resets the robot, and returns a joystick that has every motor at 20, for another 900 ms.
+fn under_way() -> Program {
+  var ann = connect()
+  expect ann.ask("hello joystick ann") == "ok" and ann.ask("reset {uptime.now()}") == "ok"
+  ann.request("wheels 20 20")
+  ann.request("arm 20")
+  wait(100ms)
+  expect Bench.latest().powers() == (20, 20, 20)
+  ann
+}
+
+fn files() -> List<Int?> {
+  [socket, spare].map(path => file_details.metadata(path, follow: false)?.inode)
+}
+
+fn expect_gave_up(server: HostProcess) {
+  expect server.exit_code() == 1
+  expect server.stderr().count("stopped: the daemon's socket is gone from run/robot.sock\n") == 1
+}
+
+// No frame, even one from before, grants power for over 100 ms after that time.
+fn expect_power_cut(lost_at: Int) {
+  frames = Bench.since(lost_at - 20)
+  expect frames.all(frame => max(frame.wheels_until, frame.arm_until) <= lost_at + 100)
+  cut = frames.find_where(frame => frame.powers() == (0, 0, 0)) else panic("the power wasn't cut")
+  expect frames[cut..].all(frame => frame.powers() == (0, 0, 0))
+}
+
+// What the driver says each millisecond, once the socket has gone.
+type Traffic = silence | flood | resets
+
+fn Traffic.lines(self) -> Text {
+  now = uptime.now()
+  match self {
+    :silence => ""
+    :flood => "wheels 20 20 {now + 1000}\n".repeat(100)
+    :resets => "release wheels\nrelease arm\nreset {now}\nwheels 20 20 {now + 1000}\n"
+  }
+}
+
+test "however its socket goes, a moving robot has no power 100 ms later" {
+  (loss, traffic, phase) = (each(Loss.all), each(Traffic.all), each(0ms, 7ms, 14ms))
+  with_machine(() => {
+    server = start_daemon()
+    ann = under_way()
+    wait(phase)
+    _usurper = loss.inflict()
+    lost_at = uptime.now()
+    left = files()
+    while uptime.now() < lost_at + 100 {
+      _ = Net.write_some(ann.connection, traffic.lines())
+      _ = tasks.sleep(1ms)
+    }
+
+    expect_power_cut(lost_at)
+    expect_gave_up(server)
+    expect files() == left
+  })
+}
+
+test "a daemon that freezes around the loss of its socket leaves no power on for longer" {
+  (phase, frozen_after) = (each(0ms, 7ms, 14ms), each(0ms, 10ms, 20ms, 40ms, 80ms))
+  with_machine(() => {
+    server = start_daemon()
+    _ann = under_way()
+    wait(phase)
+    io.remove(socket)
+    lost_at = uptime.now()
+    wait(frozen_after)
+    server.signal(:stop)
+    wait(each(300ms, 2s))
+    server.signal(:cont)
+    wait(100ms)
+    expect_power_cut(lost_at)
+    expect_gave_up(server)
+  })
+}
+
+test "however its socket goes, a stopped daemon that nobody talks to leaves too" {
+  loss = each(Loss.all)
+  with_machine(() => {
+    server = start_daemon()
+    _usurper = loss.inflict()
+    left = files()
+    wait(100ms)
+    expect_gave_up(server)
+    expect files() == left
+  })
+}
+
+test "while the path leads to its socket, the robot drives on and can be stopped" {
+  change = each(Change.all)
+  with_machine(() => {
+    server = start_daemon()
+    _ann = under_way()
+    changed_at = uptime.now()
+    change.make()
+    wait(300ms)
+    frames = Bench.since(changed_at)
+    expect frames.size >= 15 and frames.all(frame => frame.powers() == (20, 20, 20))
+
+    var stopper = connect()
+    expect stopper.ask("stop") == "ok"
+    wait(10ms)
+    expect Bench.latest().powers() == (0, 0, 0) and server.exit_code() is none
+  })
+}

@@ -9,8 +9,7 @@ SPEC.md leaves these open. Each has the answer that the program gives today.
 4. **What if the arm goes up while the wheels are fast?** They slow down at the usual acceleration limit, rather than at once, since a jolt could tip the robot.
 5. **What are the numbers?** SPEC.md gives none. The tick, the acceleration limit, the raised height and the rest are our choices, and are constants in the source.
 6. **Should a reset expire, as a request does?** It doesn't. One whose sender was frozen for an hour still works, if there has been no stop since and the inputs are at neutral. It could be refused once it's a second old.
-7. **What if someone deletes the socket's file?** The daemon carries on with the programs that it has, and only they or a signal can stop it. A second daemon can then start, and `robot stop` reaches just that one. The first could watch its file, and stop the robot when it goes.
-8. **Will there be real motors?** We assume not. Only the helper keeps a frame's deadline, so if it crashes or freezes, the daemon can't cut the power. Real motors would need a watchdog of their own.
+7. **Will there be real motors?** We assume not. Only the helper keeps a frame's deadline, so if it crashes or freezes, the daemon can't cut the power. Real motors would need a watchdog of their own.
 
 ## Rules that must always hold
 1. An expired request never drives a motor, even if its sender, or the daemon, is frozen.
@@ -20,6 +19,7 @@ SPEC.md leaves these open. Each has the answer that the program gives today.
 5. The wheels and the arm each obey the highest-priority program that has a live request for them.
 6. The robot never lurches: power changes by a small step on each tick, unless it's being cut.
 7. The wheels slow down while the arm is raised.
+8. The robot never has power for more than 100 ms after its daemon's socket has gone from its path.
 
 ## Other rules
 - A request that arrives already expired still replaces its sender's last one. One that's refused doesn't.
@@ -33,6 +33,7 @@ SPEC.md leaves these open. Each has the answer that the program gives today.
 - While the helper is four frames behind, the motors get no power. It has failed if it quits, answers wrongly, is silent for a second once it has started, or falls ten seconds behind. It's then told to cut the power, its input is ended, and it's killed if it hasn't exited in a second. A reset is refused until it's gone, and then starts another.
 - If the helper can't be started at first, or another daemon has the socket, the daemon exits with 1.
 - SIGINT, SIGTERM and SIGHUP cut the power and end the daemon with 0. The socket's file stays, and the next daemon replaces it.
+- The socket's path is checked on every tick, following links, and a relative one from the daemon's working folder even if that has moved. A path that can't be followed, as in a folder that the daemon may no longer enter, counts as gone. One miss is final: the daemon hears no more lines, and exits with 1 even if the file comes back or a signal comes too.
 - The log goes to standard error. If nobody reads it, lines are lost and the robot carries on. But a helper that writes there too may block, and then it has failed. A terminal that's paused with Ctrl-S can first hold the daemon up for half a second, during which the motors lose power.
 - `robot drive` exits with 1 as soon as the robot is stopped, so that it doesn't block the reset.
 - The simulated robot starts again from the origin, with its arm down, whenever its helper does.

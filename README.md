@@ -27,6 +27,7 @@ Every command takes `--socket PATH`. Anyone who may write to the socket may driv
 - **Acceleration.** Power runs from -100 to 100, and moves 5 points a tick, in a handover too.
 - **A raised arm.** Above a quarter of its height, the wheels aim for 30% of what's asked.
 - **Stopping.** A stop cuts all power until a reset. The daemon also stops the robot when it starts, when the helper fails, and when it was itself frozen for over a second.
+- **A lost socket.** A robot that nobody can stop mustn't move. Once the daemon's path no longer leads to its own socket, because the file or its folder was deleted, moved or replaced, it cuts all power within 100 ms, logs why and exits with 1. Its helper gets to exit, as at a signal. It makes no new socket, and leaves alone whatever is at the path. Changing the file's permissions or times does nothing.
 - **Resetting.** Each connected program's latest requests have to be zero, even if they've expired.
 
 ## Write a program that drives

@@ -6,6 +6,7 @@ import ./journal { Journal }
 import ./motors { Power, Time, Wheels }
 import ./requests { Request }
 import ./robot { Robot }
+import ./socket_file { SocketFile }
 import ./status { Status }
 import ./uptime
 
@@ -14,6 +15,7 @@ const max_tick_delay_ms = 5
 
 pub type Controller {
   pub readonly state: Robot,
+  pub readonly socket: SocketFile,
   helper_program: cli.Setting?,
   helper: Helper?,               // none once it has failed
   dismissed: Dismissed? = none,  // the one that failed, until it's gone
@@ -46,10 +48,11 @@ spec fn has_sent_off() -> Bool {
     or any Helper.send(_, frame) failed { frame.is_off() }
 }
 
-pub fn Controller.start(helper_program: cli.Setting?) -> Controller {
+pub fn Controller.start(take socket: SocketFile, helper_program: cli.Setting?) -> Controller {
   claim if succeeds { result.state.latch is not none and result.has_told_helper() }
 
   var controller = Controller {
+    socket,
     helper_program,
     helper: Helper.start(helper_program),
     state: Robot.new(uptime.now()),
@@ -91,6 +94,10 @@ fn Controller.tick(edit self, now: Time) {
   claim if old @helper is not none and @helper is none { has_sent_off() and @dismissed is not none }
 
   if @dismissed is some(leaving) and leaving.is_done(now) { @dismissed = none }
+
+  // A frame lasts 100 ms from `now`. Checking after that was read means that it can't outlast the
+  // socket by more, even if the daemon freezes.
+  if not @socket.check() { @state.stop(:socket_gone(@socket.path.display()), now) }
 
   @tick_with_helper(now) catch HelperFailed(failure) {
     @state.stop(:helper_failed(failure.how), now)

@@ -13,21 +13,27 @@ import ./motors { Time }
 import ./protocol { Message, Mistake }
 import ./requests { Request, Sender }
 import ./robot { Refusal }
+import ./socket_file { SocketFile }
 import ./uptime
 
-// Runs until a signal asks it to stop.
+pub data SocketGone {}
+
+// Runs until a signal asks it to stop, or fails once the path no longer leads to its socket.
 pub fn serve(socket: Path, helper_program: cli.Setting?) {
-  _ = sockets.until_signal([:int, :term, :hup], helper.grace * 3, () => {
+  (is_gone, _) = sockets.until_signal([:int, :term, :hup], helper.grace * 3, () => {
     // From here on, a log that nobody reads loses lines, and doesn't hold up the ticks.
     _serving = serving.begin()
 
     // The socket comes first, so that a second daemon gives up before it starts a second helper.
     var connected = Clients.listen(socket)
-    var control = Controller.start(helper_program) catch HelperFailed(failure) {
+    var control = Controller.start(
+      SocketFile.at(socket),
+      helper_program,
+    ) catch HelperFailed(failure) {
       fail error.other("the motor helper {system.unquoted_line(failure.how)}")
     }
 
-    while not tasks.is_canceled() {
+    while not tasks.is_canceled() and not control.socket.is_gone() {
       connected.receive(control.time_to_tick())
       read_at = uptime.now()
       connected.take_turns((edit client) => hear(edit control, edit client, read_at))
@@ -35,7 +41,10 @@ pub fn serve(socket: Path, helper_program: cli.Setting?) {
     }
 
     control.shut_down()
+    control.socket.is_gone()
   })
+
+  if is_gone { fail SocketGone {} }
 }
 
 // Answers all that has been read from a client, up to any reset that has to wait.
@@ -51,6 +60,7 @@ fn hear(edit control: Controller, edit client: Client, read_at: Time) {
 
   loop {
     control.tick_if_overdue(read_at)
+    if control.socket.is_gone() { break }
     line = client.next_line() else break
     {
       message = protocol.parse(line.bytes)

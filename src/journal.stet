@@ -68,6 +68,7 @@ pub fn describe_stop(cause: StopCause) -> Text {
     :asked(process) => "process {process} said stop"
     :stalled => "the daemon was frozen or asleep"
     :helper_failed(how) => "the motor helper {how}"
+    :socket_gone(path) => "the daemon's socket is gone from {path}"
     :shutdown => "the daemon is shutting down"
   }
 }

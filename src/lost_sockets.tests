@@ -28,8 +28,12 @@ type Loss =
   | replaced_by_dead_socket
   | replaced_by_live_socket
 
+// Linux keeps a deleted socket's inode while it's open, but a scene's disk would use it again.
+fn pin_inode() { file_details.make_hard_link(socket, "pin") }
+
 // Returns the listener that took the path, if one did.
 fn Loss.inflict(self) -> net.Conn? {
+  pin_inode()
   match self {
     :deleted => io.remove(socket)
     :renamed => io.rename(socket, spare)

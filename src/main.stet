@@ -104,7 +104,11 @@ fn run(options: Options) {
 
 fn main() -> u8 {
   options = cli.read<Options>("robot") catch e { return cli.report(e) }
-  run(options) catch e { return io.report(1, "robot: {e}") }
+  run(options) catch e {
+    // The daemon has logged this one, and saying it again could wait for a log that nobody reads.
+    if e is daemon.SocketGone(_) { return 1 }
+    return io.report(1, "robot: {e}")
+  }
 
   0
 }

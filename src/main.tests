@@ -1,7 +1,9 @@
 // These tests run the real main on a simulated machine.
 import exec { Script }
+import file_details
 import io
 import net
+import sim
 import streams
 import tasks
 import server/scenarios { CommandResult, HostProcess, main_host, run_command, start_command, wait }
@@ -478,6 +480,10 @@ test "programs that act at once get the parts by priority, and a stop beats them
       "autonomous --wheels 8 8 --arm -8",
       "joystick --wheels 7 7",
     ]
+
+    // A simulation holds up the daemon at each check of its socket, and the helper at each frame.
+    // Longer delays rightly cut the power.
+    sim.set_max_delay(5ms)
     simulate(only: [], () => {
       _ = tasks.all(
         () => {
@@ -486,7 +492,10 @@ test "programs that act at once get the parts by priority, and a stop beats them
           expect ask_once("stop") == "ok"
           expect look() is Status { left: 0, right: 0, arm: 0, .. }
         },
-        () => tasks.map(courses, course => run_command("drive --for 2s --as {course}")),
+        () => tasks.map(courses, course => {
+          _ = tasks.sleep(Duration.from_ms(Sim.below(64)))
+          run_command("drive --for 2s --as {course}")
+        }),
       )
     })
   })
@@ -755,6 +764,7 @@ test "a daemon whose socket is taken by a second one leaves it to that one" {
   with_running_robot(first => {
     driver = start_command("drive --wheels 60 60 --for 3s")
     wait(500ms)
+    file_details.make_hard_link("robot.sock", "pin")  // See `pin_inode` in lost_sockets.tests.
     io.remove("robot.sock")
     second = start_daemon()
     expect first.exit_code() == 1 and driver.exit_code() == 1

@@ -13,7 +13,14 @@ const frame_ms = 100
 // A longer gap between ticks latches a stop, since nobody could have stopped the robot meanwhile.
 const max_tick_gap_ms = 1000
 
-pub type StopCause = startup | asked(process: Int) | stalled | helper_failed(Text) | shutdown
+pub type StopCause =
+  | startup
+  | asked(process: Int)
+  | stalled
+  | helper_failed(Text)
+  | socket_gone(path: Text)
+  | shutdown
+
 pub data Stop { cause: StopCause, at: Time }
 
 // Who had a part of the robot on the last tick, or why nobody did.

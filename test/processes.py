@@ -98,8 +98,8 @@ def running(*command, **options):
 
 
 @contextlib.contextmanager
-def daemon(helper="./recorder", **options):
-    with running(PROGRAM, "serve", "--helper", helper, **options) as process:
+def daemon(helper="./recorder", path="robot.sock", **options):
+    with running(PROGRAM, "serve", "--helper", helper, "--socket", path, **options) as process:
         wait_for(lambda: robot("status") == 0 and status()["arm_height"] is not None)
         assert status()["stopped"] == "the daemon started"
         assert robot("reset") == 0
@@ -272,6 +272,19 @@ def test_a_crowd_cant_shut_out_a_stop_by_using_up_the_daemons_files():
             for _ in range(600):
                 crowd.enter_context(connect())
             assert robot("stop") == 0 and robot("reset") == 0, files
+
+
+def test_a_crowd_cant_make_the_daemon_miss_its_socket():
+    path = os.path.abspath("robot.sock")  # Checking a path with a folder in it takes a file.
+    for files in [32, 48, 64, 80, 128]:
+        limit_files = lambda: resource.setrlimit(resource.RLIMIT_NOFILE, (files, files))
+        with daemon(path=path, preexec_fn=limit_files) as process, contextlib.ExitStack() as crowd:
+            process.send_signal(signal.SIGSTOP)
+            for _ in range(600):
+                # That's enough for ticks to fall due in the middle of a round.
+                crowd.enter_context(connect()).sendall(b"status\n" * 1000)
+            process.send_signal(signal.SIGCONT)
+            assert robot("stop") == 0 and process.poll() is None, files
 
 
 def test_an_idle_daemon_sleeps_between_ticks():

@@ -370,6 +370,25 @@ def test_a_daemon_doesnt_take_a_second_ones_socket_for_its_own():
             assert status()["stopped"] == "the daemon started" and robot("reset") == 0
 
 
+def test_a_daemon_doesnt_adopt_what_replaces_its_socket_as_it_starts():
+    for kind in ["file", "dead socket", "live socket"] * 20:
+        with contextlib.suppress(FileNotFoundError):
+            os.remove("robot.sock")
+        with socket.socket(socket.AF_UNIX) as usurper:
+            if kind == "file":
+                open("usurper", "w").close()
+            else:
+                usurper.bind("usurper")
+            if kind == "live socket":
+                usurper.listen()
+
+            with running(PROGRAM, "serve", stderr=subprocess.DEVNULL) as process:
+                while not os.access("robot.sock", os.F_OK):
+                    assert process.poll() is None
+                os.rename("usurper", "robot.sock")
+                assert process.wait(15) == 1, kind
+
+
 def test_a_sockets_permissions_and_times_dont_matter():
     with daemon(), driver("autonomous", "60"):
         os.chmod("robot.sock", 0o770)

@@ -93,7 +93,7 @@ fn Client.flush(edit self) {
 }
 
 pub type Clients {
-  listener: net.Conn,
+  pub readonly listener: net.Conn,
   room: Int,
   all: List<Client> = [],
   next_id: Int = 0,

@@ -26,10 +26,8 @@ pub fn serve(socket: Path, helper_program: cli.Setting?) {
 
     // The socket comes first, so that a second daemon gives up before it starts a second helper.
     var connected = Clients.listen(socket)
-    var control = Controller.start(
-      SocketFile.at(socket),
-      helper_program,
-    ) catch HelperFailed(failure) {
+    file = SocketFile.at(socket, connected.listener)
+    var control = Controller.start(file, helper_program) catch HelperFailed(failure) {
       fail error.other("the motor helper {system.unquoted_line(failure.how)}")
     }
 

@@ -613,8 +613,10 @@ test "a stop or a signal reaches the helper at once, wherever it falls between t
     cut = frames.find_where(frame => frame.powers() == (0, 0, 0)) else panic("the power wasn't cut")
     expect frames[cut..].all(frame => frame.powers() == (0, 0, 0))
 
-    // The listener's turn takes 1 ms. In a scene, a helper needs 4 ms to answer and read again.
-    expect frames[cut].at <= max(said_at + 1, frames[cut - 1].at + 4)
+    // The listener's turn takes 1 ms. In a scene, a line may take 1 ms to wake the daemon, and a
+    // helper needs 4 ms to answer and read again.
+    woken_by = if is_signal { said_at } else { said_at + 1 }
+    expect frames[cut].at <= max(woken_by + 1, frames[cut - 1].at + 4)
   })
 }
 

@@ -11,9 +11,11 @@ pub type SocketFile {
   spares: List<net.Conn>,
 }
 
-// Call this just after listening at the path.
-pub fn SocketFile.at(path: Path) -> SocketFile {
-  SocketFile { path, own: look_up(path), spares: open_spares() }
+// The file may already have been replaced since the listener made it.
+pub fn SocketFile.at(path: Path, listener: net.Conn) -> SocketFile {
+  found = look_up(path)
+  own = if reaches(path, listener) { found } else { none }
+  SocketFile { path, own, spares: open_spares() }
 }
 
 // Whether a check has ever missed it.
@@ -32,6 +34,15 @@ pub fn SocketFile.check(edit self) -> Bool {
 // A path that can't be followed, for whatever reason, is no way to reach the daemon.
 fn look_up(path: Path) -> io.Stat? {
   io.stat(path) catch _ { none }
+}
+
+// A listener's credentials are those of its own process, which is what its callers see.
+fn reaches(path: Path, listener: net.Conn) -> Bool {
+  match Net.connect(net.socket_at(path), 0) {
+    :ok(caller) => Sockets.peer_credentials(caller) == Sockets.peer_credentials(listener)
+    :refused(_) => false
+    else => true  // A signal, or the file's permissions, don't show that it's another's.
+  }
 }
 
 fn open_spares() -> List<net.Conn> {

@@ -63,6 +63,8 @@ A line that's refused gets `error` and the reason.
 
 **The helper has to cut the wheels at the first UNTIL and the arm at the second,** even if no other line comes. They're at most 100 ms ahead, and are what stops the robot if the daemon freezes or dies. **When its input ends, or an answer meets a broken pipe, it has to cut the power and exit.** It gets a second for that before it's killed, even if it has failed or the daemon was killed.
 
+**Don't use this with real motors: they'd need a watchdog of their own.** Only the helper keeps a frame's deadline, so if it crashes or freezes, the daemon can't cut the power.
+
 ## What's proved, and what's tested
 These are proved of the rules in src/robot.stet, for all requests and times:
 - A request is refused exactly when its deadline is over a second ahead, and then nothing changes. Otherwise it replaces just its sender's last one for that part, and a release withdraws just that one. A tick, a stop and a reset leave the requests alone.

@@ -28,7 +28,7 @@ Every command takes `--socket PATH`. Anyone who may write to the socket may driv
 - **A raised arm.** Above a quarter of its height, the wheels aim for 30% of what's asked.
 - **Stopping.** A stop cuts all power until a reset. The daemon also stops the robot when it starts, when the helper fails, and when it was itself frozen for over a second.
 - **A lost socket.** A robot that nobody can stop mustn't move. Once the daemon's path no longer leads to its own socket, because the file or its folder was deleted, moved or replaced, it cuts all power within 100 ms, logs why and exits with 1. Its helper gets to exit, as at a signal. It makes no new socket, and leaves alone whatever is at the path. Changing the file's permissions or times does nothing.
-- **Resetting.** Each connected program's latest requests have to be zero, even if they've expired.
+- **Resetting.** Each connected program's latest requests have to be zero, even if they've expired. A reset is refused if its time is more than 1000 ms old when it's judged, including any wait in the daemon.
 
 ## Write a program that drives
 ```python
@@ -53,7 +53,7 @@ Times are milliseconds since the machine started, the clock in /proc/uptime. The
 | `arm POWER UNTIL` | ask for the arm, where positive is up | none |
 | `release wheels`, `release arm` | let another program have it. Asking for zero holds it still instead | none |
 | `stop` | stop the robot | `ok` |
-| `reset NOW` | end a stop that came before that time | `ok` |
+| `reset NOW` | end a stop that came before that time, which may be at most 1 s ago | `ok` |
 | `status` | see the powers, the drivers and the arm's height | `ok` and JSON |
 
 A line that's refused gets `error` and the reason.
@@ -70,7 +70,7 @@ These are proved of the rules in src/robot.stet, for all requests and times:
 - A request is refused exactly when its deadline is over a second ahead, and then nothing changes. Otherwise it replaces just its sender's last one for that part, and a release withdraws just that one. A tick, a stop and a reset leave the requests alone.
 - A tick never grants power beyond the deadline of the request that it obeys, or for more than 100 ms.
 - A stopped robot's motors are granted no power, and only a reset ends a stop. A new robot is stopped, and so is one that goes over a second between ticks.
-- A reset of a stopped robot works exactly when every input is at neutral and its time is after the latest stop and not in the future.
+- A reset of a stopped robot works exactly when every input is at neutral and its time is after the latest stop, not in the future and at most 1000 ms ago.
 - While the robot is running and its arm's height is known, each part moves toward a live request of the highest priority, and has no power if there is none. Among equals, whoever has control keeps it, or else the latest request wins.
 - On each tick, a motor's power changes by at most 5 points or is cut to zero.
 - While the arm is reported raised, each wheel is at 30 or less, or is slowing by at least 5 a tick.

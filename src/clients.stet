@@ -24,13 +24,10 @@ const max_unsent_bytes = 64 << 10
 // than a socket holds, and accept as many newcomers as can wait, by Linux's defaults.
 const max_reset_rounds = 128
 
-// A reset that has waited longer is refused, or it could work after `robot reset` had given up.
-const max_reset_wait_ms = 1000
-
 // A line from a program, with its wait if it's a reset that has been held.
 pub type Line { pub readonly bytes: List<u8>, wait: Wait? = none }
 
-type Wait { sent_at: Time, since: Time, rounds: Int = 0, is_over: Bool = false }
+type Wait { sent_at: Time, rounds: Int = 0, is_over: Bool = false }
 type HeldReset { bytes: List<u8>, wait: Wait }
 
 pub type Client {
@@ -55,8 +52,8 @@ pub fn Client.next_line(edit self) -> Line? {
 // Keeps a reset to be the first line of the next turn, until all that other programs sent before it
 // has been heard. Returns false once it has.
 pub fn Client.hold_reset(edit self, line: Line, sent_at: Time) -> Bool {
-  wait = line.wait else Wait { sent_at, since: uptime.now() }
-  if @is_evicted or uptime.now() - wait.since > max_reset_wait_ms { fail Mistake.too_busy }
+  wait = line.wait else Wait { sent_at }
+  if @is_evicted { fail Mistake.too_busy }
   if wait.is_over { return false }
   @held = HeldReset { bytes: line.bytes, wait }
   true

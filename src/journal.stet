@@ -78,6 +78,7 @@ pub fn describe_refusal(refusal: Refusal) -> Text {
     :deadline_too_far => "a deadline can be at most {robot.max_request_ms} ms ahead"
     :reset_from_future => "that time hasn't come yet"
     :reset_before_stop => "the robot was stopped after that reset was sent"
+    :reset_too_old => "that reset is too old, as it was sent over {robot.max_reset_age_ms} ms ago"
     :not_neutral(sender) => "{describe_sender(sender)} isn't at neutral"
   }
 }

@@ -325,6 +325,39 @@ test "a reset counts though its sender has left, and so does a stop behind it" {
   })
 }
 
+const too_old = "error that reset is too old, as it was sent over 1000 ms ago"
+
+test "an old reset is refused and changes nothing, and a fresh one on its connection works" {
+  age = each(1001, 5000)
+  with_machine(() => {
+    server = start_daemon()
+    var resetter = connect()
+    wait(6s)
+    log = server.stderr()
+    expect resetter.ask("reset {uptime.now() - age}") == too_old
+    expect look().stopped == "the daemon started" and server.stderr() == log
+
+    // This one's time is before the refusal, so that didn't count as another stop.
+    expect resetter.ask("reset {uptime.now() - 990}") == "ok" and look().stopped is none
+  })
+}
+
+test "a reset goes on aging while it waits for a frozen daemon or a busy program" {
+  (age, answer) = each((700, "ok"), (950, too_old))
+  is_frozen = each(false, true)
+  with_machine(() => {
+    server = start_daemon()
+    var resetter = join("test bo")
+    ann = join("joystick ann")
+    wait(2s)
+    if is_frozen { server.signal(:stop) }
+    resetter.say("reset {uptime.now() - age}")
+    if is_frozen { wait(200ms) } else { ann.chatter(200ms) }
+    server.signal(:cont)
+    expect resetter.reply() == answer and (look().stopped is none) == (answer == "ok")
+  })
+}
+
 // Keeps the socket from ever being quiet for a round.
 fn Program.chatter(self, time: Duration) {
   ends = uptime.now() + time.ms()
@@ -335,10 +368,7 @@ fn Program.chatter(self, time: Duration) {
 }
 
 test "a reset works among programs that never pause, but not after waiting a second" {
-  (held_up_for, answer) = each(
-    (500ms, "ok"),
-    (980ms, "error other programs are sending too much to tell whether they're at neutral"),
-  )
+  (held_up_for, answer) = each((500ms, "ok"), (980ms, too_old))
 
   with_machine(() => {
     server = start_daemon()
@@ -674,6 +704,15 @@ test "a reset of a running robot does nothing, whatever its time" {
     log = server.stderr()
     expect ask_once("reset {time}") == "ok"
     expect powers_during(100ms) == List.filled(5, (50, 50, 50)) and server.stderr() == log
+  })
+}
+
+test "a reset that's five seconds old leaves a running robot's driver alone" {
+  with_bench(_ => {
+    _ = start_command("drive --name ann --wheels 60 60 --for 1m")
+    wait(6s)
+    expect ask_once("reset {uptime.now() - 5000}") == "ok"
+    expect powers_during(100ms) == List.filled(5, (60, 60, 0))
   })
 }
 

@@ -21,6 +21,13 @@ table Lifetime | ms: Int {
   too_long     | 1001
 }
 
+table Age | ms: Int {
+  future  | -1
+  fresh   | 0
+  oldest  | 1000
+  too_old | 1001
+}
+
 type Gap = Int where 0 <= it <= 1100
 
 type Step =
@@ -28,7 +35,7 @@ type Step =
   | arm(Student, Power, Lifetime)
   | leave(Student)
   | stop
-  | reset
+  | reset(Age)
   | ticks(Height)
   | odd_tick(Gap, Height?)
 
@@ -119,9 +126,12 @@ fn Session.take_step(edit self, step: Step, serial: Int) {
       @wheels.cut()
       @arm.cut()
     }
-    :reset => {
-      @real.reset(@now, @now) catch _ {}
-      if @stopped_at != @now and @wheels.is_neutral() and @arm.is_neutral() { @stopped_at = none }
+    :reset(age) => {
+      for _ in 0..age.ms / 500 { @tick(500, 0) }  // The robot ticks on while it's held up.
+      sent_at = @now - age.ms
+      @real.reset(sent_at, @now) catch _ {}
+      is_timely = 0 <= age.ms <= 1000 and @stopped_at is some(time) and time < sent_at
+      if is_timely and @wheels.is_neutral() and @arm.is_neutral() { @stopped_at = none }
     }
     :ticks(height) => for _ in 0..4 { @tick(20, height) }
     :odd_tick(gap, height) => @tick(gap, height)
@@ -133,7 +143,7 @@ fn Session.take_step(edit self, step: Step, serial: Int) {
 // Random inputs are seldom all neutral, so each stretch begins with a reset that will work.
 test "the robot agrees with a plain model" (stretches: [[Step; 16]; 6]) {
   var session = Session {}, serial = 0
-  opening = Student.all.map(who => Step.leave(who)) + [:ticks(0), :reset]
+  opening = Student.all.map(who => Step.leave(who)) + [:ticks(0), :reset(:fresh)]
   for stretch in stretches {
     for step in opening + copy stretch[..] {
       serial += 1

@@ -7,6 +7,9 @@ pub const tick_ms = 20
 // The furthest ahead that a request's deadline may be.
 pub const max_request_ms = 1000
 
+// Whoever sent an older reset may have walked away.
+pub const max_reset_age_ms = 1000
+
 // How long the motors obey a frame if no other follows.
 const frame_ms = 100
 
@@ -26,7 +29,12 @@ pub data Stop { cause: StopCause, at: Time }
 // Who had a part of the robot on the last tick, or why nobody did.
 pub type Control = stopped | awaiting_helper | idle | driven(Sender, Merit)
 
-pub type Refusal = deadline_too_far | reset_from_future | reset_before_stop | not_neutral(Sender)
+pub type Refusal =
+  | deadline_too_far
+  | reset_from_future
+  | reset_before_stop
+  | reset_too_old
+  | not_neutral(Sender)
 
 pub type Robot {
   pub readonly latch: Stop?,
@@ -113,7 +121,7 @@ pub fn Robot.stop(edit self, take cause: StopCause, now: Time) {
 // Does nothing if the robot isn't stopped.
 pub fn Robot.reset(edit self, sent_at: Time, now: Time) {
   claim if old @latch is some(stop) {
-    succeeds == (stop.at < sent_at <= now and (old self).is_all_neutral())
+    succeeds == (stop.at < sent_at <= now and now - sent_at <= 1000 and (old self).is_all_neutral())
   }
 
   claim if old @latch is none { succeeds }
@@ -129,6 +137,7 @@ pub fn Robot.reset(edit self, sent_at: Time, now: Time) {
 pub fn Robot.check_reset_time(self, sent_at: Time, now: Time) {
   if sent_at > now { fail Refusal.reset_from_future }
   if @latch is some(stop) and sent_at <= stop.at { fail Refusal.reset_before_stop }
+  if sent_at < now - max_reset_age_ms { fail Refusal.reset_too_old }
 }
 
 pub spec fn Robot.is_all_neutral(self) -> Bool {

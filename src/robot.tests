@@ -91,6 +91,18 @@ test "a reset has to be sent after the latest stop" {
   robot.reset(51, 60)
 }
 
+test "a reset is good for exactly a second" {
+  var robot = Robot.new(0)
+  robot.stop(:asked(7), 10_000)
+  stopped = copy robot
+  expect robot.reset(12_000, 13_001) fails Refusal.reset_too_old
+  expect robot == stopped
+
+  (sent_at, now) = each((13_001, 13_001), (12_000, 13_000))
+  robot.reset(sent_at, now)
+  expect robot.latch is none
+}
+
 test "a request can't last for more than a second" {
   var robot = running()
   robot.drive(ann, 50, until: 1000)

@@ -128,6 +128,14 @@ def test_a_frozen_sender_loses_the_wheels_and_blocks_a_reset():
         assert robot("reset") == 0
 
 
+def test_an_old_reset_is_refused():
+    with daemon():
+        assert robot("stop") == 0
+        time.sleep(1.1)
+        assert ask(f"reset {now() - 1001}").startswith("error that reset is too old")
+        assert status()["stopped"] is not None and robot("reset") == 0
+
+
 def test_a_handover_is_smooth():
     with daemon(), driver("autonomous", "-50"), driver("joystick", "50") as joystick:
         wait_for(lambda: status()["left"] == 50)

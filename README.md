@@ -79,6 +79,7 @@ These are proved of the daemon around those rules, in src/main.stet and the modu
 - A tick that powers a motor comes at least 20 ms after the tick before, by the clock.
 - The helper is sent each tick's frame, or else has failed, and is sent no other frames. One that fails is sent a frame with no power, if it will take one, and isn't killed in that tick. Without a helper the robot is stopped.
 - While the helper has four frames unanswered, or has never answered, its frames grant no power.
+- A tick that powers a motor has, since it read the clock, found the same file at the socket's path as at the start. So no power is granted for more than 100 ms after that file was last there. Once a check has missed it, the robot is stopped and no reset is heard.
 - A line that's read as a stop stops the robot. If it was running, the helper is sent a frame with no power, or has failed, before the daemon goes on to anything else.
 - Ticks, requests and resets are timed by Linux's boot clock, which counts a machine's sleep.
 - Requests and resets reach the rules with the powers and times that were read. Requests and releases count for the connection that sent them, no other message changes a request, and the requests of one that has ended are withdrawn.
@@ -86,12 +87,13 @@ These are proved of the daemon around those rules, in src/main.stet and the modu
 **The proofs begin at a line that has been parsed, and end at a frame that's handed over to be written.** They don't say that the daemon keeps running, or how soon it gets to anything. These are only tested:
 - reading and writing the lines of both protocols, including the arm's height
 - the socket, its limits, and noticing that a program has left
+- that the file found at the start is the daemon's own socket, and that the daemon exits once it's gone
 - that ticks aren't late, and how soon a stop is read
 - that a tick or a reset goes by what was sent before it, and not just by what has been parsed
 - noticing that the helper has failed, and giving it a second to exit
 - that the simulator keeps to its deadlines
 - the log, the status and the commands
 
-The tests compare the rules with a plain model, run the whole program on a simulated machine with a helper that records its frames, search generated sessions for harm in those frames, and freeze, kill and flood real processes.
+The tests compare the rules with a plain model, run the whole program on a simulated machine with a helper that records its frames, search generated sessions for harm in those frames, delete and replace its socket, and freeze, kill and flood real processes.
 
 Nothing checks that a helper of your own keeps to its deadlines or reports the true height. A machine's sleep is only simulated.

@@ -23,6 +23,8 @@ pub type Controller {
 }
   // The robot never runs without a helper.
   claim if @helper is none { @state.latch is not none }
+  // Nor does it run once its socket has gone.
+  claim if @socket.is_gone() { @state.latch is not none }
   // Two helpers never have the motors at once.
   claim @helper is none or @dismissed is none
   // A part's requests change only when someone asks for that part or lets go of it.
@@ -151,6 +153,8 @@ pub fn Controller.stop(edit self, process: Int) {
 
 // Also replaces a helper that has failed.
 pub fn Controller.reset(edit self, process: Int, sent_at: Time) {
+  proved require not @socket.is_gone()
+
   if @state.latch is none { return }
   if @dismissed is not none { fail HelperFailed { how: "that failed hasn't exited yet" } }
   @state.reset(sent_at, uptime.now())

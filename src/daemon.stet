@@ -86,6 +86,8 @@ fn hear(edit control: Controller, edit client: Client, read_at: Time) {
 
 // Requests and releases get a reply only if they're refused, so a simple program needn't read any.
 fn answer(edit control: Controller, edit client: Client, message: Message) {
+  proved require not control.socket.is_gone()
+
   // Anyone may say stop, and only a reset ends it.
   claim if message is :stop { succeeds and control.state.latch is not none }
   claim if message is not :reset(_) and old control.state.latch is not none {

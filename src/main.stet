@@ -1,6 +1,7 @@
 // robot COMMAND
 import cli
 import io
+import ./controller { Controller }
 import ./daemon
 import ./helper { Helper }
 import ./motors { Power, Wheels }
@@ -9,6 +10,7 @@ import ./remote
 import ./requests { Source }
 import ./robot { Robot }
 import ./simulator
+import ./socket_file { SocketFile }
 import ./uptime
 
 // The acceleration limit is for one tick, so those that can power a motor are at least 20 ms apart
@@ -24,6 +26,12 @@ claim before Helper.send(_, frame) {
 // A helper that's four frames behind, or has yet to answer, is told to cut the power.
 claim before Helper.send(running, frame) {
   if running.unanswered >= 4 or running.reading is none { frame.is_off() }
+}
+
+// A tick that powers a motor has seen the socket at its path since the clock was read. Its frame
+// lasts at most 100 ms from that reading, so no power outlasts the socket by more.
+claim before Helper.send(_, frame) inside Controller.tick {
+  frame.is_off() or (SocketFile.check returned true and uptime.now never called)
 }
 
 // A tick goes by the arm's height in the helper's latest answer.

@@ -23,6 +23,13 @@ pub fn SocketFile.is_gone(self) -> Bool { @own is none }
 
 // Returns whether the path has led to the socket at every check, including this one.
 pub fn SocketFile.check(edit self) -> Bool {
+  claim result
+    == (old @own is some(own)
+      and last io.stat(@path) returned some(found)
+      and found.device == own.device
+      and found.inode == own.inode)
+  claim @own == if result { old @own } else { none }
+
   @spares.clear()
   is_there = @own is some(own) and look_up(@path) is some(found) and found.is_same_file(own)
   @spares = open_spares()

@@ -8,11 +8,14 @@ None.
 2. Once anyone says stop, nothing moves until someone resets it. A reset that was sent before the stop doesn't count.
 3. A reset works only while every input is at neutral.
 4. The robot is always stopped when the daemon starts.
-5. The wheels and the arm each obey the highest-priority program that has a live request for them.
+5. The wheels and the arm each obey the highest-priority program that has a live request for them, and isn't shut out or held.
 6. The robot never lurches: power changes by a small step on each tick, unless it's being cut.
 7. The wheels slow down while the arm is raised.
 8. The robot never has power for more than 100 ms after its daemon's socket has gone from its path.
 9. A reset that's over a second old never ends a stop.
+10. During a turn, no tick obeys a program that the turn shuts out.
+11. A program that was shut out never moves a part again without first being at neutral for it, when or after it's let back in.
+12. Nothing about turns ends a stop, or keeps anyone from stopping the robot.
 
 ## Other rules
 - When the last request runs out, the motors lose power at once, as they do at a stop. If another program's request takes over, power ramps from where it was to what that one asks, even if that's zero. So a robot at full power may still be slowing down 360 ms after the first one's deadline.
@@ -26,6 +29,11 @@ None.
 - A reset is judged on all that was sent before it. So it waits, with whatever follows it on its connection, for a round in which nothing comes, or else for 128 rounds, which is enough for Linux's default socket buffers. That wait counts toward its age, so a flood can make it too old.
 - A reset that's refused for its time changes nothing, and its connection can try again.
 - A reset of a robot that isn't stopped does nothing, and is answered `ok`, whatever its time.
+- A booking or a cancel takes effect when the daemon hears it, and the motors follow on the next tick. So a turn that's booked and canceled between two ticks still holds those that it shut out.
+- A hold goes by the requests that the daemon has heard. Unlike a reset, a cancel doesn't wait for what other programs have sent.
+- A hold belongs to a connection. It lasts through stops and later turns, and can be lifted during them. It's logged once, when it begins.
+- A turn's time runs while the helper is behind, and through a freeze of a second or less. A longer freeze costs it nothing from the last tick on. `ms_left` is as of the last tick.
+- A turn or a hold is given as why nobody has a part only while it keeps a live request from driving. If both do, the hold is given, and of several held programs the one that connected first.
 - A name is 1 to 32 letters, digits, dots, dashes or underscores. Any line but a stop is at most 256 bytes with its newline, from a program or from the helper.
 - There are at most 256 connections, or half the daemon's limit on open files if that's fewer. A newcomer is never refused: the process with the most loses its quietest, and those that never said hello go first.
 - Up to 4 KB is read from each connection in a round. A tick waits for that to be handled, but for no more than 5 ms, and not for what's still to be read.
@@ -35,5 +43,5 @@ None.
 - SIGINT, SIGTERM and SIGHUP cut the power and end the daemon with 0. The socket's file stays, and the next daemon replaces it.
 - The socket's path is checked on every tick, following links, and a relative one from the daemon's working folder even if that has moved. A path that can't be followed, as in a folder that the daemon may no longer enter, counts as gone. One miss is final: the daemon hears no more lines, and exits with 1 even if the file comes back or a signal comes too.
 - The log goes to standard error. If nobody reads it, lines are lost and the robot carries on. But a helper that writes there too may block, and then it has failed. A terminal that's paused with Ctrl-S can first hold the daemon up for half a second, during which the motors lose power.
-- `robot drive` exits with 1 as soon as the robot is stopped, so that it doesn't block the reset.
+- `robot drive` exits with 1 as soon as the robot is stopped, so that it doesn't block the reset. It gives that reason first, then a turn that shuts it out, and then a hold on either part.
 - The simulated robot starts again from the origin, with its arm down, whenever its helper does.

@@ -503,14 +503,14 @@ test "a stop doesn't wait long behind a crowd of newcomers, whatever they do" {
   })
 }
 
+const courses: List<Text> = [
+  "test --wheels 9 9 --arm 9",
+  "autonomous --wheels 8 8 --arm -8",
+  "joystick --wheels 7 7",
+]
+
 test "programs that act at once get the parts by priority, and a stop beats them all" {
   with_running_robot(_ => {
-    courses = [
-      "test --wheels 9 9 --arm 9",
-      "autonomous --wheels 8 8 --arm -8",
-      "joystick --wheels 7 7",
-    ]
-
     // A simulation holds up the daemon at each check of its socket, and the helper at each frame.
     // Longer delays rightly cut the power.
     sim.set_max_delay(5ms)
@@ -529,6 +529,59 @@ test "programs that act at once get the parts by priority, and a stop beats them
       )
     })
   })
+}
+
+test "however late programs that act at once are run, nothing lurches and a stop beats them all" {
+  with_bench(server => {
+    (stopped_by, drives) = simulate(only: [], () => {
+      tasks.all(
+        () => {
+          wait(400ms)
+          expect ask_once("stop", patience: 1h) == "ok"
+          answered_at = uptime.now()
+          expect look(patience: 1h) is Status { stopped: some(_), left: 0, right: 0, arm: 0, .. }
+          answered_at
+        },
+        () => tasks.map(courses, course => run_command("drive --for 1h --as {course}")),
+      )
+    })
+
+    // The daemon's last pause may outlast the simulation.
+    expect look(patience: 1h).stopped is not none
+    wait(1s)
+    expect stops(server).any(cause => cause.ends_with("said stop"))
+
+    // A command gives up on a daemon that's held up for two seconds.
+    was_frozen = stops(server).has("the daemon was frozen or asleep")
+    for drive in drives {
+      expect drive.exit_code == 1
+      expect drive.stderr.starts_with("robot: the robot is stopped")
+        or (was_frozen and drive.stderr.starts_with("robot: the daemon didn't answer"))
+    }
+
+    expect Bench.latest().powers() == (0, 0, 0)
+    expect_gentle_frames(stopped_by)
+    expect Bench.since(0)
+      .all(frame => 0 <= frame.left <= 9 and frame.right == frame.left and -8 <= frame.arm <= 9)
+  })
+}
+
+// A frame may reach the helper late, so this goes by the deadlines in it.
+fn expect_gentle_frames(stopped_by: Int) {
+  frames = Bench.since(0)
+  for at in 1..frames.size {
+    (last, frame) = (frames[at - 1], frames[at])
+    for (was, power, until) in [
+      (last.left, frame.left, frame.wheels_until),
+      (last.arm, frame.arm, frame.arm_until),
+    ] {
+      if power == 0 { continue }
+      expect until <= min(frame.at, stopped_by) + 100
+
+      // Power starts again from nothing if the last frame ran out.
+      expect (power - was).abs() <= 5 or power.abs() <= 5
+    }
+  }
 }
 
 // Runs the daemon with a helper that records its frames, and resets the robot.

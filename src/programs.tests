@@ -22,14 +22,14 @@ pub fn join(who: Str) -> Program {
 
 pub fn Program.say(self, line: Str) { @connection.add("{line}\n") }
 
-pub fn Program.reply(edit self) -> Text {
-  expect tasks.limit_waits(1s, () => @connection.next_line(edit @lines))
+pub fn Program.reply(edit self, patience: Duration = 1s) -> Text {
+  expect tasks.limit_waits(patience, () => @connection.next_line(edit @lines))
   @lines.line().utf8_lossy()
 }
 
-pub fn Program.ask(edit self, line: Str) -> Text {
+pub fn Program.ask(edit self, line: Str, patience: Duration = 1s) -> Text {
   @say(line)
-  @reply()
+  @reply(patience)
 }
 
 // Asks for this during the next second.
@@ -37,9 +37,9 @@ pub fn Program.request(self, what: Str) { @say("{what} {uptime.now() + 1000}") }
 
 pub fn Program.is_connected(self) -> Bool { Net.peek(@connection) is :quiet }
 
-pub fn ask_once(line: Str) -> Text {
+pub fn ask_once(line: Str, patience: Duration = 1s) -> Text {
   var program = connect()
-  program.ask(line)
+  program.ask(line, patience)
 }
 
 pub fn reset() -> Text {
@@ -47,4 +47,6 @@ pub fn reset() -> Text {
   ask_once("reset {uptime.now()}")
 }
 
-pub fn look() -> Status { json.decode<Status>(ask_once("status").trim_prefix("ok ")) }
+pub fn look(patience: Duration = 1s) -> Status {
+  json.decode<Status>(ask_once("status", patience).trim_prefix("ok "))
+}

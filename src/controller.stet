@@ -8,6 +8,7 @@ import ./requests { Request }
 import ./robot { Robot }
 import ./socket_file { SocketFile }
 import ./status { Status }
+import ./turns { Turn }
 import ./uptime
 
 // How long a tick that's due may wait for messages that have been read to be handled.
@@ -139,6 +140,18 @@ pub fn Controller.ask_arm(edit self, take request: Request<Power>) {
 
 pub fn Controller.release_wheels(edit self, sender_id: Int) { @state.release_wheels(sender_id) }
 pub fn Controller.release_arm(edit self, sender_id: Int) { @state.release_arm(sender_id) }
+
+pub fn Controller.book(edit self, process: Int, turn: Turn) {
+  @state.book(turn)
+  log(
+    "process {process} booked {journal.describe_turn(turn.name, turn.source)} for {turn.ms_left} ms"
+  )
+}
+
+pub fn Controller.cancel(edit self, process: Int, name: Str) {
+  @state.cancel(name)
+  log("process {process} canceled {name}'s turns")
+}
 
 // The motors don't have to wait for the next tick to hear of this.
 pub fn Controller.stop(edit self, process: Int) {

@@ -14,6 +14,7 @@ import ./protocol { Message, Mistake }
 import ./requests { Request, Sender }
 import ./robot { Refusal }
 import ./socket_file { SocketFile }
+import ./turns { Turn }
 import ./uptime
 
 pub data SocketGone {}
@@ -148,6 +149,14 @@ fn answer(edit control: Controller, edit client: Client, message: Message) {
     }
     :reset(sent_at) => {
       control.reset(client.process, sent_at)
+      client.reply("ok")
+    }
+    :book(name, source, length) => {
+      control.book(client.process, Turn { name, source, ms_left: length })
+      client.reply("ok")
+    }
+    :cancel(name) => {
+      control.cancel(client.process, name)
       client.reply("ok")
     }
     :status => client.reply("ok {control.status().to_json()}")

@@ -2,6 +2,7 @@
 import ./motors { Time }
 import ./requests { Requests, Sender }
 import ./robot { Control, Refusal, Robot, StopCause }
+import ./turns { Scope }
 
 // What the log has said so far.
 pub type Journal {
@@ -62,6 +63,10 @@ pub fn describe_sender(sender: Sender) -> Text {
   "{sender.source.name} {sender.name} (process {sender.process})"
 }
 
+pub fn describe_turn(name: Str, source: Scope) -> Text {
+  if source is :any { "{name}'s turn" } else { "{name}'s turn ({source.name} only)" }
+}
+
 pub fn describe_stop(cause: StopCause) -> Text {
   match cause {
     :startup => "the daemon started"
@@ -80,5 +85,7 @@ pub fn describe_refusal(refusal: Refusal) -> Text {
     :reset_before_stop => "the robot was stopped after that reset was sent"
     :reset_too_old => "that reset is too old, as it was sent over {robot.max_reset_age_ms} ms ago"
     :not_neutral(sender) => "{describe_sender(sender)} isn't at neutral"
+    :line_full => "the line is full, with {turns.max_turns} turns"
+    :no_turns(name) => "{name} has no turns"
   }
 }

@@ -11,6 +11,7 @@ import ./requests { Source }
 import ./robot { Robot }
 import ./simulator
 import ./socket_file { SocketFile }
+import ./turns { Scope }
 import ./uptime
 
 // The acceleration limit is for one tick, so those that can power a motor are at least 20 ms apart
@@ -61,12 +62,14 @@ data Options {
 }
 
 type Command =
-  | serve(Serve)  // run the daemon, which starts with the robot stopped
-  | drive(Drive)  // ask for the wheels, the arm or both
-  | stop          // stop the robot until someone resets it
-  | reset         // end a stop, if every input is at neutral
-  | status        // show who has control, and why
-  | motors        // be the built-in motor helper, which simulates a robot
+  | serve(Serve)            // run the daemon, which starts with the robot stopped
+  | drive(Drive)            // ask for the wheels, the arm or both
+  | stop                    // stop the robot until someone resets it
+  | reset                   // end a stop, if every input is at neutral
+  | book(name: Name, Book)  // add a turn to the end of the line
+  | cancel(name: Name)      // remove all of a name's turns
+  | status                  // show who has control, and why
+  | motors                  // be the built-in motor helper, which simulates a robot
 
 data Serve {
   helper: cli.Setting?,  // the motor helper to run, in place of the built-in simulator
@@ -82,8 +85,16 @@ data Drive {
 
 type Span = Duration where it > 0s, "must be more than 0s"
 
+data Book {
+  source: Scope = :any,  // which of that name's programs to let in
+  duration: TurnSpan,    // how long the turn lasts, from 1s to 10m
+}
+
+type TurnSpan = Duration where 1s <= it <= 10m, "must be from 1s to 10m"
+
 Options is cli.Cli { socket as "--socket PATH", command as "COMMAND" }
 Serve is cli.Cli { helper as "--helper PROGRAM" }
+Book is cli.Cli { source as "--as SOURCE", duration as "--for DURATION" }
 
 Drive is cli.Cli {
   source as "--as SOURCE"
@@ -105,6 +116,8 @@ fn run(options: Options) {
     :drive(drive) => remote.drive(socket, drive.course())
     :stop => remote.stop(socket)
     :reset => remote.reset(socket)
+    :book(name, book) => remote.book(socket, name, book.source, book.duration.ms())
+    :cancel(name) => remote.cancel(socket, name)
     :status => remote.show_status(socket)
     :motors => simulator.run()
   }

@@ -2,6 +2,7 @@
 import ./helper_protocol { parse_power }
 import ./motors { Lease, Power, Time, Wheels }
 import ./requests { Source }
+import ./turns { Length, Scope }
 
 pub const max_line_bytes = 256
 
@@ -19,15 +20,19 @@ pub type Message =
   | release_arm
   | stop
   | reset(sent_at: Time)
+  | book(Name, Scope, Length)
+  | cancel(Name)
   | status
 
 pub table Mistake | text: Str {
-  unknown         | "expected hello, wheels, arm, release, stop, reset or status"
+  unknown         | "expected hello, wheels, arm, release, stop, reset, book, cancel or status"
   hello           | "expected hello joystick|autonomous|test NAME, with a name of 1 to 32 letters, digits, dots, dashes or underscores"
   wheels          | "expected wheels LEFT RIGHT UNTIL, in whole numbers, with powers from -100 to 100"
   arm             | "expected arm POWER UNTIL, in whole numbers, with a power from -100 to 100"
   release         | "expected release wheels, or release arm"
   reset           | "expected reset NOW, in whole milliseconds since the machine started"
+  book            | "expected book NAME joystick|autonomous|test|any MS, with a name as in hello, and from 1000 to 600000 ms"
+  cancel          | "expected cancel NAME, with a name as in hello"
   too_long        | "the line is too long"
   too_busy        | "other programs are sending too much to tell whether they're at neutral"
   no_hello        | "say hello first"
@@ -51,6 +56,9 @@ pub fn parse(line: [u8]) -> Message {
     "release" if rest is ["arm"] => :release_arm
     "release" => fail Mistake.release
     "reset" => :reset(parse_reset(rest) else fail Mistake.reset)
+    "book" => parse_book(rest) else fail Mistake.book
+    "cancel" if rest is [name] => :cancel(parse_name(name) else fail Mistake.cancel)
+    "cancel" => fail Mistake.cancel
     "status" => :status
     else => fail Mistake.unknown
   }
@@ -58,8 +66,10 @@ pub fn parse(line: [u8]) -> Message {
 
 fn parse_hello(words: [[u8]]) -> Message? {
   [source, name] = words else return none
-  :hello(try Source.from_name(try source.utf8()), try Name.of(try name.utf8()))
+  :hello(try Source.from_name(try source.utf8()), try parse_name(name))
 }
+
+fn parse_name(word: [u8]) -> Name? { Name.of(try word.utf8()) }
 
 fn parse_wheels(words: [[u8]]) -> Lease<Wheels>? {
   [left, right, until] = words else return none
@@ -77,6 +87,12 @@ fn parse_reset(words: [[u8]]) -> Time? {
   sent_at.to_int()
 }
 
+fn parse_book(words: [[u8]]) -> Message? {
+  [name, source, ms] = words else return none
+  scope = try Scope.from_name(try source.utf8())
+  :book(try parse_name(name), scope, try Length.of(try ms.to_int()))
+}
+
 pub fn Message.line(self) -> Text {
   match self {
     :hello(source, name) => "hello {source.name} {name}\n"
@@ -86,6 +102,8 @@ pub fn Message.line(self) -> Text {
     :release_arm => "release arm\n"
     :stop => "stop\n"
     :reset(sent_at) => "reset {sent_at}\n"
+    :book(name, source, length) => "book {name} {source.name} {length}\n"
+    :cancel(name) => "cancel {name}\n"
     :status => "status\n"
   }
 }

@@ -18,6 +18,10 @@ test "a mistake is refused, and never rounded or capped" {
   expect parse(each("arm -101 9", "arm 1 2 3", "arm 1 99999999999999999999")) fails Mistake.arm
   expect parse(each("release", "release legs")) fails Mistake.release
   expect parse(each("reset", "reset now")) fails Mistake.reset
+  expect parse(
+    each("book a;b any 1000", "book ann any 1s", "book ann any 1000 2")
+  ) fails Mistake.book
+  expect parse(each("cancel", "cancel a;b", "cancel ann bo")) fails Mistake.cancel
 }
 
 test "any bytes are a message or a mistake" (verb: Mistake, rest: List<u8>) {

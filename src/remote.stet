@@ -8,6 +8,7 @@ import ./motors { Lease, Power, Wheels }
 import ./protocol { Message, Name }
 import ./requests { Source }
 import ./status { Status }
+import ./turns { Length, Scope }
 import ./uptime
 
 const patience = 2s
@@ -63,6 +64,16 @@ pub fn reset(socket: Path) {
 
   var link = Link.open(socket)
   _ = link.ask(:reset(sent_at))
+}
+
+pub fn book(socket: Path, name: Name, source: Scope, length: Length) {
+  var link = Link.open(socket)
+  _ = link.ask(:book(name, source, length))
+}
+
+pub fn cancel(socket: Path, name: Name) {
+  var link = Link.open(socket)
+  _ = link.ask(:cancel(name))
 }
 
 pub fn show_status(socket: Path) {

@@ -1,6 +1,7 @@
 // The rules of control: the latched stop, and what the motors get on each tick.
 import ./motors { Frame, Height, Lease, Power, Time, Wheels, allowed_power, is_one_step, ramp }
 import ./requests { Merit, Request, Requests, Sender }
+import ./turns { Turn, Turns }
 
 pub const tick_ms = 20
 
@@ -35,11 +36,14 @@ pub type Refusal =
   | reset_before_stop
   | reset_too_old
   | not_neutral(Sender)
+  | line_full
+  | no_turns(name: Text)
 
 pub type Robot {
   pub readonly latch: Stop?,
   pub readonly wheel_requests: Requests<Wheels> = Requests.new(),
   pub readonly arm_requests: Requests<Power> = Requests.new(),
+  pub readonly turns: Turns = Turns.new(),
   pub readonly wheel_control: Control = :stopped,
   pub readonly arm_control: Control = :stopped,
   pub readonly frame: Frame = Frame {},
@@ -106,6 +110,14 @@ pub fn Robot.release_arm(edit self, sender_id: Int) {
   claim @arm_requests.is_without(sender_id, old @arm_requests)
 
   @arm_requests.withdraw(sender_id)
+}
+
+pub fn Robot.book(edit self, turn: Turn) {
+  if not @turns.book(turn) { fail Refusal.line_full }
+}
+
+pub fn Robot.cancel(edit self, name: Str) {
+  if not @turns.cancel(name) { fail Refusal.no_turns(name) }
 }
 
 // A repeated stop replaces the last one, so that it too defeats any reset that's on its way.

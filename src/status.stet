@@ -4,6 +4,7 @@ import ./helper_protocol { Reading }
 import ./journal
 import ./motors { Height, Power }
 import ./robot { Robot }
+import ./turns { Turn }
 
 pub data Status {
   stopped: Text?,  // why, or none if the robot may move
@@ -14,6 +15,7 @@ pub data Status {
   arm_driver: Text,
   arm_height: Height?,
   helper_note: Text?,
+  turns: List<Turn> = [],
 }
 
 Status is Json { writes_null = true }
@@ -29,6 +31,7 @@ pub fn Status.of(state: Robot, reading: Reading?) -> Status {
     arm_driver: journal.describe_control(state.arm_control),
     arm_height: reading?.height,
     helper_note: reading?.note,
+    turns: state.turns.line,
   }
 }
 
@@ -50,5 +53,10 @@ pub fn Status.lines(self) -> List<Text> {
   ]
 
   if @helper_note is some(note) and not note.is_empty() { lines.push("helper: {note}") }
+  for place, turn in @turns {
+    whose = journal.describe_turn(turn.name, turn.source)
+    lines.push("{if place == 0 { "now" } else { "then" }}: {whose}, {turn.ms_left} ms left")
+  }
+
   lines
 }

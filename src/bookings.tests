@@ -2,7 +2,7 @@
 import server/scenarios { CommandResult, HostProcess, run_command, start_command, wait }
 import ./bench { Bench, Recorder }
 import ./main
-import ./programs { ask_once, look }
+import ./programs { ask_once, look, reset }
 import ./turns { Turn }
 
 with scenarios, Bench = Recorder.new()
@@ -17,6 +17,18 @@ fn with_stopped_robot(scene: fn(HostProcess)) {
   scenarios.run(main.main, autostart: false, other_programs: _ => bench.run(), () => {
     scene(start_daemon())
   })
+}
+
+fn with_running_robot(scene: fn(HostProcess)) {
+  with_stopped_robot(server => {
+    expect reset() == "ok"
+    scene(server)
+  })
+}
+
+// Returns the log since the first reset, without its times. Every process in a scene is number 2.
+fn story(server: HostProcess) -> List<Text> {
+  server.stderr().lines()[4..].filter_map(line => copy line.cut(' ').1)
 }
 
 fn book(turn: Str) { expect ask_once("book {turn}") == "ok" }
@@ -85,5 +97,40 @@ test "the line holds sixteen turns" {
     expect run_command("book ann {options}")
       == CommandResult { exit_code: 1, stderr: "robot: refused: the line is full, with 16 turns\n" }
     expect look().turns == List.filled(16, turn)
+  })
+}
+
+test "the log tells of each booking and cancel, and each turn's start and end" {
+  with_running_robot(server => {
+    for turn in ["ann any 1000", "ann any 1000", "bo test 5000", "cy any 1000"] { book(turn) }
+    expect ask_once("cancel cy") == "ok" and ask_once("cancel cy") == "error cy has no turns"
+    wait(3s)
+    expect ask_once("cancel bo") == "ok"
+    expect story(server)[..11] == [
+      "process 2 booked ann's turn for 1000 ms",
+      "ann's turn started, with 1000 ms left",
+      "process 2 booked ann's turn for 1000 ms",
+      "process 2 booked bo's turn (test only) for 5000 ms",
+      "process 2 booked cy's turn for 1000 ms",
+      "process 2 canceled cy's turns",
+      "ann's turn ended, with 0 ms left",
+      "ann's turn started, with 1000 ms left",
+      "ann's turn ended, with 0 ms left",
+      "bo's turn (test only) started, with 5000 ms left",
+      "process 2 canceled bo's turns",
+    ]
+    expect story(server)[11..] is [last] and last.starts_with("bo's turn (test only) ended")
+  })
+}
+
+test "a freeze that stops the robot doesn't use up a turn" {
+  with_running_robot(server => {
+    book("ann any 5000")
+    wait(1s)
+    server.signal(:stop)
+    wait(6s)
+    server.signal(:cont)
+    expect look().stopped == "the daemon was frozen or asleep"
+    expect look().turns is [Turn { name: "ann", ms_left: 3980..=4020, .. }]
   })
 }

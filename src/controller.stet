@@ -114,7 +114,7 @@ fn Controller.tick(edit self, now: Time) {
     @dismiss_helper(now)
   }
 
-  log_news(edit @journal, @state)
+  log_news(edit @journal, edit @state)
 }
 
 fn Controller.tick_with_helper(edit self, now: Time) {
@@ -142,15 +142,16 @@ pub fn Controller.release_wheels(edit self, sender_id: Int) { @state.release_whe
 pub fn Controller.release_arm(edit self, sender_id: Int) { @state.release_arm(sender_id) }
 
 pub fn Controller.book(edit self, process: Int, turn: Turn) {
-  @state.book(turn)
-  log(
-    "process {process} booked {journal.describe_turn(turn.name, turn.source)} for {turn.ms_left} ms"
-  )
+  @state.book(turn, uptime.now())
+  whose = journal.describe_turn(turn.name, turn.source)
+  log("process {process} booked {whose} for {turn.ms_left} ms")
+  log_news(edit @journal, edit @state)
 }
 
 pub fn Controller.cancel(edit self, process: Int, name: Str) {
-  @state.cancel(name)
+  @state.cancel(name, uptime.now())
   log("process {process} canceled {name}'s turns")
+  log_news(edit @journal, edit @state)
 }
 
 // The motors don't have to wait for the next tick to hear of this.
@@ -174,7 +175,7 @@ pub fn Controller.reset(edit self, process: Int, sent_at: Time) {
   log("reset by process {process}")
 
   // The journal has to see the stop end, or it wouldn't tell of another like it.
-  log_news(edit @journal, @state)
+  log_news(edit @journal, edit @state)
 
   if @helper is none {
     @helper = Helper.start(@helper_program) catch HelperFailed(failure) {
@@ -200,7 +201,8 @@ pub fn Controller.shut_down(edit self) {
   if take @dismissed.take() is some(leaving) { leaving.wait_for_exit() }
 }
 
-fn log_news(edit written: Journal, state: Robot) {
+fn log_news(edit written: Journal, edit state: Robot) {
+  for event in state.take_events() { log(journal.describe_event(event)) }
   for line in written.news(state) { log(line) }
 }
 

@@ -1,7 +1,7 @@
 // Puts into words who has control and why, and what has changed.
 import ./motors { Time }
 import ./requests { Requests, Sender }
-import ./robot { Control, Refusal, Robot, StopCause }
+import ./robot { Control, Event, Refusal, Robot, StopCause }
 import ./turns { Scope }
 
 // What the log has said so far.
@@ -65,6 +65,13 @@ pub fn describe_sender(sender: Sender) -> Text {
 
 pub fn describe_turn(name: Str, source: Scope) -> Text {
   if source is :any { "{name}'s turn" } else { "{name}'s turn ({source.name} only)" }
+}
+
+pub fn describe_event(event: Event) -> Text {
+  match event {
+    :began(turn) => "{describe_turn(turn.name, turn.source)} started, with {turn.ms_left} ms left"
+    :ended(turn) => "{describe_turn(turn.name, turn.source)} ended, with {turn.ms_left} ms left"
+  }
 }
 
 pub fn describe_stop(cause: StopCause) -> Text {

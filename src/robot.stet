@@ -39,6 +39,9 @@ pub type Refusal =
   | line_full
   | no_turns(name: Text)
 
+// What has happened to the turns. A look at the state could miss one, as two turns may be alike.
+pub type Event = began(Turn) | ended(Turn)
+
 pub type Robot {
   pub readonly latch: Stop?,
   pub readonly wheel_requests: Requests<Wheels> = Requests.new(),
@@ -48,6 +51,7 @@ pub type Robot {
   pub readonly arm_control: Control = :stopped,
   pub readonly frame: Frame = Frame {},
   pub readonly ticked_at: Time,
+  events: List<Event> = [],
 }
   // A stopped robot's motors have no power, and nobody has control of them.
   claim if @latch is not none { @frame.is_off() }
@@ -112,18 +116,36 @@ pub fn Robot.release_arm(edit self, sender_id: Int) {
   @arm_requests.withdraw(sender_id)
 }
 
-pub fn Robot.book(edit self, turn: Turn) {
-  if not @turns.book(turn) { fail Refusal.line_full }
+pub fn Robot.book(edit self, turn: Turn, now: Time) {
+  if not @turns.book(turn, now) { fail Refusal.line_full }
+  if @turns.line.size == 1 { @events.push(:began(turn)) }
 }
 
-pub fn Robot.cancel(edit self, name: Str) {
-  if not @turns.cancel(name) { fail Refusal.no_turns(name) }
+pub fn Robot.cancel(edit self, name: Str, now: Time) {
+  current = copy @turns.line.first()
+  if not @turns.cancel(name, now) { fail Refusal.no_turns(name) }
+  if current is some(turn) and turn.name == name { @follow_turn(turn) }
+}
+
+// Call this when the current turn has left the line.
+fn Robot.follow_turn(edit self, ended: Turn) {
+  @events.push(:ended(ended))
+  if @turns.line.first() is some(next) { @events.push(:began(next)) }
+}
+
+// Returns those since the last call.
+pub fn Robot.take_events(edit self) -> List<Event> { replace(edit @events, []) }
+
+// A turn's time doesn't run during a stop, or a freeze that's about to cause one.
+fn Robot.count_turn_time(edit self, now: Time) {
+  @turns.count_time(now, was_running: @latch is none and not @has_stalled(now))
 }
 
 // A repeated stop replaces the last one, so that it too defeats any reset that's on its way.
 pub fn Robot.stop(edit self, take cause: StopCause, now: Time) {
   claim @latch is some(stop) and stop.at == now
 
+  @count_turn_time(now)
   @frame = Frame {}
   @wheel_control = :stopped
   @arm_control = :stopped
@@ -143,6 +165,7 @@ pub fn Robot.reset(edit self, sent_at: Time, now: Time) {
   if @latch is none { return }
   @check_reset_time(sent_at, now)
   if @sender_off_neutral() is some(sender) { fail Refusal.not_neutral(sender) }
+  @count_turn_time(now)
   @latch = none
 }
 
@@ -240,6 +263,8 @@ pub fn Robot.tick(edit self, now: Time, arm_height: Height?) {
   claim @ticked_at == now
 
   if @has_stalled(now) { @stop(:stalled, now) }
+  @count_turn_time(now)
+  if @turns.take_finished() is some(turn) { @follow_turn(turn) }
   @ticked_at = now
   if @latch is not none { return }
 

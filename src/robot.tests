@@ -129,3 +129,50 @@ test "a request that has already expired replaces its sender's last one, but a r
   robot.lift(ann, 50, until: Int.min_value())
   expect robot.run(1) == [5] and robot.arm_control == :idle
 }
+
+fn turn_of(name: Str, ms_left: Int) -> Turn { Turn { name, source: :any, ms_left } }
+fn Robot.times_left(self) -> List<Int> { @turns.line.map(turn => turn.ms_left) }
+
+test "a turn runs from its booking to the first tick with no time left, and the next is whole" {
+  var robot = running()
+  robot.book(turn_of("ann", 1000), 7)
+  robot.book(turn_of("bo", 2000), 15)
+  robot.tick(500, 0)
+  robot.tick(1006, none)
+  expect robot.times_left() == [1, 2000]
+  robot.tick(each(1007, 2006), 0)
+  expect robot.times_left() == [2000]
+  _ = robot.run(1)
+  expect robot.times_left() == [1980]
+}
+
+test "a cancel starts the next turn's time, and leaves another name's current turn alone" {
+  (name, left) = each(("ann", 2000 - 5), ("bo", 1000 - 19))
+  var robot = running()
+  robot.book(turn_of("ann", 1000), 1)
+  robot.book(turn_of("bo", 2000), 1)
+  robot.cancel(name, 15)
+  robot.tick(20, 0)
+  expect robot.times_left() == [left]
+}
+
+test "a turn's time stands still from a stop to its reset" {
+  var robot = running()
+  robot.book(turn_of("ann", 1000), 1)
+  robot.stop(:asked(7), 11)
+  _ = robot.run(100)
+  robot.reset(2015, 2015)
+  robot.reset(2019, 2019)
+  robot.tick(2020, 0)
+  expect robot.times_left() == [1000 - 10 - 5]
+}
+
+test "a freeze costs a turn its time only if it's too short to stop the robot" {
+  (gap, left) = each((1000, 4000), (1001, 5000))
+  var robot = running()
+  robot.tick(20, 0)
+  robot.book(turn_of("ann", 5000), 20)
+  if each(false, true) { robot.stop(:asked(7), 20 + gap) }
+  robot.tick(20 + gap, 0)
+  expect robot.times_left() == [left]
+}

@@ -1,5 +1,6 @@
 // The line of turns that students have booked.
 import json { Json }
+import ./motors { Time }
 import ./requests { Source }
 
 pub const max_turns = 16
@@ -18,20 +19,39 @@ pub table Scope | only: Source? {
 pub data Turn is Json { name: Text, source: Scope, ms_left: Int }
 
 // The first in line is the current one.
-pub type Turns { pub readonly line: List<Turn> = [] }
+pub type Turns {
+  pub readonly line: List<Turn> = [],
+  pub readonly counted_to: Time = 0,  // when the current turn had its `ms_left`
+}
 
 pub fn Turns.new() -> Turns { Turns {} }
 
 // Returns false if the line is full.
-pub fn Turns.book(edit self, take turn: Turn) -> Bool {
+pub fn Turns.book(edit self, take turn: Turn, now: Time) -> Bool {
   if @line.size >= max_turns { return false }
+  if @line.is_empty() { @counted_to = now }
   @line.push(turn)
   true
 }
 
 // Returns false if the name has no turns.
-pub fn Turns.cancel(edit self, name: Str) -> Bool {
+pub fn Turns.cancel(edit self, name: Str, now: Time) -> Bool {
   if not @line.any(turn => turn.name == name) { return false }
+  if @line[0].name == name { @counted_to = now }
   @line.retain(turn => turn.name != name)
   true
+}
+
+// The time since the last count comes off the current turn if the robot was running.
+pub fn Turns.count_time(edit self, now: Time, was_running: Bool) {
+  if was_running and not @line.is_empty() {
+    @line[0].ms_left = max(@line[0].ms_left - (now - @counted_to), 0)
+  }
+
+  @counted_to = now
+}
+
+// Removes and returns the current turn if its time is used up.
+pub fn Turns.take_finished(edit self) -> Turn? {
+  if @line.first()?.ms_left == 0 { @line.remove(0) } else { none }
 }

@@ -2,8 +2,9 @@
 import server/scenarios { CommandResult, HostProcess, run_command, start_command, wait }
 import ./bench { Bench, Recorder }
 import ./main
-import ./programs { ask_once, look, reset }
+import ./programs { Program, ask_once, join, look, reset }
 import ./turns { Turn }
+import ./uptime
 
 with scenarios, Bench = Recorder.new()
 
@@ -32,6 +33,26 @@ fn story(server: HostProcess) -> List<Text> {
 }
 
 fn book(turn: Str) { expect ask_once("book {turn}") == "ok" }
+
+// A program that keeps renewing its requests while the club plays.
+data Student { program: Program, requests: List<Text> }
+
+fn seat(who: Str, take requests: List<Text>) -> Student { Student { program: join(who), requests } }
+
+// Returns the left wheel's power in each frame that came meanwhile.
+fn play(club: [Student], time: Duration) -> List<Int> {
+  last = Bench.latest()
+  ends = uptime.now() + time.ms()
+  while uptime.now() < ends {
+    for student in club {
+      for request in student.requests { student.program.say("{request} {uptime.now() + 250}") }
+    }
+
+    wait(50ms)
+  }
+
+  Bench.since(last.at + 1).map(frame => frame.left)
+}
 
 test "turns wait through a stop, outlast their connection, and go at a cancel or a restart" {
   with_stopped_robot(server => {
@@ -132,5 +153,41 @@ test "a freeze that stops the robot doesn't use up a turn" {
     server.signal(:cont)
     expect look().stopped == "the daemon was frozen or asleep"
     expect look().turns is [Turn { name: "ann", ms_left: 3980..=4020, .. }]
+  })
+}
+
+test "a program that's shut out can stop the robot and block its reset, and the turn waits" {
+  with_running_robot(_ => {
+    var club = [seat("autonomous ann", ["wheels 60 60"]), seat("joystick bo", ["wheels 30 30"])]
+    book("ann any 5000")
+    expect play(club, 1s).last() == 60
+    expect club[1].program.ask("stop") == "ok"
+    wait(10ms)
+    expect play(club, 3s).all(power => power == 0)
+    left = look().turns[0].ms_left
+    expect 3980 <= left <= 4000
+
+    club[0].program.say("release wheels")
+    expect reset() == "error joystick bo (process 2) isn't at neutral"
+    club[1].program.request("wheels 0 0")
+    expect reset() == "ok"
+    wait(Duration.from_ms(left - 30))
+    expect look().turns.size == 1
+    wait(50ms)
+    expect look().turns.is_empty()
+  })
+}
+
+test "drive exits when it's shut out, and drives in its own turn" {
+  with_running_robot(server => {
+    bo = start_command("drive --name bo --wheels 50 50 --for 5s")
+    wait(500ms)
+    expect run_command("book ann --for 3s") == CommandResult {}
+    expect bo.wait_for_exit(60ms) == 1 and bo.stderr() == "robot: it's ann's turn\n"
+
+    ann = start_command("drive --name ann --wheels 50 50 --for 1s")
+    wait(500ms)
+    expect Bench.latest().powers() == (50, 50, 0) and ann.wait_for_exit(600ms) == 0
+    expect server.stderr().contains("test bo (process 2) was shut out by ann's turn")
   })
 }

@@ -1,5 +1,4 @@
 // Puts into words who has control and why, and what has changed.
-import ./motors { Time }
 import ./requests { Requests, Sender }
 import ./robot { Control, Event, Refusal, Robot, StopCause }
 import ./turns { Scope }
@@ -21,11 +20,11 @@ pub fn Journal.news(edit self, state: Robot) -> List<Text> {
     lines.push("stopped: {describe_stop(cause)}")
   }
 
-  if change(@wheels, state.wheel_control, state.wheel_requests, state.ticked_at) is some(text) {
+  if change(@wheels, state.wheel_control, state.wheel_requests, state) is some(text) {
     lines.push("wheels: {text}")
   }
 
-  if change(@arm, state.arm_control, state.arm_requests, state.ticked_at) is some(text) {
+  if change(@arm, state.arm_control, state.arm_requests, state) is some(text) {
     lines.push("arm: {text}")
   }
 
@@ -36,18 +35,25 @@ pub fn Journal.news(edit self, state: Robot) -> List<Text> {
 }
 
 // Returns none unless control changed hands, or nobody has it for a new reason.
-fn change<P>(before: Control, after: Control, asked: Requests<P>, now: Time) -> Text? {
+fn change<P>(before: Control, after: Control, asked: Requests<P>, state: Robot) -> Text? {
   if before == after { return none }
   :driven(former, _) = before else return describe_control(after)
   if after is :driven(driver, _) and driver == former { return none }
 
-  fate = match asked.latest.first_where(request => request.sender == former) {
-    none => "let go"
-    some(request) if not request.is_live(now) => "ran out of time"
-    some(_) => "was overridden"
+  "{describe_control(after)}; {describe_sender(former)} {fate(former, asked, state)}"
+}
+
+// Says why a driver lost control. A turn comes first, as a program may let go because of it.
+fn fate<P>(former: Sender, asked: Requests<P>, state: Robot) -> Text {
+  if state.turns.line.first() is some(turn) and not turn.lets_in(former.name, former.source) {
+    return "was shut out by {describe_turn(turn.name, turn.source)}"
   }
 
-  "{describe_control(after)}; {describe_sender(former)} {fate}"
+  match asked.latest.first_where(request => request.sender == former) {
+    none => "let go"
+    some(request) if not request.is_live(state.ticked_at) => "ran out of time"
+    some(_) => "was overridden"
+  }
 }
 
 pub fn describe_control(control: Control) -> Text {
@@ -55,6 +61,7 @@ pub fn describe_control(control: Control) -> Text {
     :stopped => "nobody, as the robot is stopped"
     :awaiting_helper => "nobody, until the motor helper answers"
     :idle => "nobody, as there's no live request"
+    :reserved(name, source) => "nobody, as it's {describe_turn(name, source)}"
     :driven(driver, merit) => "{describe_sender(driver)}, {merit.text}"
   }
 }

@@ -1,4 +1,4 @@
-import ./motors { Lease }
+import ./motors { Lease, Time }
 import ./requests { Request }
 
 const ann = Sender { id: 1, source: :joystick, name: "ann", process: 11 }
@@ -37,4 +37,18 @@ test "each handover is told once, with why one program won and the other lost" {
     wheels: nobody, as the robot is stopped
     arm: nobody, as the robot is stopped
     """
+}
+
+test "a turn is why a driver lost control, even if it has let go since" {
+  var journal = Journal.new(), state = Robot.new(0)
+  state.reset(1, 1)
+  state.ask_arm(Request { sender: bo, lease: Lease { power: 9, until: 900 } }, 1)
+  _ = journal.after_tick(edit state, 20)
+
+  state.book(turns.Turn { name: "bo", source: :joystick, ms_left: 1000 }, 21)
+  lets_go = each(false, true)
+  if lets_go { state.release_arm(bo.id) }
+  why = if lets_go { "there's no live request" } else { "it's bo's turn (joystick only)" }
+  expect journal.after_tick(edit state, 40)
+    == "arm: nobody, as {why}; test bo (process 12) was shut out by bo's turn (joystick only)"
 }

@@ -4,6 +4,7 @@ import net
 import streams
 import system
 import tasks
+import ./journal
 import ./motors { Lease, Power, Wheels }
 import ./protocol { Message, Name }
 import ./requests { Source }
@@ -84,7 +85,7 @@ pub fn show_status(socket: Path) {
 // What to ask for. A part that's none is left to other programs.
 pub data Course { source: Source, name: Name, wheels: Wheels?, arm: Power?, duration: Duration }
 
-// Keeps asking until the time is up. Fails if the robot is stopped, so that it won't block a reset.
+// Keeps asking until the time is up. Fails once it may not drive, so that it won't block a reset.
 pub fn drive(socket: Path, course: Course) {
   var link = Link.open(socket)
   _ = link.ask(:hello(course.source, course.name))
@@ -94,10 +95,20 @@ pub fn drive(socket: Path, course: Course) {
     until = uptime.now() + lifetime_ms
     if course.wheels is some(power) { link.send(:wheels(Lease { power, until })) }
     if course.arm is some(power) { link.send(:arm(Lease { power, until })) }
-    if link.status().stopped is some(why) {
-      fail error.other("the robot is stopped: {system.unquoted_line(why)}")
+    if obstacle(link.status(), course) is some(why) {
+      fail error.other("{system.unquoted_line(why)}")
     }
 
     if tasks.sleep(min(renew_every, Duration.from_ms(ends - uptime.now()))) is not :woke { return }
   }
+}
+
+// Returns why the program may not drive, or none if it may.
+fn obstacle(status: Status, course: Course) -> Text? {
+  if status.stopped is some(why) { return "the robot is stopped: {why}" }
+  if status.turns.first() is some(turn) and not turn.lets_in(course.name, course.source) {
+    return "it's {journal.describe_turn(turn.name, turn.source)}"
+  }
+
+  none
 }

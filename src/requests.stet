@@ -1,5 +1,6 @@
 // The requests for one part of the robot, and the choice among them.
 import ./motors { Lease, Time }
+import ./turns { Turns }
 
 pub table Source | priority: Int {
   joystick       | 3
@@ -26,6 +27,7 @@ pub table Merit | text: Str {
   priority      | "the highest priority"
   incumbent     | "ahead of its equals, as it already had control"
   freshest      | "the freshest request among its equals"
+  allowed       | "the best of those that may drive"
 }
 
 // Each sender's latest request, in the order they arrived. One that has expired stays, since it
@@ -61,16 +63,21 @@ pub spec fn Requests.is_without<P>(self, sender_id: Int, before: Requests<P>) ->
   identical(@latest, before.latest.filter(other => other.sender.id != sender_id))
 }
 
-// Returns the live request with the highest priority. Among equals the holder keeps control, so
-// that two programs don't take turns on every tick. Failing that, the latest to arrive wins.
-pub fn Requests.choose<P: Copy>(self, holder_id: Int?, now: Time) -> Request<P>? {
-  claim (result is not none) == @has_live(now)
-  claim if result is some(chosen) { @has(chosen) and @is_best(chosen, now) }
-  claim if result is some(chosen) { @wins_ties(chosen, holder_id, now) }
+// Whether the request is live, and its sender may drive.
+fn Requests.is_eligible<P>(self, request: Request<P>, turns: Turns, now: Time) -> Bool {
+  request.is_live(now) and turns.lets_in(request.sender)
+}
+
+// Returns the eligible request with the highest priority. Among equals the holder keeps control, so
+// that two programs don't alternate on every tick. Failing that, the latest to arrive wins.
+pub fn Requests.choose<P: Copy>(self, holder_id: Int?, turns: Turns, now: Time) -> Request<P>? {
+  claim (result is not none) == @has_contender(turns, now)
+  claim if result is some(chosen) { @has(chosen) and @is_best(chosen, turns, now) }
+  claim if result is some(chosen) { @wins_ties(chosen, holder_id, turns, now) }
 
   var best: Request<P>? = none
   for request in @latest {
-    if not request.is_live(now) { continue }
+    if not @is_eligible(request, turns, now) { continue }
     if best is some(leader) and leader.sender.prevails_over(request.sender, holder_id) { continue }
     best = request
   }
@@ -82,23 +89,35 @@ spec fn Requests.has<P>(self, wanted: Request<P>) -> Bool {
   any request in @latest { identical(request, wanted) }
 }
 
-pub spec fn Requests.has_live<P>(self, now: Time) -> Bool {
-  any request in @latest { request.lease.until > now + 40 }
+spec fn Requests.contends<P>(self, request: Request<P>, turns: Turns, now: Time) -> Bool {
+  request.lease.until > now + 40 and not turns.shuts_out(request.sender)
 }
 
-// Whether the request is live, and no live one has a higher priority.
-pub spec fn Requests.is_best<P>(self, chosen: Request<P>, now: Time) -> Bool {
-  chosen.lease.until > now + 40 and every other in @latest {
-    other.lease.until <= now + 40 or other.sender.source.priority <= chosen.sender.source.priority
+pub spec fn Requests.has_contender<P>(self, turns: Turns, now: Time) -> Bool {
+  any request in @latest { @contends(request, turns, now) }
+}
+
+// Whether the request contends, and none that does has a higher priority.
+pub spec fn Requests.is_best<P>(self, chosen: Request<P>, turns: Turns, now: Time) -> Bool {
+  @contends(chosen, turns, now) and every other in @latest {
+    if @contends(other, turns, now) {
+      other.sender.source.priority <= chosen.sender.source.priority
+    }
   }
 }
 
-// Whether the request is the holder's, or else the holder isn't among its live equals and none of
-// them arrived after it.
-pub spec fn Requests.wins_ties<P>(self, chosen: Request<P>, holder_id: Int?, now: Time) -> Bool {
+// Whether the request is the holder's, or else the holder isn't among its contending equals and
+// none of them arrived after it.
+pub spec fn Requests.wins_ties<P>(
+  self,
+  chosen: Request<P>,
+  holder_id: Int?,
+  turns: Turns,
+  now: Time,
+) -> Bool {
   holder_id == chosen.sender.id or any place, request in @latest {
     request.sender == chosen.sender and every at, other in @latest {
-      if other.lease.until > now + 40 and other.sender.source == chosen.sender.source {
+      if @contends(other, turns, now) and other.sender.source == chosen.sender.source {
         holder_id != other.sender.id and at <= place
       }
     }
@@ -110,7 +129,18 @@ fn Sender.prevails_over(self, later: Sender, holder_id: Int?) -> Bool {
 }
 
 // Explains why `choose` picked this sender.
-pub fn Requests.merit_of<P>(self, chosen: Sender, holder_id: Int?, now: Time) -> Merit {
+pub fn Requests.merit_of<P>(
+  self,
+  chosen: Sender,
+  holder_id: Int?,
+  turns: Turns,
+  now: Time,
+) -> Merit {
+  for request in @latest {
+    is_rival = request.is_live(now) and request.sender.source.priority >= chosen.source.priority
+    if is_rival and not @is_eligible(request, turns, now) { return :allowed }
+  }
+
   live = @latest.count(request => request.is_live(now))
   equals = @latest.count(request => request.is_live(now) and request.sender.source == chosen.source)
   if live == 1 { return :alone }

@@ -10,8 +10,8 @@ fn arrived(requests: [(Int, Source, Time)]) -> Requests<Int> {
 }
 
 fn Requests.winner<P: Copy>(self, now: Time, holder_id: Int? = none) -> (Int, Merit)? {
-  chosen = try @choose(holder_id, now)
-  (chosen.sender.id, @merit_of(chosen.sender, holder_id, now))
+  chosen = try @choose(holder_id, Turns.new(), now)
+  (chosen.sender.id, @merit_of(chosen.sender, holder_id, Turns.new(), now))
 }
 
 test "control passes down the priorities as requests run out" {

@@ -1,7 +1,7 @@
 // The rules of control: the latched stop, and what the motors get on each tick.
 import ./motors { Frame, Height, Lease, Power, Time, Wheels, allowed_power, is_one_step, ramp }
 import ./requests { Merit, Request, Requests, Sender }
-import ./turns { Turn, Turns }
+import ./turns { Scope, Turn, Turns }
 
 pub const tick_ms = 20
 
@@ -28,7 +28,12 @@ pub type StopCause =
 pub data Stop { cause: StopCause, at: Time }
 
 // Who had a part of the robot on the last tick, or why nobody did.
-pub type Control = stopped | awaiting_helper | idle | driven(Sender, Merit)
+pub type Control =
+  | stopped
+  | awaiting_helper
+  | idle
+  | reserved(name: Text, Scope)  // that turn shuts out every live request
+  | driven(Sender, Merit)
 
 pub type Refusal =
   | deadline_too_far
@@ -226,11 +231,13 @@ pub fn Robot.tick(edit self, now: Time, arm_height: Height?) {
       and is_slowing((old @frame).wheels_at(now).right, @frame.wheels.power.right)
   }
 
-  // Each part obeys a live request of the highest priority if it can, and otherwise has no power.
-  claim if @latch is none and arm_height is some(height) and @wheel_requests.has_live(now) {
+  // Each part obeys the best live request of those that may drive, and otherwise has no power.
+  claim if @latch is none
+      and arm_height is some(height)
+      and @wheel_requests.has_contender(@turns, now) {
     any request in @wheel_requests.latest {
-      @wheel_requests.is_best(request, now)
-        and @wheel_requests.wins_ties(request, driver_id(old @wheel_control), now)
+      @wheel_requests.is_best(request, @turns, now)
+        and @wheel_requests.wins_ties(request, driver_id(old @wheel_control), @turns, now)
         and @wheel_control is :driven(driver, _)
         and driver == request.sender
         and @frame.wheels.until == min(request.lease.until, now + 100)
@@ -240,10 +247,10 @@ pub fn Robot.tick(edit self, now: Time, arm_height: Height?) {
     @frame.wheels.power == Wheels {} and @wheel_control is not :driven(_, _)
   }
 
-  claim if @latch is none and arm_height is not none and @arm_requests.has_live(now) {
+  claim if @latch is none and arm_height is not none and @arm_requests.has_contender(@turns, now) {
     any request in @arm_requests.latest {
-      @arm_requests.is_best(request, now)
-        and @arm_requests.wins_ties(request, driver_id(old @arm_control), now)
+      @arm_requests.is_best(request, @turns, now)
+        and @arm_requests.wins_ties(request, driver_id(old @arm_control), @turns, now)
         and @arm_control is :driven(driver, _)
         and driver == request.sender
         and @frame.arm.until == min(request.lease.until, now + 100)
@@ -280,11 +287,11 @@ pub fn Robot.tick(edit self, now: Time, arm_height: Height?) {
   arm = @frame.arm_at(now)
   @frame = Frame {}
 
-  if award(@wheel_requests, edit @wheel_control, now) is some(lease) {
+  if award(@wheel_requests, edit @wheel_control, @turns, now) is some(lease) {
     @frame.wheels = Lease { ..lease, power: wheels.ramp_to(lease.power.allowed_at(height)) }
   }
 
-  if award(@arm_requests, edit @arm_control, now) is some(lease) {
+  if award(@arm_requests, edit @arm_control, @turns, now) is some(lease) {
     @frame.arm = Lease { ..lease, power: ramp(arm, lease.power) }
   }
 }
@@ -310,13 +317,27 @@ spec fn wheels_follow(
 }
 
 // Gives control of a part to the best request, and returns what that asks for during one frame.
-fn award<P: Copy>(candidates: Requests<P>, edit control: Control, now: Time) -> Lease<P>? {
+fn award<P: Copy>(
+  candidates: Requests<P>,
+  edit control: Control,
+  turns: Turns,
+  now: Time,
+) -> Lease<P>? {
   holder_id: Int? = if control is :driven(holder, _) { holder.id } else { none }
-  chosen = candidates.choose(holder_id, now) else {
-    control = :idle
+  chosen = candidates.choose(holder_id, turns, now) else {
+    control = why_nobody(candidates, turns, now)
     return none
   }
 
-  control = :driven(chosen.sender, candidates.merit_of(chosen.sender, holder_id, now))
+  control = :driven(chosen.sender, candidates.merit_of(chosen.sender, holder_id, turns, now))
   Lease { power: chosen.lease.power, until: min(chosen.lease.until, now + frame_ms) }
+}
+
+// Explains why no request was chosen.
+fn why_nobody<P>(candidates: Requests<P>, turns: Turns, now: Time) -> Control {
+  if turns.line.first() is some(turn) and candidates.latest.any(request => request.is_live(now)) {
+    return :reserved(turn.name, turn.source)
+  }
+
+  :idle
 }

@@ -176,3 +176,30 @@ test "a freeze costs a turn its time only if it's too short to stop the robot" {
   robot.tick(20 + gap, 0)
   expect robot.times_left() == [left]
 }
+
+test "a turn lets in exactly its name and its source" {
+  (name, source, is_let_in) = each<(Str, Scope, Bool)>(
+    ("ann", :any, true),
+    ("ann", :joystick, true),
+    ("ann", :autonomous, false),
+    ("ann", :test, false),
+    ("Ann", :any, false),
+    ("an", :any, false),
+    ("anna", :joystick, false),
+  )
+
+  var robot = running()
+  robot.drive(ann, 50, until: 900)
+  expect robot.run(2) == [5, 10]
+  robot.book(Turn { name, source, ms_left: 1000 }, 40)
+  expect robot.run(1) == if is_let_in { [15] } else { [0] }
+}
+
+test "a turn hands over as if the driver had let go" {
+  var robot = running()
+  robot.drive(ann, 10, until: 900)
+  robot.drive(bo, -10, until: 900)
+  expect robot.run(2) == [5, 10]
+  robot.book(turn_of("bo", 1000), 40)
+  expect robot.run(4) == [5, 0, -5, -10] and robot.wheel_control == :driven(bo, :allowed)
+}

@@ -1,7 +1,7 @@
 // The line of turns that students have booked.
 import json { Json }
 import ./motors { Time }
-import ./requests { Source }
+import ./requests { Sender, Source }
 
 pub const max_turns = 16
 
@@ -18,6 +18,10 @@ pub table Scope | only: Source? {
 
 pub data Turn is Json { name: Text, source: Scope, ms_left: Int }
 
+pub fn Turn.lets_in(self, name: Str, source: Source) -> Bool {
+  name == @name and (@source is :any or @source.only == source)
+}
+
 // The first in line is the current one.
 pub type Turns {
   pub readonly line: List<Turn> = [],
@@ -25,6 +29,21 @@ pub type Turns {
 }
 
 pub fn Turns.new() -> Turns { Turns {} }
+
+pub fn Turns.lets_in(self, sender: Sender) -> Bool {
+  current = @line.first() else return true
+  current.lets_in(sender.name, sender.source)
+}
+
+pub spec fn Turns.shuts_out(self, sender: Sender) -> Bool {
+  @line.first() is some(turn)
+    and (turn.name != sender.name or match turn.source {
+      :joystick => sender.source is not :joystick
+      :autonomous => sender.source is not :autonomous
+      :test => sender.source is not :test
+      :any => false
+    })
+}
 
 // Returns false if the line is full.
 pub fn Turns.book(edit self, take turn: Turn, now: Time) -> Bool {

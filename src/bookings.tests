@@ -191,3 +191,88 @@ test "drive exits when it's shut out, and drives in its own turn" {
     expect server.stderr().contains("test bo (process 2) was shut out by ann's turn")
   })
 }
+
+// Returns the powers without their repeats.
+fn changes(take powers: List<Int>) -> List<Int> {
+  powers.dedup()
+  powers
+}
+
+// Returns the powers from one to the other, five points apart.
+fn slope(from: Int, to: Int) -> List<Int> {
+  List.filled_by((to - from).abs() / 5 + 1, step => from + 5 * step * (to - from).sign())
+}
+
+fn Student.is_held_for(edit self, parts: Str) -> Bool {
+  @program.ask("status").contains(`"held":` + parts)
+}
+
+test "a turn gets past a joystick at rest, which takes over again afterward" {
+  with_running_robot(server => {
+    var club = [seat("joystick bo", ["wheels 0 0"]), seat("autonomous ann", ["wheels 60 60"])]
+    expect changes(play(club, 100ms)) == [0]
+    expect run_command("book ann --for 2s") == CommandResult {}
+    _ = play(club, 1950ms)
+    expect changes(Bench.since(0).map(frame => frame.left)) == slope(0, 60)
+    expect changes(play(club, 1s)) == slope(60, 0)
+    expect club[0].is_held_for("[]") and club[1].is_held_for("[]")
+    expect not server.stderr().contains("held")
+  })
+}
+
+test "a program that comes back is held for the part that it asks to move, until it lets go" {
+  with_running_robot(server => {
+    var club = [seat("autonomous bo", ["wheels 80 80", "arm 0"])]
+    expect play(club, 500ms).last() == 80
+    book("ann any 1000")
+    expect changes(play(club, 1500ms)) == [0]
+    expect story(server)[2..] == [
+      "process 2 booked ann's turn for 1000 ms",
+      "ann's turn started, with 1000 ms left",
+      "wheels: nobody, as it's ann's turn; autonomous bo (process 2) was shut out by ann's turn",
+      "arm: nobody, as it's ann's turn; autonomous bo (process 2) was shut out by ann's turn",
+      "ann's turn ended, with 0 ms left",
+      "autonomous bo (process 2) is held for the wheels, until it's at neutral",
+      "wheels: nobody, as autonomous bo (process 2) is held",
+      "arm: autonomous bo (process 2), the only live request",
+    ]
+    expect club[0].is_held_for(`["wheels"]`) and look().turns.is_empty() and look().held.is_empty()
+    expect look().wheels_driver == "nobody, as autonomous bo (process 2) is held"
+
+    expect club[0].program.ask("wheels 0 0 {uptime.now() + 5000}").starts_with("error a deadline")
+    expect changes(play(club, 100ms)) == [0] and club[0].is_held_for(`["wheels"]`)
+
+    club[0].program.say("release wheels")
+    expect changes([0] + play(club, 500ms)) == slope(0, 80) and club[0].is_held_for("[]")
+  })
+}
+
+test "one student's programs take turns, and neither takes over unasked" {
+  with_running_robot(server => {
+    var club = [seat("autonomous ann", ["wheels 40 40"]), seat("joystick ann", ["wheels -50 -50"])]
+    book("ann autonomous 1000")
+    book("ann joystick 2000")
+    expect changes([0] + play(club, 1200ms)) == slope(0, 40) + [0]
+    expect club[1].is_held_for(`["wheels"]`)
+
+    club[1].program.request("wheels 0 0")
+    expect changes([0] + play(club, 2500ms)) == slope(0, -50) and look().turns.is_empty()
+    expect changes(play(club[..1], 2s)) == [-50, 0]
+    expect story(server).last()
+      == "wheels: nobody, as autonomous ann (process 2) is held; "
+        + "joystick ann (process 2) ran out of time"
+  })
+}
+
+test "drive exits when it's held, and a new connection with its name isn't" {
+  with_running_robot(server => {
+    bo = start_command("drive --name bo --wheels 50 50 --arm 5 --for 5s")
+    wait(500ms)
+    expect ask_once("book ann any 1000\ncancel ann") == "ok"
+    expect bo.wait_for_exit(60ms) == 1
+    expect bo.stderr().starts_with("robot: held for the wheels and the arm")
+    wait(20ms)
+    expect story(server).count(line => line.ends_with("; test bo (process 2) was held")) == 2
+    expect run_command("drive --name bo --wheels 50 50") == CommandResult {}
+  })
+}

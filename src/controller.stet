@@ -30,10 +30,10 @@ pub type Controller {
   claim @helper is none or @dismissed is none
   // A part's requests change only when someone asks for that part or lets go of it.
   claim every method except [ask_wheels, release_wheels] {
-    @state.wheel_requests == old @state.wheel_requests
+    @state.wheel_requests.latest == old @state.wheel_requests.latest
   }
   claim every method except [ask_arm, release_arm] {
-    @state.arm_requests == old @state.arm_requests
+    @state.arm_requests.latest == old @state.arm_requests.latest
   }
   // Only a reset ends a stop.
   claim every method except [reset] {
@@ -187,7 +187,9 @@ pub fn Controller.reset(edit self, process: Int, sent_at: Time) {
   @tick(uptime.now())
 }
 
-pub fn Controller.status(self) -> Status { Status.of(@state, @helper?.fresh_reading()) }
+pub fn Controller.status(self, sender_id: Int) -> Status {
+  Status.of(@state, @helper?.fresh_reading(), sender_id)
+}
 
 pub fn Controller.shut_down(edit self) {
   claim @state.latch is not none

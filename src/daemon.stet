@@ -126,11 +126,11 @@ fn answer(edit control: Controller, edit client: Client, message: Message) {
 
   // Nothing else changes a request, so a stop or a reset can't make an input look neutral.
   claim if message is not :wheels(_) | :release_wheels {
-    control.state.wheel_requests == old control.state.wheel_requests
+    control.state.wheel_requests.latest == old control.state.wheel_requests.latest
   }
 
   claim if message is not :arm(_) | :release_arm {
-    control.state.arm_requests == old control.state.arm_requests
+    control.state.arm_requests.latest == old control.state.arm_requests.latest
   }
 
   match message {
@@ -159,7 +159,7 @@ fn answer(edit control: Controller, edit client: Client, message: Message) {
       control.cancel(client.process, name)
       client.reply("ok")
     }
-    :status => client.reply("ok {control.status().to_json()}")
+    :status => client.reply("ok {control.status(client.id).to_json()}")
   }
 }
 

@@ -4,10 +4,13 @@ import ./robot { Control, Event, Refusal, Robot, StopCause }
 import ./turns { Scope }
 
 // What the log has said so far.
-pub type Journal {
-  stop_cause: StopCause? = none,
-  wheels: Control = :stopped,
-  arm: Control = :stopped,
+pub type Journal { stop_cause: StopCause? = none, wheels: Seen = Seen {}, arm: Seen = Seen {} }
+
+// A part as the journal last saw it. A cancel can hold its driver, who may leave before a tick.
+type Seen { control: Control = :stopped, is_driver_held: Bool = false }
+
+fn Seen.of<P>(control: Control, asked: Requests<P>) -> Seen {
+  Seen { control, is_driver_held: control is :driven(driver, _) and asked.held.has(driver.id) }
 }
 
 pub fn Journal.new() -> Journal { Journal {} }
@@ -29,26 +32,28 @@ pub fn Journal.news(edit self, state: Robot) -> List<Text> {
   }
 
   @stop_cause = stop_cause
-  @wheels = state.wheel_control
-  @arm = state.arm_control
+  @wheels = Seen.of(state.wheel_control, state.wheel_requests)
+  @arm = Seen.of(state.arm_control, state.arm_requests)
   lines
 }
 
 // Returns none unless control changed hands, or nobody has it for a new reason.
-fn change<P>(before: Control, after: Control, asked: Requests<P>, state: Robot) -> Text? {
-  if before == after { return none }
-  :driven(former, _) = before else return describe_control(after)
+fn change<P>(before: Seen, after: Control, asked: Requests<P>, state: Robot) -> Text? {
+  if before.control == after { return none }
+  :driven(former, _) = before.control else return describe_control(after)
   if after is :driven(driver, _) and driver == former { return none }
 
-  "{describe_control(after)}; {describe_sender(former)} {fate(former, asked, state)}"
+  is_held = before.is_driver_held or asked.held.has(former.id)
+  "{describe_control(after)}; {describe_sender(former)} {fate(former, is_held, asked, state)}"
 }
 
-// Says why a driver lost control. A turn comes first, as a program may let go because of it.
-fn fate<P>(former: Sender, asked: Requests<P>, state: Robot) -> Text {
+// Says why a driver lost control. A turn or a hold comes first, as it may be why a program let go.
+fn fate<P>(former: Sender, is_held: Bool, asked: Requests<P>, state: Robot) -> Text {
   if state.turns.line.first() is some(turn) and not turn.lets_in(former.name, former.source) {
     return "was shut out by {describe_turn(turn.name, turn.source)}"
   }
 
+  if is_held { return "was held" }
   match asked.latest.first_where(request => request.sender == former) {
     none => "let go"
     some(request) if not request.is_live(state.ticked_at) => "ran out of time"
@@ -62,6 +67,7 @@ pub fn describe_control(control: Control) -> Text {
     :awaiting_helper => "nobody, until the motor helper answers"
     :idle => "nobody, as there's no live request"
     :reserved(name, source) => "nobody, as it's {describe_turn(name, source)}"
+    :held(sender) => "nobody, as {describe_sender(sender)} is held"
     :driven(driver, merit) => "{describe_sender(driver)}, {merit.text}"
   }
 }
@@ -78,6 +84,8 @@ pub fn describe_event(event: Event) -> Text {
   match event {
     :began(turn) => "{describe_turn(turn.name, turn.source)} started, with {turn.ms_left} ms left"
     :ended(turn) => "{describe_turn(turn.name, turn.source)} ended, with {turn.ms_left} ms left"
+    :held(sender, part) =>
+      "{describe_sender(sender)} is held for the {part.name}, until it's at neutral"
   }
 }
 

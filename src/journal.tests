@@ -52,3 +52,34 @@ test "a turn is why a driver lost control, even if it has let go since" {
   expect journal.after_tick(edit state, 40)
     == "arm: nobody, as {why}; test bo (process 12) was shut out by bo's turn (joystick only)"
 }
+
+test "a hold is why a driver lost control, even if it has let go since" {
+  var journal = Journal.new(), state = Robot.new(0)
+  state.reset(1, 1)
+  state.ask_arm(Request { sender: bo, lease: Lease { power: 9, until: 900 } }, 1)
+  _ = journal.after_tick(edit state, 20)
+
+  state.book(turns.Turn { name: "ann", source: :any, ms_left: 1000 }, 21)
+  state.cancel("ann", 22)
+  expect journal.news(state).is_empty()
+  lets_go = each(false, true)
+  if lets_go { state.release_arm(bo.id) }
+  why = if lets_go { "there's no live request" } else { "test bo (process 12) is held" }
+  expect journal.after_tick(edit state, 40)
+    == "arm: nobody, as {why}; test bo (process 12) was held"
+}
+
+test "held programs that keep renewing are no news" {
+  var journal = Journal.new(), state = Robot.new(0)
+  state.reset(1, 1)
+  lease = Lease<motors.Power> { power: 9, until: 900 }
+  for sender in [bo, ann] { state.ask_arm(Request { sender, lease }, 1) }
+  state.book(turns.Turn { name: "cy", source: :any, ms_left: 1000 }, 2)
+  state.cancel("cy", 3)
+  expect journal.after_tick(edit state, 20)
+    .ends_with("nobody, as joystick ann (process 11) is held")
+  for sender in [bo, ann] {
+    state.ask_arm(Request { sender, lease }, state.ticked_at)
+    expect journal.after_tick(edit state, state.ticked_at + 20) == ""
+  }
+}

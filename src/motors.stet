@@ -10,6 +10,8 @@ pub type Power = Int where -100 <= it <= 100
 // How far up the arm is, as a percentage of its travel.
 pub type Height = Int where 0 <= it <= 100
 
+pub type Part = wheels | arm
+
 pub data Wheels { left: Power = 0, right: Power = 0 }
 
 // The most that a motor's power changes in one tick.

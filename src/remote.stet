@@ -110,5 +110,10 @@ fn obstacle(status: Status, course: Course) -> Text? {
     return "it's {journal.describe_turn(turn.name, turn.source)}"
   }
 
+  if not status.held.is_empty() {
+    parts = status.held.map(part => part.name).join(" and the ")
+    return "held for the {parts}, as this program wasn't at neutral when a turn ended"
+  }
+
   none
 }

@@ -1,6 +1,6 @@
 // The requests for one part of the robot, and the choice among them.
 import ./motors { Lease, Time }
-import ./turns { Turns }
+import ./turns { Turn, Turns }
 
 pub table Source | priority: Int {
   joystick       | 3
@@ -32,7 +32,10 @@ pub table Merit | text: Str {
 
 // Each sender's latest request, in the order they arrived. One that has expired stays, since it
 // still says where its sender's controls were left.
-pub type Requests<P> { pub readonly latest: List<Request<P>> = [] }
+pub type Requests<P> {
+  pub readonly latest: List<Request<P>> = [],
+  pub readonly held: Set<Int> = Set(),  // the senders to pass over until they've been at neutral
+}
   // No sender has an older request left over, which could drive a motor or block a reset.
   claim every request in @latest {
     @latest.count(other => other.sender.id == request.sender.id) == 1
@@ -43,7 +46,7 @@ pub fn Requests.new<P>() -> Requests<P> { Requests {} }
 pub fn Requests.put<P: Copy>(edit self, take request: Request<P>) {
   claim @is_with(old request, old self)
 
-  @withdraw(request.sender.id)
+  @latest.retain(other => other.sender.id != request.sender.id)
   @latest.push(request)
 }
 
@@ -51,6 +54,28 @@ pub fn Requests.withdraw<P>(edit self, sender_id: Int) {
   claim @is_without(sender_id, old self)
 
   @latest.retain(request => request.sender.id != sender_id)
+  @lift_hold(sender_id)
+}
+
+pub fn Requests.lift_hold<P>(edit self, sender_id: Int) { @held.swap_remove(sender_id) }
+
+// Holds the senders that the end of a turn has let in, unless they last asked for `zero`. Returns
+// those that weren't held already.
+pub fn Requests.hold_returning<P: Equal>(
+  edit self,
+  ended: Turn,
+  turns: Turns,
+  zero: P,
+) -> List<Sender> {
+  var newly_held = List<Sender>()
+  for request in @latest {
+    sender = request.sender
+    is_returning = not ended.lets_in(sender.name, sender.source) and turns.lets_in(sender)
+    if not is_returning or request.lease.power == zero { continue }
+    if @held.add(sender.id) { newly_held.push(sender) }
+  }
+
+  newly_held
 }
 
 // Whether these are the other senders' requests from `before`, in order, and then `added`.
@@ -65,7 +90,7 @@ pub spec fn Requests.is_without<P>(self, sender_id: Int, before: Requests<P>) ->
 
 // Whether the request is live, and its sender may drive.
 fn Requests.is_eligible<P>(self, request: Request<P>, turns: Turns, now: Time) -> Bool {
-  request.is_live(now) and turns.lets_in(request.sender)
+  request.is_live(now) and turns.lets_in(request.sender) and not @held.has(request.sender.id)
 }
 
 // Returns the eligible request with the highest priority. Among equals the holder keeps control, so
@@ -90,7 +115,9 @@ spec fn Requests.has<P>(self, wanted: Request<P>) -> Bool {
 }
 
 spec fn Requests.contends<P>(self, request: Request<P>, turns: Turns, now: Time) -> Bool {
-  request.lease.until > now + 40 and not turns.shuts_out(request.sender)
+  request.lease.until > now + 40
+    and not turns.shuts_out(request.sender)
+    and not @held.has(request.sender.id)
 }
 
 pub spec fn Requests.has_contender<P>(self, turns: Turns, now: Time) -> Bool {

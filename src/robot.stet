@@ -1,5 +1,7 @@
 // The rules of control: the latched stop, and what the motors get on each tick.
-import ./motors { Frame, Height, Lease, Power, Time, Wheels, allowed_power, is_one_step, ramp }
+import ./motors {
+  Frame, Height, Lease, Part, Power, Time, Wheels, allowed_power, is_one_step, ramp,
+}
 import ./requests { Merit, Request, Requests, Sender }
 import ./turns { Scope, Turn, Turns }
 
@@ -33,6 +35,7 @@ pub type Control =
   | awaiting_helper
   | idle
   | reserved(name: Text, Scope)  // that turn shuts out every live request
+  | held(Sender)  // every live request that's let in is held, and this is one's sender
   | driven(Sender, Merit)
 
 pub type Refusal =
@@ -45,7 +48,7 @@ pub type Refusal =
   | no_turns(name: Text)
 
 // What has happened to the turns. A look at the state could miss one, as two turns may be alike.
-pub type Event = began(Turn) | ended(Turn)
+pub type Event = began(Turn) | ended(Turn) | held(Sender, Part)
 
 pub type Robot {
   pub readonly latch: Stop?,
@@ -70,8 +73,12 @@ pub type Robot {
   // Only a tick moves the time that the next tick, and a stall, are measured from.
   claim every method except [tick] { @ticked_at == old @ticked_at }
   // A part's requests change only when someone asks for that part or lets go of it.
-  claim every method except [ask_wheels, release_wheels] { @wheel_requests == old @wheel_requests }
-  claim every method except [ask_arm, release_arm] { @arm_requests == old @arm_requests }
+  claim every method except [ask_wheels, release_wheels] {
+    @wheel_requests.latest == old @wheel_requests.latest
+  }
+  claim every method except [ask_arm, release_arm] {
+    @arm_requests.latest == old @arm_requests.latest
+  }
   // Only a reset ends a stop.
   claim every method except [reset] {
     if old @latch is not none { @latch is not none }
@@ -94,6 +101,7 @@ pub fn Robot.ask_wheels(edit self, take request: Request<Wheels>, now: Time) {
   }
 
   check_deadline(request.lease.until, now)
+  if request.lease.power == Wheels {} { @wheel_requests.lift_hold(request.sender.id) }
   @wheel_requests.put(request)
 }
 
@@ -102,6 +110,7 @@ pub fn Robot.ask_arm(edit self, take request: Request<Power>, now: Time) {
   claim if fails { self == old self } else { @arm_requests.is_with(old request, old @arm_requests) }
 
   check_deadline(request.lease.until, now)
+  if request.lease.power == 0 { @arm_requests.lift_hold(request.sender.id) }
   @arm_requests.put(request)
 }
 
@@ -136,6 +145,14 @@ pub fn Robot.cancel(edit self, name: Str, now: Time) {
 fn Robot.follow_turn(edit self, ended: Turn) {
   @events.push(:ended(ended))
   if @turns.line.first() is some(next) { @events.push(:began(next)) }
+
+  for sender in @wheel_requests.hold_returning(ended, @turns, zero: Wheels {}) {
+    @events.push(:held(sender, :wheels))
+  }
+
+  for sender in @arm_requests.hold_returning(ended, @turns, zero: 0) {
+    @events.push(:held(sender, :arm))
+  }
 }
 
 // Returns those since the last call.
@@ -335,7 +352,18 @@ fn award<P: Copy>(
 
 // Explains why no request was chosen.
 fn why_nobody<P>(candidates: Requests<P>, turns: Turns, now: Time) -> Control {
-  if turns.line.first() is some(turn) and candidates.latest.any(request => request.is_live(now)) {
+  live = candidates.latest.filter_map(request => if request.is_live(now) {
+    request.sender
+  } else {
+    none
+  })
+
+  // Renewals reorder the requests, so going by id keeps the answer from changing on every tick.
+  if live.filter(sender => turns.lets_in(sender)).min_by(sender => sender.id) is some(sender) {
+    return :held(sender)
+  }
+
+  if turns.line.first() is some(turn) and not live.is_empty() {
     return :reserved(turn.name, turn.source)
   }
 

@@ -203,3 +203,40 @@ test "a turn hands over as if the driver had let go" {
   robot.book(turn_of("bo", 1000), 40)
   expect robot.run(4) == [5, 0, -5, -10] and robot.wheel_control == :driven(bo, :allowed)
 }
+
+test "a turn that no tick saw still holds, even for an expired request, until an expired zero" {
+  var robot = running()
+  robot.drive(ann, 50, until: 0)
+  robot.lift(ann, 50, until: 900)
+  robot.book(turn_of("bo", 1000), 2)
+  robot.cancel("bo", 3)
+  robot.drive(ann, 50, until: 900)
+  expect robot.run(1) == [0] and robot.wheel_control == :held(ann)
+
+  robot.drive(ann, 0, until: 0)
+  robot.drive(ann, 50, until: 900)
+  expect robot.run(1) == [5] and robot.arm_control == :held(ann)
+}
+
+test "being at neutral during a turn doesn't spare a program its hold" {
+  var robot = running()
+  robot.book(turn_of("bo", 1000), 1)
+  robot.drive(ann, 0, until: 900)
+  robot.tick(900, 0)
+  robot.drive(ann, 50, until: 1900)
+  expect robot.run(10) == List.filled(10, 0) and robot.wheel_control == :held(ann)
+}
+
+test "a hold lasts through a stop and another turn, and is told once" {
+  var robot = running()
+  robot.drive(ann, 50, until: 900)
+  robot.stop(:asked(7), 2)
+  for _ in 0..2 {
+    robot.book(turn_of("bo", 1000), 3)
+    robot.cancel("bo", 3)
+  }
+
+  expect robot.take_events().filter(event => event is :held(_, _)) == [:held(ann, :wheels)]
+  expect robot.wheel_requests.held.has(ann.id)
+  expect robot.reset(4, 4) fails Refusal.not_neutral(ann)
+}

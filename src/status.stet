@@ -2,7 +2,7 @@
 import json { Json }
 import ./helper_protocol { Reading }
 import ./journal
-import ./motors { Height, Power }
+import ./motors { Height, Part, Power }
 import ./robot { Robot }
 import ./turns { Turn }
 
@@ -16,12 +16,17 @@ pub data Status {
   arm_height: Height?,
   helper_note: Text?,
   turns: List<Turn> = [],
+  held: List<Part> = [],  // those for which the connection that asked is held
 }
 
 Status is Json { writes_null = true }
 
-// Describes the last tick.
-pub fn Status.of(state: Robot, reading: Reading?) -> Status {
+// Describes the last tick, and the turns and holds as they are now.
+pub fn Status.of(state: Robot, reading: Reading?, sender_id: Int) -> Status {
+  var held = List<Part>()
+  if state.wheel_requests.held.has(sender_id) { held.push(:wheels) }
+  if state.arm_requests.held.has(sender_id) { held.push(:arm) }
+
   Status {
     stopped: state.latch.map(stop => journal.describe_stop(stop.cause)),
     left: state.frame.wheels.power.left,
@@ -32,6 +37,7 @@ pub fn Status.of(state: Robot, reading: Reading?) -> Status {
     arm_height: reading?.height,
     helper_note: reading?.note,
     turns: state.turns.line,
+    held,
   }
 }
 

@@ -1,4 +1,5 @@
 // Has students take turns, with the real main on a simulated machine.
+import tasks
 import server/scenarios { CommandResult, HostProcess, run_command, start_command, wait }
 import ./bench { Bench, Recorder }
 import ./main
@@ -274,5 +275,67 @@ test "drive exits when it's held, and a new connection with its name isn't" {
     wait(20ms)
     expect story(server).count(line => line.ends_with("; test bo (process 2) was held")) == 2
     expect run_command("drive --name bo --wheels 50 50") == CommandResult {}
+  })
+}
+
+test "however late students who book at once are run, no turn is lost and a stop holds" {
+  with_running_robot(_ => {
+    (replies, _) = simulate(only: [], () => {
+      tasks.all(
+        () => tasks.map_index(18, number => ask_once("book team{number} any 600000", patience: 1h)),
+        () => { expect ask_once("stop", patience: 1h) == "ok" },
+      )
+    })
+
+    status = look(patience: 1h)
+    expect status.stopped is not none and status.turns.size == 16
+    for number, reply in replies {
+      is_booked = status.turns.any(turn => turn.name == "team{number}")
+      expect reply == if is_booked { "ok" } else { "error the line is full, with 16 turns" }
+    }
+  })
+}
+
+type Name = ann | bo
+
+type Mishap =
+  | book(Name, turns.Scope)
+  | cancel(Name)
+  | play
+  | fall_silent
+  | freeze
+  | refused_zero
+  | other_zero
+
+// This knows nothing of how holds work.
+test "whatever turns follow, a program that was shut out and is never at neutral moves nothing" (
+  mishaps: [Mishap; 8],
+) {
+  with_running_robot(server => {
+    club = [seat("autonomous bo", ["wheels 80 80", "arm -50"])]
+    namesake = join("test bo")
+    expect play(club, 400ms).last() == 80
+    book("ann any 1000")
+    shut_out_at = uptime.now()
+
+    for mishap in mishaps {
+      match mishap {
+        :book(who, source) => book("{who.name} {source.name} 1000")
+        :cancel(who) => _ = ask_once("cancel {who.name}")
+        :play => _ = play(club, 600ms)
+        :fall_silent => wait(600ms)
+        :freeze => {
+          server.signal(:stop)
+          _ = play(club, 600ms)
+          server.signal(:cont)
+        }
+        :refused_zero => club[0].program.say("wheels 0 0 {uptime.now() + 9000}\narm 0")
+        :other_zero => namesake.request("release arm\nwheels 0 0")
+      }
+    }
+
+    for who in Name.all { _ = ask_once("cancel {who.name}") }
+    expect play(club, 200ms).size >= 9 and look().turns.is_empty()
+    expect Bench.since(shut_out_at + 5).all(frame => frame.powers() == (0, 0, 0))
   })
 }

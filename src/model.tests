@@ -2,13 +2,21 @@
 import ./motors { Height, Lease, Power, Wheels }
 import ./requests { Request, Sender, Source }
 import ./robot { Robot }
+import ./turns { Scope, Turn }
 
-// Two of them share a source, so that there are ties.
-table Student | source: Source | rank: Int {
-  ann         | :joystick      | 1
-  bo          | :autonomous    | 2
-  cy          | :autonomous    | 2
-  di          | :test          | 3
+// Two of them share a source, so that there are ties. Their programs go by their teams' names.
+table Student | source: Source | rank: Int | team: Team {
+  ann         | :joystick      | 1         | :red
+  bo          | :autonomous    | 2         | :red
+  cy          | :autonomous    | 2         | :blue
+  di          | :test          | 3         | :blue
+}
+
+type Team = red | blue
+
+table Booking | ms: Int {
+  shortest    | 1000
+  longer      | 1510
 }
 
 // Generated numbers are mostly small, and requests that short would seldom overlap.
@@ -33,7 +41,11 @@ type Gap = Int where 0 <= it <= 1100
 type Step =
   | wheels(Student, Power, Power, Lifetime)
   | arm(Student, Power, Lifetime)
+  | center(Student, is_arm: Bool, Lifetime)
   | leave(Student)
+  | book(Team, Scope, Booking)
+  | cancel(Team)
+  | pause(Gap)  // time passes with no tick
   | stop
   | reset(Age)
   | ticks(Height)
@@ -44,6 +56,7 @@ data Wish { powers: List<Int>, until: Int, serial: Int }
 // The wheels or the arm.
 data Part {
   wishes: Map<Student, Wish> = Map(),
+  held: Set<Student> = Set(),
   holder: Student? = none,
   powers: List<Int>,
   until: Int = 0,
@@ -54,10 +67,25 @@ fn Part.cut(edit self) {
   @powers = @powers.map(_ => 0)
 }
 
-fn Part.tick(edit self, now: Int, percent: Int) {
+fn Part.ask(edit self, who: Student, wish: Wish) {
+  @wishes[who] = wish
+  if wish.powers.all(power => power == 0) { @held.swap_remove(who) }
+}
+
+fn Part.release(edit self, who: Student) {
+  _ = @wishes.swap_remove(who)
+  @held.swap_remove(who)
+}
+
+fn Part.let_back_in(edit self, who: Student) {
+  if @wishes.get(who) is some(wish) and wish.powers.any(power => power != 0) { @held.add(who) }
+}
+
+fn Part.tick(edit self, now: Int, percent: Int, shut_out: [Student]) {
   if now >= @until { @powers = @powers.map(_ => 0) }
   live = @wishes.keys().filter(who => @wishes[who].until - now > 40)
-  ranked = live.sorted_by(who => (who.rank, @holder != who, -@wishes[who].serial))
+  allowed = live.filter(who => not shut_out.has(who) and not @held.has(who))
+  ranked = allowed.sorted_by(who => (who.rank, @holder != who, -@wishes[who].serial))
   winner = ranked.first() else return @cut()
 
   @holder = winner
@@ -74,22 +102,56 @@ fn Part.is_neutral(self) -> Bool { @wishes.values().all(wish => wish.powers.all(
 data Session {
   real: Robot = Robot.new(0),
   now: Int = 0,
+  ticked_at: Int = 0,
   stopped_at: Int? = 0,
+  line: List<Turn> = [],
+  used: Int = 0,  // the current turn's running time since the last tick or stop
+  shut_out: List<Student> = [],
   wheels: Part = Part { powers: [0, 0] },
   arm: Part = Part { powers: [0] },
 }
 
 fn sender(who: Student) -> Sender {
-  Sender { id: Int(who), source: who.source, name: who.name, process: 1 }
+  Sender { id: Int(who), source: who.source, name: who.team.name, process: 1 }
+}
+
+fn Session.pause(edit self, gap: Int) {
+  @now += gap
+  if @stopped_at is none and not @line.is_empty() { @used += gap }
+}
+
+fn Session.charge_turn(edit self) {
+  if @now - @ticked_at <= 1000 and not @line.is_empty() {
+    @line[0].ms_left -= min(@used, @line[0].ms_left)
+  }
+
+  @used = 0
+}
+
+fn Session.see_who_is_in(edit self) {
+  were_out = replace(edit @shut_out, [])
+  for who in Student.all {
+    if @line is [turn, ..]
+        and not (turn.name == who.team.name and ["any", who.source.name].has(turn.source.name)) {
+      @shut_out.push(who)
+    } else if were_out.has(who) {
+      @wheels.let_back_in(who)
+      @arm.let_back_in(who)
+    }
+  }
 }
 
 fn Session.tick(edit self, gap: Int, height: Height?) {
-  @now += gap
+  @pause(gap)
   @real.tick(@now, height)
-  if gap > 1000 { @stopped_at = @now }
+  @charge_turn()
+  if @line is [turn, ..] and turn.ms_left == 0 { @line.remove(0) }
+  @see_who_is_in()
+  if @now - @ticked_at > 1000 { @stopped_at = @now }
+  @ticked_at = @now
   if @stopped_at is none and height is some(known) {
-    @wheels.tick(@now, if known > 25 { 30 } else { 100 })
-    @arm.tick(@now, 100)
+    @wheels.tick(@now, if known > 25 { 30 } else { 100 }, @shut_out)
+    @arm.tick(@now, 100, @shut_out)
   } else {
     @wheels.cut()
     @arm.cut()
@@ -105,23 +167,37 @@ fn Session.take_step(edit self, step: Step, serial: Int) {
       lease = Lease { power: Wheels { left, right }, until: @now + lifetime.ms }
       @real.ask_wheels(Request { sender: sender(who), lease }, @now) catch _ {}
       wish = Wish { powers: [left, right], until: lease.until, serial }
-      if lifetime.ms <= 1000 { @wheels.wishes[who] = wish }
+      if lifetime.ms <= 1000 { @wheels.ask(who, wish) }
     }
     :arm(who, power, lifetime) => {
       lease = Lease { power, until: @now + lifetime.ms }
       @real.ask_arm(Request { sender: sender(who), lease }, @now) catch _ {}
       if lifetime.ms <= 1000 {
-        @arm.wishes[who] = Wish { powers: [power], until: lease.until, serial }
+        @arm.ask(who, Wish { powers: [power], until: lease.until, serial })
       }
     }
+    :center(who, true, lifetime) => @take_step(:arm(who, 0, lifetime), serial)
+    :center(who, false, lifetime) => @take_step(:wheels(who, 0, 0, lifetime), serial)
     :leave(who) => {
       @real.release_wheels(Int(who))
       @real.release_arm(Int(who))
-      _ = @wheels.wishes.swap_remove(who)
-      _ = @arm.wishes.swap_remove(who)
+      @wheels.release(who)
+      @arm.release(who)
     }
+    :book(team, source, booking) => {
+      turn = Turn { name: team.name, source, ms_left: booking.ms }
+      @real.book(turn, @now) catch _ {}
+      if @line.size < 16 { @line.push(turn) }
+    }
+    :cancel(team) => {
+      @real.cancel(team.name, @now) catch _ {}
+      if @line is [turn, ..] and turn.name == team.name { @used = 0 }
+      @line = @line.filter(turn => turn.name != team.name)
+    }
+    :pause(gap) => @pause(gap)
     :stop => {
       @real.stop(:asked(1), @now)
+      @charge_turn()
       @stopped_at = @now
       @wheels.cut()
       @arm.cut()
@@ -137,15 +213,22 @@ fn Session.take_step(edit self, step: Step, serial: Int) {
     :odd_tick(gap, height) => @tick(gap, height)
   }
 
-  expect @real.latch?.at == @stopped_at
+  @see_who_is_in()
+  expect @real.latch?.at == @stopped_at and @real.turns.line == @line
+  for who in Student.all {
+    expect @real.wheel_requests.held.has(Int(who)) == @wheels.held.has(who)
+    expect @real.arm_requests.held.has(Int(who)) == @arm.held.has(who)
+  }
 }
 
 // Random inputs are seldom all neutral, so each stretch begins with a reset that will work.
-test "the robot agrees with a plain model" (stretches: [[Step; 16]; 6]) {
+test "the robot agrees with a plain model" (stretches: [[Step; 24]; 6]) {
+  takes_turns = each(false, true)  // With turns, equals are seldom let in together.
   var session = Session {}, serial = 0
   opening = Student.all.map(who => Step.leave(who)) + [:ticks(0), :reset(:fresh)]
   for stretch in stretches {
     for step in opening + copy stretch[..] {
+      if step is :book(_, _, _) and not takes_turns { continue }
       serial += 1
       session.take_step(step, serial)
     }

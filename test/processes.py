@@ -273,6 +273,24 @@ def test_a_flood_from_every_connection_holds_up_neither_ticks_nor_a_stop():
             assert robot("stop") == 0
 
 
+def test_a_crowd_that_books_and_cancels_holds_up_neither_ticks_nor_a_stop():
+    name = "a" * 32
+    burst = f"book {name} autonomous 600000\n" * 16 + "status\n" * 16 + f"cancel {name}\n"
+    with daemon(stderr=subprocess.DEVNULL), contextlib.ExitStack() as stack:
+        crowd = [stack.enter_context(connect()) for _ in range(250)]
+        for program in crowd:
+            program.sendall(b"hello test bo\nwheels 9 9 0\narm 9 0\n")
+            assert program.recv(3) == b"ok\n"
+        assert robot("book", name, "--for", "10m") == 0 and robot("cancel", name) == 0
+        crowd[0].sendall(b"status\n")
+        assert b'"turns":[],"held":["wheels","arm"]' in crowd[0].recv(4096)
+
+        for program in crowd:
+            program.sendall(burst.encode() * 50)
+        assert status()["stopped"] is None  # A gap in the ticks would have stopped it.
+        assert robot("stop") == 0
+
+
 def test_a_crowd_cant_shut_out_a_stop_by_using_up_the_daemons_files():
     for files in [64, 128, 256, 280, 512]:
         limit_files = lambda: resource.setrlimit(resource.RLIMIT_NOFILE, (files, files))

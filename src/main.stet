@@ -55,6 +55,19 @@ claim before Robot.reset(_, sent_at, now) {
   last protocol.parse returned :reset(sent_at) and last uptime.now returned now
 }
 
+// So does a booking or a cancel.
+claim before Robot.book(_, turn, now) {
+  last protocol.parse returned :book(name, source, length)
+    and turn.name == name
+    and turn.source == source
+    and turn.ms_left == length
+    and last uptime.now returned now
+}
+
+claim before Robot.cancel(_, name, now) {
+  last protocol.parse returned :cancel(named) and name == named and last uptime.now returned now
+}
+
 // Decides who drives a practice robot.
 data Options {
   socket: cli.File?,  // the daemon's socket, if it isn't robot.sock

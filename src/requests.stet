@@ -67,6 +67,17 @@ pub fn Requests.hold_returning<P: Equal>(
   turns: Turns,
   zero: P,
 ) -> List<Sender> {
+  claim identical(@latest, old @latest)
+  claim every id: Int {
+    @held.has(id)
+      == ((old @held).has(id) or any request in @latest {
+        request.sender.id == id
+          and not ended.lets_in(request.sender.name, request.sender.source)
+          and not turns.shuts_out(request.sender)
+          and request.lease.power != zero
+      })
+  }
+
   var newly_held = List<Sender>()
   for request in @latest {
     sender = request.sender
@@ -118,6 +129,55 @@ spec fn Requests.contends<P>(self, request: Request<P>, turns: Turns, now: Time)
   request.lease.until > now + 40
     and not turns.shuts_out(request.sender)
     and not @held.has(request.sender.id)
+}
+
+// Whether these are the holds from `before`, without this sender's if it's at neutral.
+pub spec fn Requests.lifts_only<P>(
+  self,
+  sender_id: Int,
+  is_neutral: Bool,
+  before: Requests<P>,
+) -> Bool {
+  every id: Int {
+    @held.has(id) == (before.held.has(id) and not (is_neutral and id == sender_id))
+  }
+}
+
+// Whether each sender that's free now, but was shut out or held `before`, is at neutral.
+pub spec fn Requests.frees_only_at<P>(
+  self,
+  zero: P,
+  turns: Turns,
+  before: Requests<P>,
+  turns_before: Turns,
+) -> Bool {
+  every request in @latest {
+    if turns_before.shuts_out(request.sender) or before.held.has(request.sender.id) {
+      turns.shuts_out(request.sender)
+        or @held.has(request.sender.id)
+        or identical(request.lease.power, zero)
+    }
+  }
+}
+
+// Whether each hold that's new since `before` is of a sender that was let back in, off neutral.
+pub spec fn Requests.holds_only_off<P>(
+  self,
+  zero: P,
+  turns: Turns,
+  before: Requests<P>,
+  turns_before: Turns,
+) -> Bool {
+  every id: Int {
+    if @held.has(id) and not before.held.has(id) {
+      any request in @latest {
+        request.sender.id == id
+          and turns_before.shuts_out(request.sender)
+          and not turns.shuts_out(request.sender)
+          and not identical(request.lease.power, zero)
+      }
+    }
+  }
 }
 
 pub spec fn Requests.has_contender<P>(self, turns: Turns, now: Time) -> Bool {

@@ -83,10 +83,30 @@ pub type Robot {
   claim every method except [reset] {
     if old @latch is not none { @latch is not none }
   }
+  // A program that was shut out stays shut out or held for a part, until it's in and at neutral.
+  claim every method {
+    @wheel_requests.frees_only_at(Wheels {}, @turns, old @wheel_requests, old @turns)
+  }
+  claim every method {
+    @arm_requests.frees_only_at(0, @turns, old @arm_requests, old @turns)
+  }
+  // A hold begins only as its program is let back in, away from neutral. The private
+  // `follow_turn` runs halfway through a change, so it's covered through its callers.
+  claim every method except [follow_turn] {
+    @wheel_requests.holds_only_off(Wheels {}, @turns, old @wheel_requests, old @turns)
+  }
+  claim every method except [follow_turn] {
+    @arm_requests.holds_only_off(0, @turns, old @arm_requests, old @turns)
+  }
+  // Nothing else changes the line, or takes time from a turn.
+  claim every method except [book, cancel, stop, tick, count_turn_time] {
+    @turns.line == old @turns.line
+  }
 
 pub fn Robot.new(now: Time) -> Robot {
   claim result.latch is some(stop) and stop.at == now
   claim result.wheel_requests.latest.is_empty() and result.arm_requests.latest.is_empty()
+  claim result.turns.line.is_empty()
 
   Robot { latch: Stop { cause: :startup, at: now }, ticked_at: now }
 }
@@ -100,6 +120,14 @@ pub fn Robot.ask_wheels(edit self, take request: Request<Wheels>, now: Time) {
     @wheel_requests.is_with(old request, old @wheel_requests)
   }
 
+  claim if succeeds {
+    @wheel_requests.lifts_only(
+      old request.sender.id,
+      old request.lease.power == Wheels {},
+      old @wheel_requests,
+    )
+  }
+
   check_deadline(request.lease.until, now)
   if request.lease.power == Wheels {} { @wheel_requests.lift_hold(request.sender.id) }
   @wheel_requests.put(request)
@@ -108,6 +136,9 @@ pub fn Robot.ask_wheels(edit self, take request: Request<Wheels>, now: Time) {
 pub fn Robot.ask_arm(edit self, take request: Request<Power>, now: Time) {
   claim fails == ((old request).lease.until > now + 1000)
   claim if fails { self == old self } else { @arm_requests.is_with(old request, old @arm_requests) }
+  claim if succeeds {
+    @arm_requests.lifts_only(old request.sender.id, old request.lease.power == 0, old @arm_requests)
+  }
 
   check_deadline(request.lease.until, now)
   if request.lease.power == 0 { @arm_requests.lift_hold(request.sender.id) }
@@ -120,22 +151,38 @@ fn check_deadline(until: Time, now: Time) {
 
 pub fn Robot.release_wheels(edit self, sender_id: Int) {
   claim @wheel_requests.is_without(sender_id, old @wheel_requests)
+  claim @wheel_requests.lifts_only(sender_id, true, old @wheel_requests)
 
   @wheel_requests.withdraw(sender_id)
 }
 
 pub fn Robot.release_arm(edit self, sender_id: Int) {
   claim @arm_requests.is_without(sender_id, old @arm_requests)
+  claim @arm_requests.lifts_only(sender_id, true, old @arm_requests)
 
   @arm_requests.withdraw(sender_id)
 }
 
 pub fn Robot.book(edit self, turn: Turn, now: Time) {
+  claim fails == (old @turns.line.size == 16)
+  claim if fails { self == old self } else { @turns.line == old @turns.line + [turn] }
+  claim @turns.counted_to == if (old @turns.line).is_empty() { now } else { old @turns.counted_to }
+
   if not @turns.book(turn, now) { fail Refusal.line_full }
   if @turns.line.size == 1 { @events.push(:began(turn)) }
 }
 
 pub fn Robot.cancel(edit self, name: Str, now: Time) {
+  claim fails == every turn in old @turns.line { turn.name != name }
+  claim if fails { self == old self }
+  claim @turns.line == (old @turns.line).filter(turn => turn.name != name)
+  claim @turns.counted_to
+    == if (old @turns.line).first() is some(turn) and turn.name == name {
+      now
+    } else {
+      old @turns.counted_to
+    }
+
   current = copy @turns.line.first()
   if not @turns.cancel(name, now) { fail Refusal.no_turns(name) }
   if current is some(turn) and turn.name == name { @follow_turn(turn) }
@@ -163,9 +210,15 @@ fn Robot.count_turn_time(edit self, now: Time) {
   @turns.count_time(now, was_running: @latch is none and not @has_stalled(now))
 }
 
+// How much time the current turn has yet to be charged for.
+spec fn Robot.running_time(self, now: Time) -> Int {
+  if @latch is none and now - @ticked_at <= 1000 { now - @turns.counted_to } else { 0 }
+}
+
 // A repeated stop replaces the last one, so that it too defeats any reset that's on its way.
 pub fn Robot.stop(edit self, take cause: StopCause, now: Time) {
   claim @latch is some(stop) and stop.at == now
+  claim @turns.is_charged((old self).running_time(now), old @turns) and @turns.counted_to == now
 
   @count_turn_time(now)
   @frame = Frame {}
@@ -183,6 +236,7 @@ pub fn Robot.reset(edit self, sent_at: Time, now: Time) {
   claim if old @latch is none { succeeds }
   claim if succeeds { @latch is none } else { @latch == old @latch }
   claim @frame == old @frame
+  claim @turns.counted_to == if @latch == old @latch { old @turns.counted_to } else { now }
 
   if @latch is none { return }
   @check_reset_time(sent_at, now)
@@ -285,6 +339,25 @@ pub fn Robot.tick(edit self, now: Time, arm_height: Height?) {
   }
 
   claim @ticked_at == now
+
+  // No tick obeys a program that's shut out or held.
+  claim if @wheel_control is :driven(driver, _) {
+    not @turns.shuts_out(driver) and not @wheel_requests.held.has(driver.id)
+  }
+
+  claim if @arm_control is :driven(driver, _) {
+    not @turns.shuts_out(driver) and not @arm_requests.held.has(driver.id)
+  }
+
+  // A turn ends as soon as its time is used up, and the next has all of its own.
+  claim if (old @turns.line).first() is some(turn)
+      and turn.ms_left <= (old self).running_time(now) {
+    @turns.line == (old @turns.line)[1..]
+  } else {
+    @turns.is_charged((old self).running_time(now), old @turns)
+  }
+
+  claim @turns.counted_to == now
 
   if @has_stalled(now) { @stop(:stalled, now) }
   @count_turn_time(now)

@@ -16,7 +16,7 @@ pub table Scope | only: Source? {
   any           | none
 }
 
-pub data Turn is Json { name: Text, source: Scope, ms_left: Int }
+pub data Turn is Json { name: Text, source: Scope, ms_left: Size }
 
 pub fn Turn.lets_in(self, name: Str, source: Source) -> Bool {
   name == @name and (@source is :any or @source.only == source)
@@ -27,10 +27,13 @@ pub type Turns {
   pub readonly line: List<Turn> = [],
   pub readonly counted_to: Time = 0,  // when the current turn had its `ms_left`
 }
+  claim @line.size <= 16
 
 pub fn Turns.new() -> Turns { Turns {} }
 
 pub fn Turns.lets_in(self, sender: Sender) -> Bool {
+  claim result == not @shuts_out(sender)
+
   current = @line.first() else return true
   current.lets_in(sender.name, sender.source)
 }
@@ -68,6 +71,15 @@ pub fn Turns.count_time(edit self, now: Time, was_running: Bool) {
   }
 
   @counted_to = now
+}
+
+// Whether these are the turns from `before`, with up to this much time taken from the first.
+pub spec fn Turns.is_charged(self, ms: Int, before: Turns) -> Bool {
+  @line.size == before.line.size and every place, was in before.line {
+    @line[place].name == was.name
+      and @line[place].source == was.source
+      and @line[place].ms_left == if place == 0 { max(was.ms_left - ms, 0) } else { was.ms_left }
+  }
 }
 
 // Removes and returns the current turn if its time is used up.

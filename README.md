@@ -19,7 +19,7 @@ The log has lines such as this, each after its time:
 
     wheels: autonomous ann (process 412), the only live request; joystick bo (process 413) let go
 
-Every command takes `--socket PATH`. Anyone who may write to the socket may drive, stop and reset, so to share it between users, start the daemon with `umask 007` in a folder of the club's group. A command exits with 1 if it's refused or gets no answer in 2 s, and with 2 for a wrong option.
+Every command takes `--socket PATH`. Anyone who may write to the socket may drive, stop, reset, book and cancel, so to share it between users, start the daemon with `umask 007` in a folder of the club's group. A command exits with 1 if it's refused or gets no answer in 2 s, and with 2 for a wrong option.
 
 ## Who drives
 - **Priority.** Joystick beats autonomous, which beats test. Among equals, whoever has control keeps it, or else the latest request wins.
@@ -29,6 +29,25 @@ Every command takes `--socket PATH`. Anyone who may write to the socket may driv
 - **Stopping.** A stop cuts all power until a reset. The daemon also stops the robot when it starts, when the helper fails, and when it was itself frozen for over a second.
 - **A lost socket.** A robot that nobody can stop mustn't move. Once the daemon's path no longer leads to its own socket, because the file or its folder was deleted, moved or replaced, it cuts all power within 100 ms, logs why and exits with 1. Its helper gets to exit, as at a signal. It makes no new socket, and leaves alone whatever is at the path. Changing the file's permissions or times does nothing.
 - **Resetting.** Each connected program's latest requests have to be zero, even if they've expired. A reset is refused if its time is more than 1000 ms old when it's judged, including any wait in the daemon.
+
+## Take turns
+This books a practice match for Ann, with 15 seconds of autonomous and then two minutes of joystick:
+
+    robot stop                                # a turn's time waits while the robot is stopped
+    robot book ann --as autonomous --for 15s
+    robot book ann --as joystick --for 2m
+    robot status                              # has a line for each turn, with its time left
+    robot reset                               # go
+
+`robot cancel ann` removes all of her turns, even the current one, and is refused if she has none.
+
+- **The line.** It holds 16 turns, each from 1 s to 10 minutes, and the first is current. A name may have several, and needn't be connected. Turns outlast the connection that booked them, but not the daemon.
+- **Who's let in.** Only programs with exactly the turn's name, and its source unless that's `any`, which is the default. The rules above choose among them. With no turns, everyone is let in.
+- **Shut out.** A driver that's shut out loses control on the next tick, as if it had let go. Its requests are still kept, and still block a reset. Anyone may stop and reset.
+- **Time.** A turn runs by the clock, except while the robot is stopped, or in a freeze that stops it. It ends on the first tick with no time left, and the next starts with its whole length.
+- **Held.** Someone may be standing by the robot when a turn ends. So a program that's let back in is held for each part where its latest request, even an expired one, isn't zero. It's passed over until it releases that part or asks for zero. So Ann's joystick has to be centered at or after the start of its turn. A new connection isn't held.
+
+The log tells of each booking, cancel, start, end and hold. `robot drive` exits with 1 as soon as it's shut out or held, so start it during its turn.
 
 ## Write a program that drives
 ```python
@@ -54,9 +73,13 @@ Times are milliseconds since the machine started, the clock in /proc/uptime. The
 | `release wheels`, `release arm` | let another program have it. Asking for zero holds it still instead | none |
 | `stop` | stop the robot | `ok` |
 | `reset NOW` | end a stop that came before that time, which may be at most 1 s ago | `ok` |
-| `status` | see the powers, the drivers and the arm's height | `ok` and JSON |
+| `book NAME SOURCE MS` | add a turn of 1000 to 600000 ms, where SOURCE may be `any` | `ok` |
+| `cancel NAME` | remove all of that name's turns | `ok` |
+| `status` | see the powers, the drivers, the arm's height, the turns and your holds | `ok` and JSON |
 
-A line that's refused gets `error` and the reason.
+A line that's refused gets `error` and the reason. Only `wheels` and `arm` need a hello.
+
+In the JSON, `turns` is the line in order, each as `{"name":"ann","source":"any","ms_left":5000}`, and `held` has the parts for which your connection is held, such as `["wheels","arm"]`.
 
 ## Write a motor helper
 `robot serve --helper PROGRAM` runs your own in place of the simulator. On each tick it reads a line `LEFT RIGHT UNTIL ARM UNTIL`, and has to answer at once with the arm's height, from 0 to 100, and any note for `robot status`, as in `42 near the wall`. Other output belongs on standard error.
@@ -71,9 +94,13 @@ These are proved of the rules in src/robot.stet, for all requests and times:
 - A tick never grants power beyond the deadline of the request that it obeys, or for more than 100 ms.
 - A stopped robot's motors are granted no power, and only a reset ends a stop. A new robot is stopped, and so is one that goes over a second between ticks.
 - A reset of a stopped robot works exactly when every input is at neutral and its time is after the latest stop, not in the future and at most 1000 ms ago.
-- While the robot is running and its arm's height is known, each part moves toward a live request of the highest priority, and has no power if there is none. Among equals, whoever has control keeps it, or else the latest request wins.
+- While the robot is running and its arm's height is known, each part moves toward a live request of the highest priority among those that aren't shut out or held, and has no power if there is none. Among equals, whoever has control keeps it, or else the latest request wins.
 - On each tick, a motor's power changes by at most 5 points or is cut to zero.
 - While the arm is reported raised, each wheel is at 30 or less, or is slowing by at least 5 a tick.
+- No tick obeys a program that the current turn shuts out, or that's held for that part.
+- A program that was shut out stays shut out or held for a part until it's both let in and at neutral for it. A hold begins only as it's let back in away from neutral. Its own release, or its own request for zero that isn't refused, lifts the hold.
+- A booking goes to the end of the line, and is refused exactly when that has 16 turns. A cancel removes just that name's turns, and is refused exactly when it has none. A refusal changes nothing, and neither touches the stop or the requests. A new robot has no turns.
+- Only the current turn loses time, and none during a stop or a gap of over a second between ticks. It ends on the first tick with no time left, and the next has its whole length.
 
 These are proved of the daemon around those rules, in src/main.stet and the modules that it calls:
 - A tick that powers a motor comes at least 20 ms after the tick before, by the clock.
@@ -81,8 +108,8 @@ These are proved of the daemon around those rules, in src/main.stet and the modu
 - While the helper has four frames unanswered, or has never answered, its frames grant no power.
 - A tick that powers a motor has, since it read the clock, found the same file at the socket's path as at the start. So no power is granted for more than 100 ms after that file was last there. Once a check has missed it, the robot is stopped and no reset is heard.
 - A line that's read as a stop stops the robot. If it was running, the helper is sent a frame with no power, or has failed, before the daemon goes on to anything else.
-- Ticks, requests and resets are timed by Linux's boot clock, which counts a machine's sleep.
-- Requests and resets reach the rules with the powers and times that were read. Requests and releases count for the connection that sent them, no other message changes a request, and the requests of one that has ended are withdrawn.
+- Ticks, requests, resets, bookings and cancels are timed by Linux's boot clock, which counts a machine's sleep.
+- Requests and resets reach the rules with the powers and times that were read, and bookings and cancels with their names, sources and lengths. Requests and releases count for the connection that sent them, no other message changes a request, and the requests of one that has ended are withdrawn.
 
 **The proofs begin at a line that has been parsed, and end at a frame that's handed over to be written.** They don't say that the daemon keeps running, or how soon it gets to anything. These are only tested:
 - reading and writing the lines of both protocols, including the arm's height
@@ -92,8 +119,8 @@ These are proved of the daemon around those rules, in src/main.stet and the modu
 - that a tick or a reset goes by what was sent before it, and not just by what has been parsed
 - noticing that the helper has failed, and giving it a second to exit
 - that the simulator keeps to its deadlines
-- the log, the status and the commands
+- the log, the status and the commands, including the reasons that they give
 
-The tests compare the rules with a plain model, run the whole program on a simulated machine with a helper that records its frames, search generated sessions for harm in those frames, delete and replace its socket, and freeze, kill and flood real processes.
+The tests compare the rules with a plain model, run the whole program on a simulated machine with a helper that records its frames, search generated sessions for harm in those frames, run programs at once with short and long delays, delete and replace its socket, and freeze, kill and flood real processes.
 
 Nothing checks that a helper of your own keeps to its deadlines or reports the true height. A machine's sleep is only simulated.

@@ -102,6 +102,9 @@ pub type Robot {
   claim every method except [book, cancel, stop, tick, count_turn_time] {
     @turns.line == old @turns.line
   }
+  claim every method except [book, cancel, stop, reset, tick, count_turn_time] {
+    @turns.counted_to == old @turns.counted_to
+  }
 
 pub fn Robot.new(now: Time) -> Robot {
   claim result.latch is some(stop) and stop.at == now
@@ -424,12 +427,8 @@ fn award<P: Copy>(
 }
 
 // Explains why no request was chosen.
-fn why_nobody<P>(candidates: Requests<P>, turns: Turns, now: Time) -> Control {
-  live = candidates.latest.filter_map(request => if request.is_live(now) {
-    request.sender
-  } else {
-    none
-  })
+fn why_nobody<P: Copy>(candidates: Requests<P>, turns: Turns, now: Time) -> Control {
+  live = candidates.latest.filter(request => request.is_live(now)).map(request => request.sender)
 
   // Renewals reorder the requests, so going by id keeps the answer from changing on every tick.
   if live.filter(sender => turns.lets_in(sender)).min_by(sender => sender.id) is some(sender) {

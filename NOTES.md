@@ -1,7 +1,7 @@
 # Notes
 
 ## Open questions
-None.
+- Should a driver ease to a halt if the daemon drops its connection to make room for another? It didn't let go, so for now its power is cut. The log still says "let go" of it.
 
 ## Rules that must always hold
 1. An expired request never drives a motor, even if its sender, or the daemon, is frozen.
@@ -16,9 +16,14 @@ None.
 10. During a turn, no tick obeys a program that the turn shuts out.
 11. A program that was shut out never moves a part again without first being at neutral for it, when or after it's let back in.
 12. Nothing about turns ends a stop, or keeps anyone from stopping the robot.
+13. A motor that's easing never gains power or changes direction.
+14. A stop cuts all power at once, even in the middle of easing.
 
 ## Other rules
 - When the last request runs out, the motors lose power at once, as they do at a stop. If another program's request takes over, power ramps from where it was to what that one asks, even if that's zero. So a robot at full power may still be slowing down 360 ms after the first one's deadline.
+- Easing obeys no request, so it may go on past the deadline of the one that was withdrawn. Each of its frames lasts 100 ms, and if one runs out, as in a freeze, the easing is over.
+- A part's driver is whoever had it on the last tick. So one that lets go before the next tick eases, even if that tick would have found its request out of time.
+- Whether a driver eases or is cut is settled when it first lets go. A turn or a hold that begins or ends after that doesn't change it, and nor does a request that can't take the part.
 - An expired request isn't neutral. A program that last asked for motion blocks a reset until it sends zeros, lets go or disconnects, and the refusal names its process.
 - A request for zero holds the robot still, and has its source's priority like any other.
 - If the arm goes up while the wheels are fast, they slow down at the usual acceleration limit, since a jolt could tip the robot.

@@ -29,10 +29,11 @@ test "each handover is told once, with why one program won and the other lost" {
 
   state.release_arm(bo.id)
   expect journal.after_tick(edit state, 100)
-    == "arm: nobody, as there's no live request; test bo (process 12) let go"
+    == "arm: nobody, as it's easing to a halt; test bo (process 12) let go"
+  expect journal.after_tick(edit state, 120) == "arm: nobody, as there's no live request"
 
-  state.stop(:asked(13), 110)
-  expect journal.after_tick(edit state, 120) == """
+  state.stop(:asked(13), 130)
+  expect journal.after_tick(edit state, 140) == """
     stopped: process 13 said stop
     wheels: nobody, as the robot is stopped
     arm: nobody, as the robot is stopped
@@ -67,6 +68,20 @@ test "a hold is why a driver lost control, even if it has let go since" {
   why = if lets_go { "there's no live request" } else { "test bo (process 12) is held" }
   expect journal.after_tick(edit state, 40)
     == "arm: nobody, as {why}; test bo (process 12) was held"
+}
+
+test "a driver that let go just before a turn is said to have let go" {
+  var journal = Journal.new(), state = Robot.new(0)
+  state.reset(1, 1)
+  lease = Lease<motors.Power> { power: 9, until: 900 }
+  for sender in [bo, ann] { state.ask_arm(Request { sender, lease }, 1) }
+  for now in [20, 40] { _ = journal.after_tick(edit state, now) }
+
+  state.release_arm(ann.id)
+  state.book(turns.Turn { name: "cy", source: :any, ms_left: 1000 }, 41)
+  expect journal.after_tick(edit state, 60)
+    == "arm: nobody, as it's easing to a halt; joystick ann (process 11) let go"
+  expect journal.after_tick(edit state, 80) == "arm: nobody, as it's cy's turn"
 }
 
 test "held programs that keep renewing are no news" {

@@ -106,10 +106,12 @@ test "a sender that disconnects or releases loses control at once" {
     wait(100ms)
     ann.say("release arm")
     wait(40ms)
-    expect look() is Status { left: 1..=60, arm: 0, .. }
-    Net.close(ann.connection)
+    expect look()
+      is Status { left: 35, arm: 15, arm_driver: "nobody, as it's easing to a halt", .. }
+    Net.close(ann.connection)  // A tick followed that answer, so the wheels are at 40.
     wait(40ms)
-    expect look().left == 0
+    expect look()
+      is Status { left: 30, arm: 0, wheels_driver: "nobody, as it's easing to a halt", .. }
   })
 }
 

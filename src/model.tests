@@ -43,6 +43,7 @@ type Step =
   | arm(Student, Power, Lifetime)
   | center(Student, is_arm: Bool, Lifetime)
   | leave(Student)
+  | driver_releases(is_arm: Bool)
   | book(Team, Scope, Booking)
   | cancel(Team)
   | pause(Gap)  // time passes with no tick
@@ -58,12 +59,15 @@ data Part {
   wishes: Map<Student, Wish> = Map(),
   held: Set<Student> = Set(),
   holder: Student? = none,
+  has_holder_left: Bool = false,
+  is_easing: Bool = false,
   powers: List<Int>,
   until: Int = 0,
 }
 
 fn Part.cut(edit self) {
   @holder = none
+  @is_easing = false
   @powers = @powers.map(_ => 0)
 }
 
@@ -72,7 +76,12 @@ fn Part.ask(edit self, who: Student, wish: Wish) {
   if wish.powers.all(power => power == 0) { @held.swap_remove(who) }
 }
 
-fn Part.release(edit self, who: Student) {
+fn Part.release(edit self, who: Student, shut_out: [Student]) {
+  if @holder == who and not @has_holder_left {
+    @has_holder_left = true
+    @is_easing = not shut_out.has(who) and not @held.has(who)
+  }
+
   _ = @wishes.swap_remove(who)
   @held.swap_remove(who)
 }
@@ -86,15 +95,24 @@ fn Part.tick(edit self, now: Int, percent: Int, shut_out: [Student]) {
   live = @wishes.keys().filter(who => @wishes[who].until - now > 40)
   allowed = live.filter(who => not shut_out.has(who) and not @held.has(who))
   ranked = allowed.sorted_by(who => (who.rank, @holder != who, -@wishes[who].serial))
-  winner = ranked.first() else return @cut()
+  winner = ranked.first() else return if @is_easing { @ease(now) } else { @cut() }
 
   @holder = winner
+  @has_holder_left = false
+  @is_easing = false
   @until = min(@wishes[winner].until, now + 100)
   for motor, asked in @wishes[winner].powers {
     for _ in 0..5 {
       @powers[motor] += (asked * percent / 100 - @powers[motor]).sign()
     }
   }
+}
+
+fn Part.ease(edit self, now: Int) {
+  @holder = none
+  @until = now + 100
+  @powers = @powers.map(power => power.sign() * max(power.abs() - 5, 0))
+  @is_easing = @powers.any(power => power != 0)
 }
 
 fn Part.is_neutral(self) -> Bool { @wishes.values().all(wish => wish.powers.all(p => p == 0)) }
@@ -159,6 +177,8 @@ fn Session.tick(edit self, gap: Int, height: Height?) {
 
   wheels = @real.frame.wheels_at(@now)
   expect @wheels.powers == [wheels.left, wheels.right] and @arm.powers == [@real.frame.arm_at(@now)]
+  expect (@real.wheel_control is :easing) == @wheels.is_easing
+  expect (@real.arm_control is :easing) == @arm.is_easing
 }
 
 fn Session.take_step(edit self, step: Step, serial: Int) {
@@ -181,8 +201,16 @@ fn Session.take_step(edit self, step: Step, serial: Int) {
     :leave(who) => {
       @real.release_wheels(Int(who))
       @real.release_arm(Int(who))
-      @wheels.release(who)
-      @arm.release(who)
+      @wheels.release(who, @shut_out)
+      @arm.release(who, @shut_out)
+    }
+    :driver_releases(true) => if @arm.holder is some(who) {
+      @real.release_arm(Int(who))
+      @arm.release(who, @shut_out)
+    }
+    :driver_releases(false) => if @wheels.holder is some(who) {
+      @real.release_wheels(Int(who))
+      @wheels.release(who, @shut_out)
     }
     :book(team, source, booking) => {
       turn = Turn { name: team.name, source, ms_left: booking.ms }

@@ -34,9 +34,13 @@ pub type Control =
   | stopped
   | awaiting_helper
   | idle
+  | easing  // its driver let go, and it still has power
   | reserved(name: Text, Scope)  // that turn shuts out every live request
   | held(Sender)  // every live request that's let in is held, and this is one's sender
   | driven(Sender, Merit)
+
+// How a driver's request was withdrawn. Only one that let go leaves its part to ease to a halt.
+pub type Parting = let_go | cut_off
 
 pub type Refusal =
   | deadline_too_far
@@ -57,6 +61,8 @@ pub type Robot {
   pub readonly turns: Turns = Turns.new(),
   pub readonly wheel_control: Control = :stopped,
   pub readonly arm_control: Control = :stopped,
+  pub readonly wheel_parting: Parting? = none,  // none unless the last tick's driver has left since
+  pub readonly arm_parting: Parting? = none,
   pub readonly frame: Frame = Frame {},
   pub readonly ticked_at: Time,
   events: List<Event> = [],
@@ -156,6 +162,7 @@ pub fn Robot.release_wheels(edit self, sender_id: Int) {
   claim @wheel_requests.is_without(sender_id, old @wheel_requests)
   claim @wheel_requests.lifts_only(sender_id, true, old @wheel_requests)
 
+  @wheel_parting = @wheel_parting else parting(sender_id, @wheel_control, @wheel_requests, @turns)
   @wheel_requests.withdraw(sender_id)
 }
 
@@ -163,7 +170,16 @@ pub fn Robot.release_arm(edit self, sender_id: Int) {
   claim @arm_requests.is_without(sender_id, old @arm_requests)
   claim @arm_requests.lifts_only(sender_id, true, old @arm_requests)
 
+  @arm_parting = @arm_parting else parting(sender_id, @arm_control, @arm_requests, @turns)
   @arm_requests.withdraw(sender_id)
+}
+
+// Returns none unless the sender is the driver. This can't wait for the tick, since a release lifts
+// its sender's hold, and turns may come and go meanwhile.
+fn parting<P>(sender_id: Int, control: Control, asked: Requests<P>, turns: Turns) -> Parting? {
+  :driven(driver, _) = control else return none
+  if driver.id != sender_id { return none }
+  if turns.lets_in(driver) and not asked.held.has(driver.id) { :let_go } else { :cut_off }
 }
 
 pub fn Robot.book(edit self, turn: Turn, now: Time) {
@@ -366,6 +382,8 @@ pub fn Robot.tick(edit self, now: Time, arm_height: Height?) {
   @count_turn_time(now)
   if @turns.take_finished() is some(turn) { @follow_turn(turn) }
   @ticked_at = now
+  wheels_may_ease = may_ease(@wheel_control, @wheel_parting.take())
+  arm_may_ease = may_ease(@arm_control, @arm_parting.take())
   if @latch is not none { return }
 
   height = arm_height else {
@@ -382,11 +400,22 @@ pub fn Robot.tick(edit self, now: Time, arm_height: Height?) {
 
   if award(@wheel_requests, edit @wheel_control, @turns, now) is some(lease) {
     @frame.wheels = Lease { ..lease, power: wheels.ramp_to(lease.power.allowed_at(height)) }
+  } else if wheels_may_ease and wheels.ramp_to(Wheels {}) != Wheels {} {
+    @frame.wheels = Lease { power: wheels.ramp_to(Wheels {}), until: now + frame_ms }
+    @wheel_control = :easing
   }
 
   if award(@arm_requests, edit @arm_control, @turns, now) is some(lease) {
     @frame.arm = Lease { ..lease, power: ramp(arm, lease.power) }
+  } else if arm_may_ease and ramp(arm, 0) != 0 {
+    @frame.arm = Lease { power: ramp(arm, 0), until: now + frame_ms }
+    @arm_control = :easing
   }
+}
+
+// Whether a part that nobody takes on this tick slows down by a step, in place of being cut.
+fn may_ease(control: Control, parted: Parting?) -> Bool {
+  control is :easing or (control is :driven(_, _) and parted == :let_go)
 }
 
 spec fn driver_id(control: Control) -> Int? {

@@ -240,3 +240,58 @@ test "a hold lasts through a stop and another turn, and is told once" {
   expect robot.wheel_requests.held.has(ann.id)
   expect robot.reset(4, 4) fails Refusal.not_neutral(ann)
 }
+
+// Returns a robot whose wheels ann has brought to 20, at time 80.
+fn under_way() -> Robot {
+  var robot = running()
+  robot.drive(ann, 20, until: 130)
+  expect robot.run(4) == [5, 10, 15, 20]
+  robot
+}
+
+test "a part eases when its driver lets go, however little time its request had left" {
+  var robot = under_way()
+  robot.release_wheels(ann.id)
+  expect robot.run(3) == [15, 10, 5] and robot.wheel_control == :easing
+  expect robot.frame.wheels.until == robot.ticked_at + 100
+  expect robot.run(1) == [0] and robot.wheel_control == :idle
+}
+
+test "a driver that runs out of time is cut, whatever else is released" {
+  var robot = under_way()
+  robot.drive(bo, 20, until: 900)
+  robot.release_wheels(bo.id)
+  robot.release_arm(ann.id)
+  expect robot.run(1) == [0]
+}
+
+test "a driver that lets go and takes the part back is cut when it runs out of time" {
+  var robot = under_way()
+  robot.release_wheels(ann.id)
+  robot.drive(ann, 20, until: 150)
+  expect robot.run(2) == [20, 0]
+}
+
+test "easing doesn't resume once its frame has run out, or the helper has been behind" {
+  (gap, height) = each<(Int, Height?)>((100, 0), (20, none))
+  var robot = under_way()
+  robot.release_wheels(ann.id)
+  _ = robot.run(each(0, 1))
+  robot.tick(robot.ticked_at + gap, height)
+  expect robot.frame == Frame {} and robot.wheel_control != :easing
+  expect robot.run(1) == [0] and robot.wheel_control == :idle
+}
+
+test "a driver eases only if it's neither shut out nor held when it first lets go" {
+  (moment, power) = each(("before", 15), ("during", 0), ("after", 0))
+  var robot = under_way()
+  if moment == "before" { robot.release_wheels(ann.id) }
+  robot.book(turn_of("bo", 1000), 81)
+  if moment == "during" { robot.release_wheels(ann.id) }
+  robot.cancel("bo", 82)
+  if moment == "after" { robot.release_wheels(ann.id) }
+
+  // A program that releases and then disconnects lets go twice.
+  if each(false, true) { robot.release_wheels(ann.id) }
+  expect robot.run(1) == [power]
+}

@@ -1,0 +1,172 @@
+// Has drivers let go, with the real main on a simulated machine.
+import io
+import net
+import server/scenarios { CommandResult, HostProcess, run_command, start_command, wait }
+import ./bench { Bench, Recorder }
+import ./main
+import ./programs { Program, join, reset }
+import ./status { Status }
+
+with scenarios, Bench = Recorder.new()
+
+const easing = "nobody, as it's easing to a halt"
+const idle = "nobody, as there's no live request"
+
+fn with_running_robot(scene: fn(HostProcess)) {
+  scenarios.run(main.main, autostart: false, other_programs: _ => bench.run(), () => {
+    server = start_command("serve --helper bench")
+    wait(100ms)
+    expect reset() == "ok"
+    scene(server)
+  })
+}
+
+// Returns the log since the first reset, without its times. Every process in a scene is number 2.
+fn story(server: HostProcess) -> List<Text> {
+  server.stderr().lines()[4..].filter_map(line => copy line.cut(' ').1)
+}
+
+// Returns a program that has the power it asks for, just after a tick.
+fn under_way(who: Str, requests: [Str]) -> Program {
+  program = join(who)
+  for _ in 0..10 {
+    for request in requests { program.request(request) }
+    wait(50ms)
+  }
+
+  _ = next_frames(1)
+  program
+}
+
+// Waits for this many more frames, and returns their powers.
+fn next_frames(count: Int) -> List<(Int, Int, Int)> {
+  from = Bench.latest().at + 1
+  while Bench.since(from).size < count { wait(1ms) }
+  Bench.since(from).map(frame => frame.powers())
+}
+
+fn straight(powers: [Int]) -> List<(Int, Int, Int)> { powers.map(power => (power, power, 0)) }
+
+// A new connection would wait for a tick.
+fn Program.look(edit self) -> Status { Status.from_json(@ask("status").trim_prefix("ok ")) }
+
+test "each wheel eases to a halt after a release, and the status and the log say so" {
+  with_running_robot(server => {
+    var bo = under_way("joystick bo", ["wheels 40 -20"])
+    bo.say("release wheels")
+    for (left, right) in [(35, -15), (30, -10), (25, -5), (20, 0), (15, 0), (10, 0), (5, 0)] {
+      expect next_frames(1) == [(left, right, 0)]
+      seen = bo.look()
+      expect seen.left == left and seen.right == right and seen.wheels_driver == easing
+    }
+
+    expect next_frames(1) == straight([0]) and bo.look().wheels_driver == idle
+    expect story(server)[1..]
+      == ["wheels: {easing}; joystick bo (process 2) let go", "wheels: {idle}"]
+  })
+}
+
+test "the wheels and the arm ease separately after a disconnect" {
+  with_running_robot(server => {
+    ann = under_way("autonomous ann", ["wheels 30 30", "arm -12"])
+    Net.close(ann.connection)
+    expect next_frames(6) == [(25, 25, -7), (20, 20, -2)] + straight([15, 10, 5, 0])
+    expect story(server)[2..] == [
+      "wheels: {easing}; autonomous ann (process 2) let go",
+      "arm: {easing}; autonomous ann (process 2) let go",
+      "arm: {idle}",
+      "wheels: {idle}",
+    ]
+  })
+}
+
+test "the arm eases while its driver keeps the wheels" {
+  with_running_robot(_ => {
+    var ann = under_way("autonomous ann", ["wheels 30 30", "arm -12"])
+    ann.say("release arm")
+    expect next_frames(3) == [(30, 30, -7), (30, 30, -2), (30, 30, 0)]
+    expect ann.look().arm_driver == idle
+  })
+}
+
+test "any program takes over a part that's easing, from the power that it has" {
+  with_running_robot(_ => {
+    ann = join("test ann")
+    bo = under_way("joystick bo", ["wheels 80 80"])
+    bo.say("release wheels")
+    expect next_frames(6) == straight([75, 70, 65, 60, 55, 50])
+    ann.request("wheels 70 70")
+    expect next_frames(5) == straight([55, 60, 65, 70, 70])
+    expect ann.is_connected() and bo.is_connected()
+  })
+}
+
+test "a stop ends the easing at once, and a reset works and doesn't bring it back" {
+  with_running_robot(_ => {
+    var bo = under_way("joystick bo", ["wheels 100 100"])
+    bo.say("release wheels")
+    expect next_frames(2) == straight([95, 90])
+    ticked_at = Bench.latest().at
+    bo.say("stop")
+    expect next_frames(1) == straight([0]) and Bench.latest().at <= ticked_at + 5
+
+    wait(50ms)
+    expect reset() == "ok" and bo.reply() == "ok"
+    wait(500ms)
+    expect Bench.since(ticked_at + 1).all(frame => frame.powers() == (0, 0, 0))
+  })
+}
+
+type Upset = slow_helper | short_freeze | long_freeze | signal | lost_socket
+
+test "whatever else cuts the power ends the easing for good" {
+  upset = each(Upset.all)
+  with_running_robot(server => {
+    bo = under_way("joystick bo", ["wheels 100 100", "arm 100"])
+    Net.close(bo.connection)
+    expect next_frames(1) == [(95, 95, 95)]
+    ticked_at = Bench.latest().at
+    match upset {
+      :slow_helper => {
+        Bench.set_lag(4)
+        wait(110ms)
+        Bench.set_lag(0)
+      }
+      :short_freeze | :long_freeze => {
+        server.signal(:stop)
+        wait(if upset is :short_freeze { 110ms } else { 2s })
+        server.signal(:cont)
+      }
+      :signal => server.signal(:term)
+      :lost_socket => io.remove("robot.sock")
+    }
+
+    wait(500ms)
+    var powers = Bench.since(ticked_at + 1).map(frame => frame.powers())
+    powers.dedup()
+    expected: List<Int> = if upset is :slow_helper { [90, 85, 80, 75, 0] } else { [0] }
+    expect powers == expected.map(power => (power, power, power))
+  })
+}
+
+test "a driver that's shut out when it lets go is cut" {
+  with_running_robot(server => {
+    bo = under_way("joystick bo", ["wheels 60 60"])
+    bo.say("book ann any 1000\nrelease wheels")
+    expect next_frames(2) == straight([0, 0]) and not server.stderr().contains("easing")
+  })
+}
+
+test "drive ends by easing, which isn't spoken of if one step is enough" {
+  (wheels, powers) = each<(Str, List<Int>)>(("20 20", [15, 10, 5, 0]), ("5 -3", [0]))
+  with_running_robot(server => {
+    expect run_command("drive --wheels {wheels} --for 1s") == CommandResult {}
+    wait(200ms)
+    frames = Bench.since(0)
+    last = frames.find_last_where(frame => "{frame.left} {frame.right}" == wheels)
+      else panic("it never drove")
+    expect frames[last + 1..].first_items(powers.size).map(frame => frame.powers())
+      == straight(powers)
+    expect server.stderr().contains("easing") == (powers != [0])
+  })
+}

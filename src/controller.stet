@@ -138,8 +138,13 @@ pub fn Controller.ask_arm(edit self, take request: Request<Power>) {
   @state.ask_arm(request, uptime.now())
 }
 
-pub fn Controller.release_wheels(edit self, sender_id: Int) { @state.release_wheels(sender_id) }
-pub fn Controller.release_arm(edit self, sender_id: Int) { @state.release_arm(sender_id) }
+pub fn Controller.release_wheels(edit self, sender_id: Int) {
+  @state.release_wheels(sender_id, uptime.now())
+}
+
+pub fn Controller.release_arm(edit self, sender_id: Int) {
+  @state.release_arm(sender_id, uptime.now())
+}
 
 pub fn Controller.book(edit self, process: Int, turn: Turn) {
   @state.book(turn, uptime.now())

@@ -46,6 +46,7 @@ type Session {
   server: HostProcess,
   programs: List<Program>,
   wishes: Map<(Student, Part), Wish> = Map(),
+  let_go: Set<Part> = Set(),  // someone left it with time to spare, and it has been slowing since
   is_stopped: Bool = true,
   raised_at: Int? = none,
   seen: Int = 0,  // how many frames have been checked
@@ -62,10 +63,15 @@ fn Session.ask(edit self, who: Student, part: Part, power: Int, lasts: Span) {
 
 fn Session.take_step(edit self, step: Step) {
   var before = copy @wishes
+  var just_let_go = Set<Part>()
   was_stopped = @is_stopped
   match step {
     :ask(who, part, push, lasts) => @ask(who, part, push.power, lasts)
     :reconnect(who) => {
+      for (owner, part), wish in @wishes {
+        if owner == who and wish.until > uptime.now() { just_let_go.add(part) }
+      }
+
       Net.close(@programs[Int(who)].connection)
       @programs[Int(who)] = seat(who)
       @wishes.retain(((owner, _), _) => owner != who)
@@ -99,12 +105,14 @@ fn Session.take_step(edit self, step: Step) {
   for at in max(@seen, 1)..frames.size {
     frame = frames[at]
     if was_stopped and @is_stopped { expect frame.powers() == (0, 0, 0) }
-    if frame.left != 0 or frame.right != 0 {
+    @let_go.add_all(just_let_go)
+    @let_go.retain(part => is_slowing(part, frames[at - 1], frame))
+    if (frame.left != 0 or frame.right != 0) and not @let_go.has(:wheels) {
       expect is_wanted(:wheels, frame.wheels_until, before)
         or is_wanted(:wheels, frame.wheels_until, @wishes)
     }
 
-    if frame.arm != 0 {
+    if frame.arm != 0 and not @let_go.has(:arm) {
       expect is_wanted(:arm, frame.arm_until, before) or is_wanted(:arm, frame.arm_until, @wishes)
     }
 
@@ -116,7 +124,22 @@ fn Session.take_step(edit self, step: Step) {
     }
   }
 
+  @let_go.add_all(just_let_go)  // The next tick may be yet to come.
   @seen = frames.size
+}
+
+// Whether the part had power, and each of its motors has none, or less in the same direction.
+fn is_slowing(part: Part, last: Heard, frame: Heard) -> Bool {
+  (powers, had_until, until) = match part {
+    :wheels =>
+      ([(last.left, frame.left), (last.right, frame.right)], last.wheels_until, frame.wheels_until)
+    :arm => ([(last.arm, frame.arm), (0, 0)], last.arm_until, frame.arm_until)
+  }
+
+  frame.at < had_until
+    and until <= frame.at + 100
+    and powers.any(((was, _)) => was != 0)
+    and powers.all(((was, power)) => power == 0 or 0 < power < was or was < power < 0)
 }
 
 // Whether someone's latest request for the part lasts until then.
@@ -144,10 +167,12 @@ fn serve() -> u8 {
 }
 
 // Random inputs are seldom all neutral, so each stretch begins with the robot at speed.
-test "no session moves a stopped robot, outlasts its requests or lurches" (
+test "no session moves a stopped robot, lurches, or outlasts its requests except to ease" (
   stretches: [[Step; 12]; 3],
 ) {
   opening = Student.all.map(who => Step.reconnect(who)) + [
+    :wait(:short),  // The robot may be easing from full speed the other way.
+    :wait(:short),
     :lag(false),
     :reset,
     :ask(:cy, :wheels, :ahead, :long),

@@ -76,10 +76,10 @@ fn Part.ask(edit self, who: Student, wish: Wish) {
   if wish.powers.all(power => power == 0) { @held.swap_remove(who) }
 }
 
-fn Part.release(edit self, who: Student, shut_out: [Student]) {
+fn Part.release(edit self, who: Student, now: Int, shut_out: [Student]) {
   if @holder == who and not @has_holder_left {
     @has_holder_left = true
-    @is_easing = not shut_out.has(who) and not @held.has(who)
+    @is_easing = not shut_out.has(who) and not @held.has(who) and now < @wishes[who].until
   }
 
   _ = @wishes.swap_remove(who)
@@ -199,18 +199,18 @@ fn Session.take_step(edit self, step: Step, serial: Int) {
     :center(who, true, lifetime) => @take_step(:arm(who, 0, lifetime), serial)
     :center(who, false, lifetime) => @take_step(:wheels(who, 0, 0, lifetime), serial)
     :leave(who) => {
-      @real.release_wheels(Int(who))
-      @real.release_arm(Int(who))
-      @wheels.release(who, @shut_out)
-      @arm.release(who, @shut_out)
+      @real.release_wheels(Int(who), @now)
+      @real.release_arm(Int(who), @now)
+      @wheels.release(who, @now, @shut_out)
+      @arm.release(who, @now, @shut_out)
     }
     :driver_releases(true) => if @arm.holder is some(who) {
-      @real.release_arm(Int(who))
-      @arm.release(who, @shut_out)
+      @real.release_arm(Int(who), @now)
+      @arm.release(who, @now, @shut_out)
     }
     :driver_releases(false) => if @wheels.holder is some(who) {
-      @real.release_wheels(Int(who))
-      @wheels.release(who, @shut_out)
+      @real.release_wheels(Int(who), @now)
+      @wheels.release(who, @now, @shut_out)
     }
     :book(team, source, booking) => {
       turn = Turn { name: team.name, source, ms_left: booking.ms }

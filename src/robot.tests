@@ -76,7 +76,7 @@ test "a stop holds until a reset finds every input at neutral, even one that has
   expect robot.reset(80, 80) fails Refusal.not_neutral(ann)
   robot.drive(ann, 0, until: 900)
   expect robot.reset(80, 80) fails Refusal.not_neutral(bo)
-  robot.release_arm(bo.id)
+  robot.release_arm(bo.id, 80)
   robot.reset(80, 80)
   robot.drive(ann, 50, until: 900)
   expect robot.run(2) == [5, 10]
@@ -251,7 +251,7 @@ fn under_way() -> Robot {
 
 test "a part eases when its driver lets go, however little time its request had left" {
   var robot = under_way()
-  robot.release_wheels(ann.id)
+  robot.release_wheels(ann.id, 80)
   expect robot.run(3) == [15, 10, 5] and robot.wheel_control == :easing
   expect robot.frame.wheels.until == robot.ticked_at + 100
   expect robot.run(1) == [0] and robot.wheel_control == :idle
@@ -260,14 +260,14 @@ test "a part eases when its driver lets go, however little time its request had 
 test "a driver that runs out of time is cut, whatever else is released" {
   var robot = under_way()
   robot.drive(bo, 20, until: 900)
-  robot.release_wheels(bo.id)
-  robot.release_arm(ann.id)
+  robot.release_wheels(bo.id, 80)
+  robot.release_arm(ann.id, 80)
   expect robot.run(1) == [0]
 }
 
 test "a driver that lets go and takes the part back is cut when it runs out of time" {
   var robot = under_way()
-  robot.release_wheels(ann.id)
+  robot.release_wheels(ann.id, 80)
   robot.drive(ann, 20, until: 150)
   expect robot.run(2) == [20, 0]
 }
@@ -275,7 +275,7 @@ test "a driver that lets go and takes the part back is cut when it runs out of t
 test "easing doesn't resume once its frame has run out, or the helper has been behind" {
   (gap, height) = each<(Int, Height?)>((100, 0), (20, none))
   var robot = under_way()
-  robot.release_wheels(ann.id)
+  robot.release_wheels(ann.id, 80)
   _ = robot.run(each(0, 1))
   robot.tick(robot.ticked_at + gap, height)
   expect robot.frame == Frame {} and robot.wheel_control != :easing
@@ -285,13 +285,21 @@ test "easing doesn't resume once its frame has run out, or the helper has been b
 test "a driver eases only if it's neither shut out nor held when it first lets go" {
   (moment, power) = each(("before", 15), ("during", 0), ("after", 0))
   var robot = under_way()
-  if moment == "before" { robot.release_wheels(ann.id) }
+  if moment == "before" { robot.release_wheels(ann.id, 80) }
   robot.book(turn_of("bo", 1000), 81)
-  if moment == "during" { robot.release_wheels(ann.id) }
+  if moment == "during" { robot.release_wheels(ann.id, 81) }
   robot.cancel("bo", 82)
-  if moment == "after" { robot.release_wheels(ann.id) }
+  if moment == "after" { robot.release_wheels(ann.id, 82) }
 
   // A program that releases and then disconnects lets go twice.
-  if each(false, true) { robot.release_wheels(ann.id) }
+  if each(false, true) { robot.release_wheels(ann.id, 83) }
+  expect robot.run(1) == [power]
+}
+
+test "a driver whose latest request has expired by the time it lets go is cut" {
+  (until, power) = each((0, 0), (90, 0), (91, 15))
+  var robot = under_way()
+  robot.drive(ann, 20, until)
+  robot.release_wheels(ann.id, 90)
   expect robot.run(1) == [power]
 }

@@ -35,7 +35,7 @@ pub type Client {
   pub readonly process: Int,
   pub sender: Sender? = none,  // set by its hello
   pub readonly has_ended: Bool = false,
-  is_evicted: Bool = false,
+  pub readonly is_evicted: Bool = false,
   connection: net.Conn,
   heard_at: Time,
   inbox: Inbox = Inbox.new(),

@@ -5,7 +5,7 @@ import ./helper { Dismissed, Helper, HelperFailed }
 import ./journal { Journal }
 import ./motors { Power, Time, Wheels }
 import ./requests { Request }
-import ./robot { Robot }
+import ./robot { Parting, Robot }
 import ./socket_file { SocketFile }
 import ./status { Status }
 import ./turns { Turn }
@@ -138,12 +138,12 @@ pub fn Controller.ask_arm(edit self, take request: Request<Power>) {
   @state.ask_arm(request, uptime.now())
 }
 
-pub fn Controller.release_wheels(edit self, sender_id: Int) {
-  @state.release_wheels(sender_id, uptime.now())
+pub fn Controller.release_wheels(edit self, sender_id: Int, how: Parting) {
+  @state.release_wheels(sender_id, uptime.now(), how)
 }
 
-pub fn Controller.release_arm(edit self, sender_id: Int) {
-  @state.release_arm(sender_id, uptime.now())
+pub fn Controller.release_arm(edit self, sender_id: Int, how: Parting) {
+  @state.release_arm(sender_id, uptime.now(), how)
 }
 
 pub fn Controller.book(edit self, process: Int, turn: Turn) {

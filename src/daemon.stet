@@ -12,7 +12,7 @@ import ./journal
 import ./motors { Time }
 import ./protocol { Message, Mistake }
 import ./requests { Request, Sender }
-import ./robot { Refusal }
+import ./robot { Parting, Refusal }
 import ./socket_file { SocketFile }
 import ./turns { Turn }
 import ./uptime
@@ -80,8 +80,9 @@ fn hear(edit control: Controller, edit client: Client, read_at: Time) {
   }
 
   if client.has_ended {
-    control.release_wheels(client.id)
-    control.release_arm(client.id)
+    how: Parting = if client.is_evicted { :cut_off } else { :let_go }
+    control.release_wheels(client.id, how)
+    control.release_arm(client.id, how)
   }
 }
 
@@ -141,8 +142,8 @@ fn answer(edit control: Controller, edit client: Client, message: Message) {
     }
     :wheels(lease) => control.ask_wheels(Request { sender: sender_of(client), lease })
     :arm(lease) => control.ask_arm(Request { sender: sender_of(client), lease })
-    :release_wheels => control.release_wheels(client.id)
-    :release_arm => control.release_arm(client.id)
+    :release_wheels => control.release_wheels(client.id, :let_go)
+    :release_arm => control.release_arm(client.id, :let_go)
     :stop => {
       control.stop(client.process)
       client.reply("ok")

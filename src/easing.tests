@@ -157,6 +157,19 @@ test "a driver that's shut out when it lets go is cut" {
   })
 }
 
+test "a driver whose connection has to make way for a newcomer is cut" {
+  with_running_robot(server => {
+    crowd = List.filled_by(255, _ => join("test cy"))
+    bo = under_way("joystick bo", ["wheels 60 60", "arm 60"])
+    for program in crowd { program.say("release wheels") }  // That makes bo the quietest.
+    expect next_frames(1) == [(60, 60, 60)]
+
+    _ = join("test cy")
+    expect next_frames(1) == straight([0]) and not server.stderr().contains("easing")
+    expect not bo.is_connected() and crowd.all(program => program.is_connected())
+  })
+}
+
 test "drive ends by easing, which isn't spoken of if one step is enough" {
   (wheels, powers) = each<(Str, List<Int>)>(("20 20", [15, 10, 5, 0]), ("5 -3", [0]))
   with_running_robot(server => {

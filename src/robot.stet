@@ -158,20 +158,20 @@ fn check_deadline(until: Time, now: Time) {
   if until > now + max_request_ms { fail Refusal.deadline_too_far }
 }
 
-pub fn Robot.release_wheels(edit self, sender_id: Int, now: Time) {
+pub fn Robot.release_wheels(edit self, sender_id: Int, now: Time, how: Parting = :let_go) {
   claim @wheel_requests.is_without(sender_id, old @wheel_requests)
   claim @wheel_requests.lifts_only(sender_id, true, old @wheel_requests)
 
   @wheel_parting =
-    @wheel_parting else parting(sender_id, @wheel_control, @wheel_requests, @turns, now)
+    @wheel_parting else parting(sender_id, how, @wheel_control, @wheel_requests, @turns, now)
   @wheel_requests.withdraw(sender_id)
 }
 
-pub fn Robot.release_arm(edit self, sender_id: Int, now: Time) {
+pub fn Robot.release_arm(edit self, sender_id: Int, now: Time, how: Parting = :let_go) {
   claim @arm_requests.is_without(sender_id, old @arm_requests)
   claim @arm_requests.lifts_only(sender_id, true, old @arm_requests)
 
-  @arm_parting = @arm_parting else parting(sender_id, @arm_control, @arm_requests, @turns, now)
+  @arm_parting = @arm_parting else parting(sender_id, how, @arm_control, @arm_requests, @turns, now)
   @arm_requests.withdraw(sender_id)
 }
 
@@ -179,6 +179,7 @@ pub fn Robot.release_arm(edit self, sender_id: Int, now: Time) {
 // its sender's hold, and turns may come and go meanwhile.
 fn parting<P>(
   sender_id: Int,
+  how: Parting,
   control: Control,
   asked: Requests<P>,
   turns: Turns,
@@ -191,7 +192,7 @@ fn parting<P>(
   // Since the tick, it may have sent a shorter request that has already expired.
   is_in_time =
     asked.latest.any(request => request.sender.id == sender_id and now < request.lease.until)
-  if is_in_time { :let_go } else { :cut_off }
+  if is_in_time { how } else { :cut_off }
 }
 
 pub fn Robot.book(edit self, turn: Turn, now: Time) {

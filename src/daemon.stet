@@ -54,6 +54,15 @@ fn hear(edit control: Controller, edit client: Client, read_at: Time) {
       and (every request in control.state.arm_requests.latest { request.sender.id != client.id })
   }
 
+  // It has let go, unless it was the daemon that ended its connection.
+  claim if client.has_ended {
+    last Controller.release_wheels(_, _, how) returned _ and (how is :cut_off) == client.is_evicted
+  }
+
+  claim if client.has_ended {
+    last Controller.release_arm(_, _, how) returned _ and (how is :cut_off) == client.is_evicted
+  }
+
   // Every stop is acted on.
   claim after protocol.parse returned :stop { Controller.stop called }
 
@@ -124,6 +133,9 @@ fn answer(edit control: Controller, edit client: Client, message: Message) {
   claim if message is :release_arm {
     control.state.arm_requests.is_without(client.id, old control.state.arm_requests)
   }
+
+  claim before Controller.release_wheels(_, _, how) { how is :let_go }
+  claim before Controller.release_arm(_, _, how) { how is :let_go }
 
   // Nothing else changes a request, so a stop or a reset can't make an input look neutral.
   claim if message is not :wheels(_) | :release_wheels {

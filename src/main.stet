@@ -68,6 +68,10 @@ claim before Robot.cancel(_, name, now) {
   last protocol.parse returned :cancel(named) and name == named and last uptime.now returned now
 }
 
+// Whether a request had expired when it was released goes by the same clock.
+claim before Robot.release_wheels(_, _, now, _) { last uptime.now returned now }
+claim before Robot.release_arm(_, _, now, _) { last uptime.now returned now }
+
 // Decides who drives a practice robot.
 data Options {
   socket: cli.File?,  // the daemon's socket, if it isn't robot.sock

@@ -131,6 +131,13 @@ spec fn Requests.contends<P>(self, request: Request<P>, turns: Turns, now: Time)
     and not @held.has(request.sender.id)
 }
 
+// Whether the sender is neither shut out nor held, and has a request that hasn't expired.
+pub spec fn Requests.is_in_good_standing<P>(self, sender: Sender, turns: Turns, now: Time) -> Bool {
+  not turns.shuts_out(sender)
+    and not @held.has(sender.id)
+    and any request in @latest { request.sender.id == sender.id and request.lease.until > now }
+}
+
 // Whether these are the holds from `before`, without this sender's if it's at neutral.
 pub spec fn Requests.lifts_only<P>(
   self,

@@ -76,6 +76,9 @@ pub type Robot {
   claim every method except [tick, stop] {
     @wheel_control == old @wheel_control and @arm_control == old @arm_control
   }
+  // Nothing but a release says that a driver has left, and only a tick forgets it.
+  claim every method except [release_wheels, tick] { @wheel_parting == old @wheel_parting }
+  claim every method except [release_arm, tick] { @arm_parting == old @arm_parting }
   // Only a tick moves the time that the next tick, and a stall, are measured from.
   claim every method except [tick] { @ticked_at == old @ticked_at }
   // A part's requests change only when someone asks for that part or lets go of it.
@@ -161,6 +164,18 @@ fn check_deadline(until: Time, now: Time) {
 pub fn Robot.release_wheels(edit self, sender_id: Int, now: Time, how: Parting = :let_go) {
   claim @wheel_requests.is_without(sender_id, old @wheel_requests)
   claim @wheel_requests.lifts_only(sender_id, true, old @wheel_requests)
+  claim @wheel_parting
+    == if old @wheel_parting is none
+        and @wheel_control is :driven(driver, _)
+        and driver.id == sender_id {
+          if (old @wheel_requests).is_in_good_standing(driver, @turns, now) {
+            how
+          } else {
+            Parting.cut_off
+          }
+        } else {
+          old @wheel_parting
+        }
 
   @wheel_parting =
     @wheel_parting else parting(sender_id, how, @wheel_control, @wheel_requests, @turns, now)
@@ -170,6 +185,18 @@ pub fn Robot.release_wheels(edit self, sender_id: Int, now: Time, how: Parting =
 pub fn Robot.release_arm(edit self, sender_id: Int, now: Time, how: Parting = :let_go) {
   claim @arm_requests.is_without(sender_id, old @arm_requests)
   claim @arm_requests.lifts_only(sender_id, true, old @arm_requests)
+  claim @arm_parting
+    == if old @arm_parting is none
+        and @arm_control is :driven(driver, _)
+        and driver.id == sender_id {
+          if (old @arm_requests).is_in_good_standing(driver, @turns, now) {
+            how
+          } else {
+            Parting.cut_off
+          }
+        } else {
+          old @arm_parting
+        }
 
   @arm_parting = @arm_parting else parting(sender_id, how, @arm_control, @arm_requests, @turns, now)
   @arm_requests.withdraw(sender_id)
@@ -310,17 +337,28 @@ pub fn Robot.has_stalled(self, now: Time) -> Bool { now - @ticked_at > max_tick_
 // Works out the next frame. `arm_height` is none if the helper hasn't reported it lately, and then
 // nothing moves.
 pub fn Robot.tick(edit self, now: Time, arm_height: Height?) {
-  // No motor will have power, at any time, beyond the deadline of a request for it.
+  // No motor will have power, at any time, beyond the deadline of a request for it, unless it's
+  // easing.
   claim every time: Time {
-    if @frame.wheels_at(time) != Wheels {} {
+    if @frame.wheels_at(time) != Wheels {} and @wheel_control is not :easing {
       any request in @wheel_requests.latest { time < request.lease.until }
     }
   }
 
   claim every time: Time {
-    if @frame.arm_at(time) != 0 {
+    if @frame.arm_at(time) != 0 and @arm_control is not :easing {
       any request in @arm_requests.latest { time < request.lease.until }
     }
+  }
+
+  // A motor that has no driver never keeps or gains power, or changes direction.
+  claim if @wheel_control is not :driven(_, _) {
+    is_fading((old @frame).wheels_at(now).left, @frame.wheels.power.left)
+      and is_fading((old @frame).wheels_at(now).right, @frame.wheels.power.right)
+  }
+
+  claim if @arm_control is not :driven(_, _) {
+    is_fading((old @frame).arm_at(now), @frame.arm.power)
   }
 
   // No motor lurches.
@@ -334,7 +372,8 @@ pub fn Robot.tick(edit self, now: Time, arm_height: Height?) {
       and is_slowing((old @frame).wheels_at(now).right, @frame.wheels.power.right)
   }
 
-  // Each part obeys the best live request of those that may drive, and otherwise has no power.
+  // Each part obeys the best live request of those that may drive. Failing that, it eases if its
+  // driver let go, and otherwise has no power.
   claim if @latch is none
       and arm_height is some(height)
       and @wheel_requests.has_contender(@turns, now) {
@@ -346,8 +385,18 @@ pub fn Robot.tick(edit self, now: Time, arm_height: Height?) {
         and @frame.wheels.until == min(request.lease.until, now + 100)
         and wheels_follow((old @frame).wheels_at(now), @frame.wheels.power, request, height)
     }
+  } else if @latch is none
+      and arm_height is not none
+      and was_let_go(old @wheel_control, old @wheel_parting) {
+    is_one_step((old @frame).wheels_at(now).left, @frame.wheels.power.left, 0)
+      and is_one_step((old @frame).wheels_at(now).right, @frame.wheels.power.right, 0)
+      and eases_while_powered(
+        @wheel_control,
+        @frame.wheels.power != Wheels {},
+        @frame.wheels.until - now,
+      )
   } else {
-    @frame.wheels.power == Wheels {} and @wheel_control is not :driven(_, _)
+    @frame.wheels.power == Wheels {} and @wheel_control is not :driven(_, _) | :easing
   }
 
   claim if @latch is none and arm_height is not none and @arm_requests.has_contender(@turns, now) {
@@ -359,9 +408,17 @@ pub fn Robot.tick(edit self, now: Time, arm_height: Height?) {
         and @frame.arm.until == min(request.lease.until, now + 100)
         and is_one_step((old @frame).arm_at(now), @frame.arm.power, request.lease.power)
     }
+  } else if @latch is none
+      and arm_height is not none
+      and was_let_go(old @arm_control, old @arm_parting) {
+    is_one_step((old @frame).arm_at(now), @frame.arm.power, 0)
+      and eases_while_powered(@arm_control, @frame.arm.power != 0, @frame.arm.until - now)
   } else {
-    @frame.arm.power == 0 and @arm_control is not :driven(_, _)
+    @frame.arm.power == 0 and @arm_control is not :driven(_, _) | :easing
   }
+
+  // Letting go counts for just one tick, so easing that has ended can't resume.
+  claim @wheel_parting is none and @arm_parting is none
 
   // A tick stops the robot after a stall, and otherwise leaves the stop alone.
   claim if now - old @ticked_at > 1000 {
@@ -433,6 +490,28 @@ fn may_ease(control: Control, parted: Parting?) -> Bool {
 
 spec fn driver_id(control: Control) -> Int? {
   if control is :driven(driver, _) { driver.id } else { none }
+}
+
+spec fn was_let_go(control: Control, parted: Parting?) -> Bool {
+  match control {
+    :driven(_, _) => parted == :let_go
+    :easing => true
+    else => false
+  }
+}
+
+// Whether the part is easing, in a frame of 100 ms, or else has halted with no driver.
+spec fn eases_while_powered(control: Control, has_power: Bool, lasts_ms: Int) -> Bool {
+  if has_power {
+    control is :easing and lasts_ms == 100
+  } else {
+    control is not :driven(_, _) | :easing
+  }
+}
+
+// No power, or less of it in the same direction.
+spec fn is_fading(before: Int, after: Int) -> Bool {
+  after == 0 or 0 < after < before or before < after < 0
 }
 
 // A small change, or a cut.

@@ -148,6 +148,22 @@ def test_a_handover_is_smooth():
             assert abs(after[1] - before[1]) <= 5 or after[1] == 0 or ran_out and abs(after[1]) <= 5
 
 
+def test_a_driver_thats_killed_at_full_power_eases_to_a_halt():
+    with daemon(), driver("joystick", "100") as joystick:
+        wait_for(lambda: status()["left"] == 100)
+        joystick.kill()
+        wait_for(lambda: frames()[-1][1] == 0)
+        sent = frames()
+        last_full = max(at for at, frame in enumerate(sent) if frame[1] == 100)
+        for at in range(last_full + 1, len(sent)):
+            before, after = sent[at - 1], sent[at]
+            # On a busy machine a frame can run out or the helper fall behind, which ends the easing.
+            was_behind = any(frame[0] >= frame[3] - 60 for frame in sent[at - 4 : at])
+            if after[0] >= before[3] or was_behind:
+                break
+            assert after[1] == after[2] == max(before[1] - 5, 0)
+
+
 def test_a_frozen_daemon_leaves_no_power_on():
     with daemon() as process, driver("test", "60"):
         wait_for(lambda: status()["left"] == 60)

@@ -23,8 +23,10 @@ Every command takes `--socket PATH`. Anyone who may write to the socket may driv
 
 ## Who drives
 - **Priority.** Joystick beats autonomous, which beats test. Among equals, whoever has control keeps it, or else the latest request wins.
-- **Expiry.** A request has a deadline at most 1 s ahead, and is live until 40 ms before that, which leaves time to hand over. Disconnecting withdraws it. With no live request, power is cut.
+- **Expiry.** A request has a deadline at most 1 s ahead, and is live until 40 ms before that, which leaves time to hand over. Disconnecting withdraws it. When the last live request runs out, power is cut.
 - **Acceleration.** Power runs from -100 to 100, and moves 5 points a tick, in a handover too.
+- **Letting go.** When a driver releases a part or disconnects, and nobody takes over, the part eases to a halt: each of its motors moves 5 points toward zero on each tick, for up to 400 ms. The wheels and the arm ease separately. Meanwhile the part has no driver, so any program that may drive can take it, and ramps from the power that it has then. The status shows that power, and gives the driver as `nobody, as it's easing to a halt`. The log says so once, with who let go. If the first step reaches zero, neither speaks of easing.
+- **No easing.** A driver that's shut out or held when it lets go is cut at once, and so is one whose request has already expired. Whatever cuts all power, such as a stop or a helper that's behind, ends the easing for good.
 - **A raised arm.** Above a quarter of its height, the wheels aim for 30% of what's asked.
 - **Stopping.** A stop cuts all power until a reset. The daemon also stops the robot when it starts, when the helper fails, and when it was itself frozen for over a second.
 - **A lost socket.** A robot that nobody can stop mustn't move. Once the daemon's path no longer leads to its own socket, because the file or its folder was deleted, moved or replaced, it cuts all power within 100 ms, logs why and exits with 1. Its helper gets to exit, as at a signal. It makes no new socket, and leaves alone whatever is at the path. Changing the file's permissions or times does nothing.
@@ -43,7 +45,7 @@ This books a practice match for Ann, with 15 seconds of autonomous and then two 
 
 - **The line.** It holds 16 turns, each from 1 s to 10 minutes, and the first is current. A name may have several, and needn't be connected. Turns outlast the connection that booked them, but not the daemon.
 - **Who's let in.** Only programs with exactly the turn's name, and its source unless that's `any`, which is the default. The rules above choose among them. With no turns, everyone is let in.
-- **Shut out.** A driver that's shut out loses control on the next tick, as if it had let go. Its requests are still kept, and still block a reset. Anyone may stop and reset.
+- **Shut out.** A driver that's shut out loses control on the next tick, and the power is cut unless someone takes over. Its requests are still kept, and still block a reset. Anyone may stop and reset.
 - **Time.** A turn runs by the clock, except while the robot is stopped, or in a freeze that stops it. It ends on the first tick with no time left, and the next starts with its whole length.
 - **Held.** Someone may be standing by the robot when a turn ends. So a program that's let back in is held for each part where its latest request, even an expired one, isn't zero. It's passed over until it releases that part or asks for zero. So Ann's joystick has to be centered at or after the start of its turn. A new connection isn't held.
 
@@ -70,7 +72,7 @@ Times are milliseconds since the machine started, the clock in /proc/uptime. The
 | `hello SOURCE NAME` | say who you are, once, before any request | `ok` |
 | `wheels LEFT RIGHT UNTIL` | ask for the wheels, in place of your last request | none |
 | `arm POWER UNTIL` | ask for the arm, where positive is up | none |
-| `release wheels`, `release arm` | let another program have it. Asking for zero holds it still instead | none |
+| `release wheels`, `release arm` | let another program have it, or else ease it to a halt. Asking for zero holds it still instead | none |
 | `stop` | stop the robot | `ok` |
 | `reset NOW` | end a stop that came before that time, which may be at most 1 s ago | `ok` |
 | `book NAME SOURCE MS` | add a turn of 1000 to 600000 ms, where SOURCE may be `any` | `ok` |
@@ -91,10 +93,12 @@ In the JSON, `turns` is the line in order, each as `{"name":"ann","source":"any"
 ## What's proved, and what's tested
 These are proved of the rules in src/robot.stet, for all requests and times:
 - A request is refused exactly when its deadline is over a second ahead, and then nothing changes. Otherwise it replaces just its sender's last one for that part, and a release withdraws just that one. A tick, a stop and a reset leave the requests alone.
-- A tick never grants power beyond the deadline of the request that it obeys, or for more than 100 ms.
-- A stopped robot's motors are granted no power, and only a reset ends a stop. A new robot is stopped, and so is one that goes over a second between ticks.
+- A tick never grants power for more than 100 ms, or beyond the deadline of the request that it obeys. A part that's easing obeys none.
+- A stopped robot's motors are granted no power, even if they were easing, and only a reset ends a stop. A new robot is stopped, and so is one that goes over a second between ticks.
 - A reset of a stopped robot works exactly when every input is at neutral and its time is after the latest stop, not in the future and at most 1000 ms ago.
-- While the robot is running and its arm's height is known, each part moves toward a live request of the highest priority among those that aren't shut out or held, and has no power if there is none. Among equals, whoever has control keeps it, or else the latest request wins.
+- While the robot is running and its arm's height is known, each part moves toward a live request of the highest priority among those that aren't shut out or held, and if there is none, it's easing or has no power. Among equals, whoever has control keeps it, or else the latest request wins.
+- A part that nobody takes over eases exactly when its driver let go before its request's deadline, while neither shut out nor held. On each tick, each of its motors then moves 5 points toward zero from the power that it has, and the part counts as easing while any is left. A stop, a frame that has run out, or a tick without the arm's height ends that for good.
+- A motor that's easing never gains power or changes direction.
 - On each tick, a motor's power changes by at most 5 points or is cut to zero.
 - While the arm is reported raised, each wheel is at 30 or less, or is slowing by at least 5 a tick.
 - No tick obeys a program that the current turn shuts out, or that's held for that part.
@@ -109,11 +113,11 @@ These are proved of the daemon around those rules, in src/main.stet and the modu
 - A tick that powers a motor has, since it read the clock, found the same file at the socket's path as at the start. So no power is granted for more than 100 ms after that file was last there. Once a check has missed it, the robot is stopped and no reset is heard.
 - A line that's read as a stop stops the robot. If it was running, the helper is sent a frame with no power, or has failed, before the daemon goes on to anything else.
 - Ticks, requests, resets, bookings and cancels are timed by Linux's boot clock, which counts a machine's sleep.
-- Requests and resets reach the rules with the powers and times that were read, and bookings and cancels with their names, sources and lengths. Requests and releases count for the connection that sent them, no other message changes a request, and the requests of one that has ended are withdrawn.
+- Requests and resets reach the rules with the powers and times that were read, and bookings and cancels with their names, sources and lengths. Requests and releases count for the connection that sent them, no other message changes a request, and the requests of one that has ended are withdrawn. That counts as letting go, unless the daemon dropped it.
 
 **The proofs begin at a line that has been parsed, and end at a frame that's handed over to be written.** They don't say that the daemon keeps running, or how soon it gets to anything. These are only tested:
 - reading and writing the lines of both protocols, including the arm's height
-- the socket, its limits, and noticing that a program has left
+- the socket, its limits, and noticing that a program has left or was dropped
 - that the file found at the start is the daemon's own socket, and that the daemon exits once it's gone
 - that ticks aren't late, and how soon a stop is read
 - that a tick or a reset goes by what was sent before it, and not just by what has been parsed

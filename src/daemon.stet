@@ -134,6 +134,7 @@ fn answer(edit control: Controller, edit client: Client, message: Message) {
     control.state.arm_requests.is_without(client.id, old control.state.arm_requests)
   }
 
+  // A release counts as letting go.
   claim before Controller.release_wheels(_, _, how) { how is :let_go }
   claim before Controller.release_arm(_, _, how) { how is :let_go }
 

@@ -91,32 +91,39 @@ In the JSON, `turns` is the line in order, each as `{"name":"ann","source":"any"
 **Don't use this with real motors: they'd need a watchdog of their own.** Only the helper keeps a frame's deadline, so if it crashes or freezes, the daemon can't cut the power.
 
 ## What's proved, and what's tested
+Here, a program is one connection. One that reconnects counts as new, so it isn't held.
+
 These are proved of the rules in src/robot.stet, for all requests and times:
 - A request is refused exactly when its deadline is over a second ahead, and then nothing changes. Otherwise it replaces just its sender's last one for that part, and a release withdraws just that one. A tick, a stop and a reset leave the requests alone.
-- A tick never grants power for more than 100 ms, or beyond the deadline of the request that it obeys. A part that's easing obeys none.
+- A tick never grants power for more than 100 ms, or beyond the deadline of the request that it obeys. A part that's easing, or that another program has taken over, may still be slowing after its last driver's deadline.
 - A stopped robot's motors are granted no power, even if they were easing, and only a reset ends a stop. A new robot is stopped, and so is one that goes over a second between ticks.
-- A reset of a stopped robot works exactly when every input is at neutral and its time is after the latest stop, not in the future and at most 1000 ms ago.
-- While the robot is running and its arm's height is known, each part moves toward a live request of the highest priority among those that aren't shut out or held, and if there is none, it's easing or has no power. Among equals, whoever has control keeps it, or else the latest request wins.
-- A part that nobody takes over eases exactly when its driver let go before its request's deadline, while neither shut out nor held. On each tick, each of its motors then moves 5 points toward zero from the power that it has, and the part counts as easing while any is left. A stop, a frame that has run out, or a tick without the arm's height ends that for good.
+- A reset of a stopped robot is allowed exactly when every input is at neutral and its time is after the latest stop, not in the future and at most 1000 ms ago. The daemon may still refuse it, as when a failed helper hasn't exited.
+- While the robot is running and its arm's height is known, each part moves toward a live request of the highest priority among those that aren't shut out or held. If there is none, it's easing or has no power. Among equals, whoever has control keeps it, or else the latest request wins.
+- A part that nobody takes over eases exactly when its driver let go while it still had control, and wasn't shut out, held or past its deadline. Control can end 40 ms before the deadline, so letting go that late may be a cut.
+- On each tick of easing, each of the part's motors moves 5 points toward zero, until no power is left. Easing ends for good at a stop, when a late tick lets the power run out, or when the arm's height isn't known.
 - A motor that's easing never gains power or changes direction.
 - On each tick, a motor's power changes by at most 5 points or is cut to zero.
 - While the arm is reported raised, each wheel is at 30 or less, or is slowing by at least 5 a tick.
 - No tick obeys a program that the current turn shuts out, or that's held for that part.
-- A program that was shut out stays shut out or held for a part until it's both let in and at neutral for it. A hold begins only as it's let back in away from neutral. Its own release, or its own request for zero that isn't refused, lifts the hold.
-- A booking goes to the end of the line, and is refused exactly when that has 16 turns. A cancel removes just that name's turns, and is refused exactly when it has none. A refusal changes nothing, and neither touches the stop or the requests. A new robot has no turns.
+- A program that was shut out can't drive a part again until it's both let in and at neutral for it. It becomes held only if it isn't at neutral when it's let back in. It lifts the hold by releasing the part, or by a request for zero that isn't refused.
+- A booking goes to the end of the line, and is refused exactly when that has 16 turns. A cancel removes just that name's turns, and is refused exactly when it has none. A refusal changes nothing. Neither a booking nor a cancel touches the stop or the requests. A new robot has no turns.
 - Only the current turn loses time, and none during a stop or a gap of over a second between ticks. It ends on the first tick with no time left, and the next has its whole length.
 
-These are proved of the daemon around those rules, in src/main.stet and the modules that it calls:
+These are proved of the daemon around those rules, in src/main.stet and the modules that it calls. A frame is the line that a tick sends to the helper.
 - A tick that powers a motor comes at least 20 ms after the tick before, by the clock.
 - The helper is sent each tick's frame, or else has failed, and is sent no other frames. One that fails is sent a frame with no power, if it will take one, and isn't killed in that tick. Without a helper the robot is stopped.
 - While the helper has four frames unanswered, or has never answered, its frames grant no power.
-- A tick that powers a motor has, since it read the clock, found the same file at the socket's path as at the start. So no power is granted for more than 100 ms after that file was last there. Once a check has missed it, the robot is stopped and no reset is heard.
+- No power is granted for more than 100 ms after the file that was at the socket's path at the start was last seen there. Once a check has missed it, the robot is stopped and no reset is heard.
 - A line that's read as a stop stops the robot. If it was running, the helper is sent a frame with no power, or has failed, before the daemon goes on to anything else.
 - Ticks, requests, resets, bookings and cancels are timed by Linux's boot clock, which counts a machine's sleep.
-- Requests and resets reach the rules with the powers and times that were read, and bookings and cancels with their names, sources and lengths. Requests and releases count for the connection that sent them, no other message changes a request, and the requests of one that has ended are withdrawn. That counts as letting go, unless the daemon dropped it.
+- Requests and releases reach the rules as they were read, and count for the connection that sent them. No other message changes a request.
+- When a connection ends, its requests are withdrawn. That counts as letting go, unless the daemon dropped it.
+- A reset, a booking or a cancel isn't altered on its way to the rules.
 
 **The proofs begin at a line that has been parsed, and end at a frame that's handed over to be written.** They don't say that the daemon keeps running, or how soon it gets to anything. These are only tested:
 - reading and writing the lines of both protocols, including the arm's height
+- that a reset, a booking or a cancel reaches the rules at all, even if it's answered `ok`
+- that a turn judges a program by the name in its hello
 - the socket, its limits, and noticing that a program has left or was dropped
 - that the file found at the start is the daemon's own socket, and that the daemon exits once it's gone
 - that ticks aren't late, and how soon a stop is read

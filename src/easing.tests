@@ -6,6 +6,7 @@ import ./bench { Bench, Recorder }
 import ./main
 import ./programs { Program, join, reset }
 import ./status { Status }
+import ./uptime
 
 with scenarios, Bench = Recorder.new()
 
@@ -181,5 +182,78 @@ test "drive ends by easing, which isn't spoken of if one step is enough" {
     expect frames[last + 1..].first_items(powers.size).map(frame => frame.powers())
       == straight(powers)
     expect server.stderr().contains("easing") == (powers != [0])
+  })
+}
+
+// Returns the powers on the way from 100 to a halt.
+fn all_the_way() -> List<Int> { List.filled_by(20, step => 95 - 5 * step) }
+
+test "easing ends at the deadline of the request that was let go" {
+  with_running_robot(server => {
+    bo = under_way("joystick bo", ["wheels 100 100"])
+    deadline = uptime.now() + 100
+    bo.say("wheels 100 100 {deadline}\nrelease wheels")
+    for power in [95, 90, 85, 80] {
+      expect next_frames(1) == straight([power]) and Bench.latest().wheels_until == deadline
+    }
+
+    expect next_frames(1) == straight([0]) and Bench.latest().at >= deadline
+    expect story(server)[1..]
+      == ["wheels: {easing}; joystick bo (process 2) let go", "wheels: {idle}"]
+  })
+}
+
+test "with a second to go, the wheels ease all the way in frames of 100 ms" {
+  with_running_robot(_ => {
+    bo = under_way("joystick bo", ["wheels 100 100"])
+    bo.say("wheels 100 100 {uptime.now() + 1000}\nrelease wheels")
+    for power in all_the_way() {
+      expect next_frames(1) == straight([power])
+      if power != 0 {
+        expect Bench.latest().wheels_until == Bench.latest().at + 100
+      }
+    }
+  })
+}
+
+test "each part eases until its own deadline, whatever a program that's shut out asks" {
+  with_running_robot(_ => {
+    ann = join("joystick ann")
+    expect programs.ask_once("book bo any 60000") == "ok"
+    bo = under_way("joystick bo", ["wheels 100 100", "arm 50"])
+    ann.request("wheels 100 100")
+    ann.request("arm 50")
+    bo.request("wheels 100 100 {uptime.now() + 100}\narm 50")
+    Net.close(bo.connection)
+    expect next_frames(4) == [(95, 95, 45), (90, 90, 40), (85, 85, 35), (80, 80, 30)]
+    expect next_frames(6) == [25, 20, 15, 10, 5, 0].map(arm => (0, 0, arm))
+    expect ann.is_connected()
+  })
+}
+
+test "drive eases all the way from full power at its normal end" {
+  duration = each("1s", "1001ms", "1025ms", "1049ms")
+  with_running_robot(_ => {
+    expect run_command("drive --wheels 100 100 --arm -100 --for {duration}") == CommandResult {}
+    wait(500ms)
+    var powers = Bench.since(0).map(frame => frame.powers())
+    powers.dedup()
+    expect powers.last_items(21) == ([100] + all_the_way()).map(power => (power, power, -power))
+  })
+}
+
+test "drive loses its power within 250 ms of being frozen or killed" {
+  frozen_for = each(0ms, 150ms, 1s)
+  with_running_robot(_ => {
+    driver = start_command("drive --wheels 100 100 --arm 100 --for 5s")
+    wait(1s)
+    expect Bench.latest().powers() == (100, 100, 100)
+
+    ends = uptime.now() + 250
+    driver.signal(:stop)
+    wait(frozen_for)
+    driver.signal(:kill)
+    wait(500ms)
+    expect Bench.since(0).all(frame => max(frame.wheels_until, frame.arm_until) <= ends)
   })
 }

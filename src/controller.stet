@@ -5,7 +5,7 @@ import ./helper { Dismissed, Helper, HelperFailed }
 import ./journal { Journal }
 import ./motors { Power, Time, Wheels }
 import ./requests { Request }
-import ./robot { Parting, Robot }
+import ./robot { Leaving, Robot }
 import ./socket_file { SocketFile }
 import ./status { Status }
 import ./turns { Turn }
@@ -138,11 +138,11 @@ pub fn Controller.ask_arm(edit self, take request: Request<Power>) {
   @state.ask_arm(request, uptime.now())
 }
 
-pub fn Controller.release_wheels(edit self, sender_id: Int, how: Parting) {
+pub fn Controller.release_wheels(edit self, sender_id: Int, how: Leaving) {
   @state.release_wheels(sender_id, uptime.now(), how)
 }
 
-pub fn Controller.release_arm(edit self, sender_id: Int, how: Parting) {
+pub fn Controller.release_arm(edit self, sender_id: Int, how: Leaving) {
   @state.release_arm(sender_id, uptime.now(), how)
 }
 

@@ -12,7 +12,7 @@ import ./journal
 import ./motors { Time }
 import ./protocol { Message, Mistake }
 import ./requests { Request, Sender }
-import ./robot { Parting, Refusal }
+import ./robot { Leaving, Refusal }
 import ./socket_file { SocketFile }
 import ./turns { Turn }
 import ./uptime
@@ -89,7 +89,7 @@ fn hear(edit control: Controller, edit client: Client, read_at: Time) {
   }
 
   if client.has_ended {
-    how: Parting = if client.is_evicted { :cut_off } else { :let_go }
+    how: Leaving = if client.is_evicted { :cut_off } else { :let_go }
     control.release_wheels(client.id, how)
     control.release_arm(client.id, how)
   }

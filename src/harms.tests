@@ -32,6 +32,7 @@ table Span | ms: Int {
 
 type Step =
   | ask(Student, Part, Push, lasts: Span)
+  | ask_and_release(Student, Part, lasts: Span)
   | reconnect(Student)
   | stop
   | reset
@@ -46,7 +47,7 @@ type Session {
   server: HostProcess,
   programs: List<Program>,
   wishes: Map<(Student, Part), Wish> = Map(),
-  let_go: Set<Part> = Set(),  // someone left it with time to spare, and it has been slowing since
+  let_go: Set<(Part, Int)> = Set(),  // the deadlines that were left, while their parts keep slowing
   is_stopped: Bool = true,
   raised_at: Int? = none,
   seen: Int = 0,  // how many frames have been checked
@@ -63,13 +64,19 @@ fn Session.ask(edit self, who: Student, part: Part, power: Int, lasts: Span) {
 
 fn Session.take_step(edit self, step: Step) {
   var before = copy @wishes
-  var just_let_go = Set<Part>()
+  var just_let_go = Set<(Part, Int)>()
   was_stopped = @is_stopped
   match step {
     :ask(who, part, push, lasts) => @ask(who, part, push.power, lasts)
+    :ask_and_release(who, part, lasts) => {
+      @ask(who, part, 100, lasts)
+      @programs[Int(who)].say("release {part.name}")
+      just_let_go.add((part, @wishes[(who, part)].until))
+      _ = @wishes.swap_remove((who, part))
+    }
     :reconnect(who) => {
       for (owner, part), wish in @wishes {
-        if owner == who and wish.until > uptime.now() { just_let_go.add(part) }
+        if owner == who { just_let_go.add((part, wish.until)) }
       }
 
       Net.close(@programs[Int(who)].connection)
@@ -106,16 +113,9 @@ fn Session.take_step(edit self, step: Step) {
     frame = frames[at]
     if was_stopped and @is_stopped { expect frame.powers() == (0, 0, 0) }
     @let_go.add_all(just_let_go)
-    @let_go.retain(part => is_slowing(part, frames[at - 1], frame))
-    if (frame.left != 0 or frame.right != 0) and not @let_go.has(:wheels) {
-      expect is_wanted(:wheels, frame.wheels_until, before)
-        or is_wanted(:wheels, frame.wheels_until, @wishes)
-    }
-
-    if frame.arm != 0 and not @let_go.has(:arm) {
-      expect is_wanted(:arm, frame.arm_until, before) or is_wanted(:arm, frame.arm_until, @wishes)
-    }
-
+    @let_go.retain(((part, _)) => is_slowing(part, frames[at - 1], frame))
+    if frame.left != 0 or frame.right != 0 { expect @may_last(:wheels, frame.wheels_until, before) }
+    if frame.arm != 0 { expect @may_last(:arm, frame.arm_until, before) }
     expect_no_lurch(frames[..at], frame)
 
     // The helper reports the height within a tick, and may be up to four frames behind.
@@ -140,6 +140,14 @@ fn is_slowing(part: Part, last: Heard, frame: Heard) -> Bool {
     and until <= frame.at + 100
     and powers.any(((was, _)) => was != 0)
     and powers.all(((was, power)) => power == 0 or 0 < power < was or was < power < 0)
+}
+
+// Whether a request for the part lasts until then: one from before or after the step, or one that
+// was let go.
+fn Session.may_last(self, part: Part, until: Int, before: Map<(Student, Part), Wish>) -> Bool {
+  is_wanted(part, until, before)
+    or is_wanted(part, until, @wishes)
+    or @let_go.any(((left, deadline)) => left == part and deadline >= until)
 }
 
 // Whether someone's latest request for the part lasts until then.
@@ -167,7 +175,7 @@ fn serve() -> u8 {
 }
 
 // Random inputs are seldom all neutral, so each stretch begins with the robot at speed.
-test "no session moves a stopped robot, lurches, or outlasts its requests except to ease" (
+test "no session moves a stopped robot, outlasts its requests or lurches" (
   stretches: [[Step; 12]; 3],
 ) {
   opening = Student.all.map(who => Step.reconnect(who)) + [

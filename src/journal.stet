@@ -44,7 +44,7 @@ fn change<P>(before: Seen, after: Control, asked: Requests<P>, state: Robot) -> 
   if after is :driven(driver, _) and driver == former { return none }
 
   // A turn that has begun since then isn't why it left.
-  if after is :easing {
+  if after is :easing(_) {
     return "{describe_control(after)}; {describe_sender(former)} let go"
   }
 
@@ -71,7 +71,7 @@ pub fn describe_control(control: Control) -> Text {
     :stopped => "nobody, as the robot is stopped"
     :awaiting_helper => "nobody, until the motor helper answers"
     :idle => "nobody, as there's no live request"
-    :easing => "nobody, as it's easing to a halt"
+    :easing(_) => "nobody, as it's easing to a halt"
     :reserved(name, source) => "nobody, as it's {describe_turn(name, source)}"
     :held(sender) => "nobody, as {describe_sender(sender)} is held"
     :driven(driver, merit) => "{describe_sender(driver)}, {merit.text}"

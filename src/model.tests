@@ -61,6 +61,7 @@ data Part {
   holder: Student? = none,
   has_holder_left: Bool = false,
   is_easing: Bool = false,
+  deadline: Int = 0,  // of the request that was let go
   powers: List<Int>,
   until: Int = 0,
 }
@@ -79,7 +80,8 @@ fn Part.ask(edit self, who: Student, wish: Wish) {
 fn Part.release(edit self, who: Student, now: Int, shut_out: [Student]) {
   if @holder == who and not @has_holder_left {
     @has_holder_left = true
-    @is_easing = not shut_out.has(who) and not @held.has(who) and now < @wishes[who].until
+    @deadline = @wishes[who].until
+    @is_easing = not shut_out.has(who) and not @held.has(who) and now < @deadline
   }
 
   _ = @wishes.swap_remove(who)
@@ -95,7 +97,8 @@ fn Part.tick(edit self, now: Int, percent: Int, shut_out: [Student]) {
   live = @wishes.keys().filter(who => @wishes[who].until - now > 40)
   allowed = live.filter(who => not shut_out.has(who) and not @held.has(who))
   ranked = allowed.sorted_by(who => (who.rank, @holder != who, -@wishes[who].serial))
-  winner = ranked.first() else return if @is_easing { @ease(now) } else { @cut() }
+  winner = ranked.first()
+    else return if @is_easing and now < @deadline { @ease(now) } else { @cut() }
 
   @holder = winner
   @has_holder_left = false
@@ -110,7 +113,7 @@ fn Part.tick(edit self, now: Int, percent: Int, shut_out: [Student]) {
 
 fn Part.ease(edit self, now: Int) {
   @holder = none
-  @until = now + 100
+  @until = min(@deadline, now + 100)
   @powers = @powers.map(power => power.sign() * max(power.abs() - 5, 0))
   @is_easing = @powers.any(power => power != 0)
 }
@@ -177,8 +180,10 @@ fn Session.tick(edit self, gap: Int, height: Height?) {
 
   wheels = @real.frame.wheels_at(@now)
   expect @wheels.powers == [wheels.left, wheels.right] and @arm.powers == [@real.frame.arm_at(@now)]
-  expect (@real.wheel_control is :easing) == @wheels.is_easing
-  expect (@real.arm_control is :easing) == @arm.is_easing
+  expect (@real.wheel_control is :easing(_)) == @wheels.is_easing
+  expect (@real.arm_control is :easing(_)) == @arm.is_easing
+  if @wheels.powers != [0, 0] { expect @real.frame.wheels.until == @wheels.until }
+  if @arm.powers != [0] { expect @real.frame.arm.until == @arm.until }
 }
 
 fn Session.take_step(edit self, step: Step, serial: Int) {

@@ -34,13 +34,16 @@ pub type Control =
   | stopped
   | awaiting_helper
   | idle
-  | easing  // its driver let go, and it still has power
+  | easing(until: Time)  // its driver let go of a request with that deadline
   | reserved(name: Text, Scope)  // that turn shuts out every live request
   | held(Sender)  // every live request that's let in is held, and this is one's sender
   | driven(Sender, Merit)
 
 // How a driver's request was withdrawn. Only one that let go leaves its part to ease to a halt.
-pub type Parting = let_go | cut_off
+pub type Leaving = let_go | cut_off
+
+// What came of it. A part may ease until the deadline of the request that was let go.
+pub type Parting = let_go(until: Time) | cut_off
 
 pub type Refusal =
   | deadline_too_far
@@ -161,52 +164,61 @@ fn check_deadline(until: Time, now: Time) {
   if until > now + max_request_ms { fail Refusal.deadline_too_far }
 }
 
-pub fn Robot.release_wheels(edit self, sender_id: Int, now: Time, how: Parting = :let_go) {
+pub fn Robot.release_wheels(edit self, sender_id: Int, now: Time, how: Leaving = :let_go) {
   claim @wheel_requests.is_without(sender_id, old @wheel_requests)
   claim @wheel_requests.lifts_only(sender_id, true, old @wheel_requests)
-  claim @wheel_parting
-    == if old @wheel_parting is none
-        and @wheel_control is :driven(driver, _)
-        and driver.id == sender_id {
-          if (old @wheel_requests).is_in_good_standing(driver, @turns, now) {
-            how
-          } else {
-            Parting.cut_off
-          }
-        } else {
-          old @wheel_parting
-        }
+  claim if old @wheel_parting is none
+      and @wheel_control is :driven(driver, _)
+      and driver.id == sender_id {
+    is_settled(@wheel_parting, driver, how, old @wheel_requests, @turns, now)
+  } else {
+    @wheel_parting == old @wheel_parting
+  }
 
   @wheel_parting =
     @wheel_parting else parting(sender_id, how, @wheel_control, @wheel_requests, @turns, now)
   @wheel_requests.withdraw(sender_id)
 }
 
-pub fn Robot.release_arm(edit self, sender_id: Int, now: Time, how: Parting = :let_go) {
+pub fn Robot.release_arm(edit self, sender_id: Int, now: Time, how: Leaving = :let_go) {
   claim @arm_requests.is_without(sender_id, old @arm_requests)
   claim @arm_requests.lifts_only(sender_id, true, old @arm_requests)
-  claim @arm_parting
-    == if old @arm_parting is none
-        and @arm_control is :driven(driver, _)
-        and driver.id == sender_id {
-          if (old @arm_requests).is_in_good_standing(driver, @turns, now) {
-            how
-          } else {
-            Parting.cut_off
-          }
-        } else {
-          old @arm_parting
-        }
+  claim if old @arm_parting is none
+      and @arm_control is :driven(driver, _)
+      and driver.id == sender_id {
+    is_settled(@arm_parting, driver, how, old @arm_requests, @turns, now)
+  } else {
+    @arm_parting == old @arm_parting
+  }
 
   @arm_parting = @arm_parting else parting(sender_id, how, @arm_control, @arm_requests, @turns, now)
   @arm_requests.withdraw(sender_id)
+}
+
+// Whether a driver that let go in good standing may ease until its own deadline, and any other is
+// cut.
+spec fn is_settled<P>(
+  parted: Parting?,
+  driver: Sender,
+  how: Leaving,
+  asked: Requests<P>,
+  turns: Turns,
+  now: Time,
+) -> Bool {
+  if how is :let_go and asked.is_in_good_standing(driver, turns, now) {
+    any request in asked.latest {
+      request.sender.id == driver.id and parted == :let_go(request.lease.until)
+    }
+  } else {
+    parted == :cut_off
+  }
 }
 
 // Returns none unless the sender is the driver. This can't wait for the tick, since a release lifts
 // its sender's hold, and turns may come and go meanwhile.
 fn parting<P>(
   sender_id: Int,
-  how: Parting,
+  how: Leaving,
   control: Control,
   asked: Requests<P>,
   turns: Turns,
@@ -214,12 +226,16 @@ fn parting<P>(
 ) -> Parting? {
   :driven(driver, _) = control else return none
   if driver.id != sender_id { return none }
-  if not turns.lets_in(driver) or asked.held.has(driver.id) { return :cut_off }
+  if how is :cut_off or not turns.lets_in(driver) or asked.held.has(driver.id) { return :cut_off }
 
   // Since the tick, it may have sent a shorter request that has already expired.
-  is_in_time =
-    asked.latest.any(request => request.sender.id == sender_id and now < request.lease.until)
-  if is_in_time { how } else { :cut_off }
+  for request in asked.latest {
+    if request.sender.id == sender_id and now < request.lease.until {
+      return :let_go(request.lease.until)
+    }
+  }
+
+  :cut_off
 }
 
 pub fn Robot.book(edit self, turn: Turn, now: Time) {
@@ -337,17 +353,27 @@ pub fn Robot.has_stalled(self, now: Time) -> Bool { now - @ticked_at > max_tick_
 // Works out the next frame. `arm_height` is none if the helper hasn't reported it lately, and then
 // nothing moves.
 pub fn Robot.tick(edit self, now: Time, arm_height: Height?) {
-  // No motor will have power, at any time, beyond the deadline of a request for it, unless it's
-  // easing.
+  // No motor will have power, at any time, beyond the deadline of its driver's request, or of the
+  // one that was let go.
   claim every time: Time {
-    if @frame.wheels_at(time) != Wheels {} and @wheel_control is not :easing {
-      any request in @wheel_requests.latest { time < request.lease.until }
+    if @frame.wheels_at(time) != Wheels {} {
+      is_wanted_at(
+        time,
+        @wheel_control,
+        @wheel_requests,
+        let_go_until(old @wheel_control, old @wheel_parting),
+      )
     }
   }
 
   claim every time: Time {
-    if @frame.arm_at(time) != 0 and @arm_control is not :easing {
-      any request in @arm_requests.latest { time < request.lease.until }
+    if @frame.arm_at(time) != 0 {
+      is_wanted_at(
+        time,
+        @arm_control,
+        @arm_requests,
+        let_go_until(old @arm_control, old @arm_parting),
+      )
     }
   }
 
@@ -373,7 +399,7 @@ pub fn Robot.tick(edit self, now: Time, arm_height: Height?) {
   }
 
   // Each part obeys the best live request of those that may drive. Failing that, it eases if its
-  // driver let go, and otherwise has no power.
+  // driver let go of a request that has yet to expire, and otherwise has no power.
   claim if @latch is none
       and arm_height is some(height)
       and @wheel_requests.has_contender(@turns, now) {
@@ -387,16 +413,19 @@ pub fn Robot.tick(edit self, now: Time, arm_height: Height?) {
     }
   } else if @latch is none
       and arm_height is not none
-      and was_let_go(old @wheel_control, old @wheel_parting) {
+      and let_go_until(old @wheel_control, old @wheel_parting) is some(deadline)
+      and now < deadline {
     is_one_step((old @frame).wheels_at(now).left, @frame.wheels.power.left, 0)
       and is_one_step((old @frame).wheels_at(now).right, @frame.wheels.power.right, 0)
       and eases_while_powered(
         @wheel_control,
         @frame.wheels.power != Wheels {},
-        @frame.wheels.until - now,
+        @frame.wheels.until,
+        deadline,
+        now,
       )
   } else {
-    @frame.wheels.power == Wheels {} and @wheel_control is not :driven(_, _) | :easing
+    @frame.wheels.power == Wheels {} and @wheel_control is not :driven(_, _) | :easing(_)
   }
 
   claim if @latch is none and arm_height is not none and @arm_requests.has_contender(@turns, now) {
@@ -410,11 +439,12 @@ pub fn Robot.tick(edit self, now: Time, arm_height: Height?) {
     }
   } else if @latch is none
       and arm_height is not none
-      and was_let_go(old @arm_control, old @arm_parting) {
+      and let_go_until(old @arm_control, old @arm_parting) is some(deadline)
+      and now < deadline {
     is_one_step((old @frame).arm_at(now), @frame.arm.power, 0)
-      and eases_while_powered(@arm_control, @frame.arm.power != 0, @frame.arm.until - now)
+      and eases_while_powered(@arm_control, @frame.arm.power != 0, @frame.arm.until, deadline, now)
   } else {
-    @frame.arm.power == 0 and @arm_control is not :driven(_, _) | :easing
+    @frame.arm.power == 0 and @arm_control is not :driven(_, _) | :easing(_)
   }
 
   // Letting go counts for just one tick, so easing that has ended can't resume.
@@ -452,8 +482,8 @@ pub fn Robot.tick(edit self, now: Time, arm_height: Height?) {
   @count_turn_time(now)
   if @turns.take_finished() is some(turn) { @follow_turn(turn) }
   @ticked_at = now
-  wheels_may_ease = may_ease(@wheel_control, @wheel_parting.take())
-  arm_may_ease = may_ease(@arm_control, @arm_parting.take())
+  wheels_ease_until = easing_deadline(@wheel_control, @wheel_parting.take())
+  arm_eases_until = easing_deadline(@arm_control, @arm_parting.take())
   if @latch is not none { return }
 
   height = arm_height else {
@@ -470,42 +500,63 @@ pub fn Robot.tick(edit self, now: Time, arm_height: Height?) {
 
   if award(@wheel_requests, edit @wheel_control, @turns, now) is some(lease) {
     @frame.wheels = Lease { ..lease, power: wheels.ramp_to(lease.power.allowed_at(height)) }
-  } else if wheels_may_ease and wheels.ramp_to(Wheels {}) != Wheels {} {
+  } else if wheels_ease_until is some(deadline) and wheels.ramp_to(Wheels {}) != Wheels {} {
     @frame.wheels = Lease { power: wheels.ramp_to(Wheels {}), until: now + frame_ms }
-    @wheel_control = :easing
+    @wheel_control = :easing(deadline)
   }
 
   if award(@arm_requests, edit @arm_control, @turns, now) is some(lease) {
     @frame.arm = Lease { ..lease, power: ramp(arm, lease.power) }
-  } else if arm_may_ease and ramp(arm, 0) != 0 {
+  } else if arm_eases_until is some(deadline) and ramp(arm, 0) != 0 {
     @frame.arm = Lease { power: ramp(arm, 0), until: now + frame_ms }
-    @arm_control = :easing
+    @arm_control = :easing(deadline)
   }
 }
 
-// Whether a part that nobody takes on this tick slows down by a step, in place of being cut.
-fn may_ease(control: Control, parted: Parting?) -> Bool {
-  control is :easing or (control is :driven(_, _) and parted == :let_go)
+// Until when a part that nobody takes may slow down by steps. It's none if the part is to be cut.
+fn easing_deadline(control: Control, parted: Parting?) -> Time? {
+  match (control, parted) {
+    (:easing(until), _) | (:driven(_, _), some(:let_go(until))) => until
+    else => none
+  }
 }
 
 spec fn driver_id(control: Control) -> Int? {
   if control is :driven(driver, _) { driver.id } else { none }
 }
 
-spec fn was_let_go(control: Control, parted: Parting?) -> Bool {
+// The deadline of the request that the part's driver let go, if it did.
+spec fn let_go_until(control: Control, parted: Parting?) -> Time? {
   match control {
-    :driven(_, _) => parted == :let_go
-    :easing => true
-    else => false
+    :driven(_, _) if parted is some(:let_go(until)) => until
+    :easing(until) => until
+    else => none
   }
 }
 
-// Whether the part is easing, in a frame of 100 ms, or else has halted with no driver.
-spec fn eases_while_powered(control: Control, has_power: Bool, lasts_ms: Int) -> Bool {
-  if has_power {
-    control is :easing and lasts_ms == 100
+// Whether the driver's request lasts beyond that time. With no driver, the one that was let go has
+// to.
+spec fn is_wanted_at<P>(time: Time, control: Control, asked: Requests<P>, let_go: Time?) -> Bool {
+  if control is :driven(driver, _) {
+    any request in asked.latest { request.sender == driver and time < request.lease.until }
   } else {
-    control is not :driven(_, _) | :easing
+    let_go is some(deadline) and time < deadline
+  }
+}
+
+// Whether the part is easing, in a frame of 100 ms or up to the deadline, or else has halted with
+// no driver.
+spec fn eases_while_powered(
+  control: Control,
+  has_power: Bool,
+  frame_until: Time,
+  deadline: Time,
+  now: Time,
+) -> Bool {
+  if has_power {
+    control == :easing(deadline) and frame_until == min(deadline, now + 100)
+  } else {
+    control is not :driven(_, _) | :easing(_)
   }
 }
 

@@ -252,7 +252,7 @@ fn under_way() -> Robot {
 test "a part eases when its driver lets go, however little time its request had left" {
   var robot = under_way()
   robot.release_wheels(ann.id, 80)
-  expect robot.run(3) == [15, 10, 5] and robot.wheel_control == :easing
+  expect robot.run(3) == [15, 10, 5] and robot.wheel_control is :easing(_)
   expect robot.frame.wheels.until == robot.ticked_at + 100
   expect robot.run(1) == [0] and robot.wheel_control == :idle
 }
@@ -278,7 +278,7 @@ test "easing doesn't resume once its frame has run out, or the helper has been b
   robot.release_wheels(ann.id, 80)
   _ = robot.run(each(0, 1))
   robot.tick(robot.ticked_at + gap, height)
-  expect robot.frame == Frame {} and robot.wheel_control != :easing
+  expect robot.frame == Frame {} and robot.wheel_control is not :easing(_)
   expect robot.run(1) == [0] and robot.wheel_control == :idle
 }
 

@@ -4,7 +4,7 @@
 - Should a driver ease to a halt if the daemon drops its connection to make room for another? It didn't let go, so for now its power is cut. The log still says "let go" of it.
 
 ## Rules that must always hold
-1. An expired request never drives a motor, even if its sender, or the daemon, is frozen.
+1. An expired request never drives a motor, even while it's easing, or if its sender or the daemon is frozen.
 2. Once anyone says stop, nothing moves until someone resets it. A reset that was sent before the stop doesn't count.
 3. A reset works only while every input is at neutral.
 4. The robot is always stopped when the daemon starts.
@@ -21,9 +21,9 @@
 
 ## Other rules
 - When the last request runs out, the motors lose power at once, as they do at a stop. If another program's request takes over, power ramps from where it was to what that one asks, even if that's zero. So a robot at full power may still be slowing down 360 ms after the first one's deadline.
-- Easing obeys no request, so it may go on past the deadline of the one that was withdrawn. Each of its frames lasts 100 ms, and if one runs out, as in a freeze, the easing is over.
-- A part's driver is whoever had it on the last tick. So one that lets go before the next tick eases, even if that tick would have found its request out of time. But if its latest request's deadline has already come when it lets go, it ran out first, and is cut (rule 1).
-- Whether a driver eases or is cut is settled when it first lets go. A turn or a hold that begins or ends after that doesn't change it, and nor does a request that can't take the part.
+- A frame of easing lasts 100 ms, or until the deadline of the request that was let go if that's sooner. If one runs out, as in a freeze, the easing is over.
+- A part's driver is whoever had it on the last tick. So one that lets go before the next tick eases until its deadline, even if that tick would have found its request in its last 40 ms.
+- Whether a driver eases, and until when, is settled when it first lets go. A turn or a hold that begins or ends after that doesn't change it, and nor does a request that doesn't take the part.
 - An expired request isn't neutral. A program that last asked for motion blocks a reset until it sends zeros, lets go or disconnects, and the refusal names its process.
 - A request for zero holds the robot still, and has its source's priority like any other.
 - If the arm goes up while the wheels are fast, they slow down at the usual acceleration limit, since a jolt could tip the robot.

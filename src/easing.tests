@@ -193,8 +193,9 @@ test "easing ends at the deadline of the request that was let go" {
     bo = under_way("joystick bo", ["wheels 100 100"])
     deadline = uptime.now() + 100
     bo.say("wheels 100 100 {deadline}\nrelease wheels")
-    for power in [95, 90, 85, 80] {
-      expect next_frames(1) == straight([power]) and Bench.latest().wheels_until == deadline
+    for power in [95, 90, 85, 80, 75] {
+      expect next_frames(1) == straight([power])
+      expect Bench.latest().at < deadline and Bench.latest().wheels_until == deadline
     }
 
     expect next_frames(1) == straight([0]) and Bench.latest().at >= deadline
@@ -225,8 +226,8 @@ test "each part eases until its own deadline, whatever a program that's shut out
     ann.request("arm 50")
     bo.request("wheels 100 100 {uptime.now() + 100}\narm 50")
     Net.close(bo.connection)
-    expect next_frames(4) == [(95, 95, 45), (90, 90, 40), (85, 85, 35), (80, 80, 30)]
-    expect next_frames(6) == [25, 20, 15, 10, 5, 0].map(arm => (0, 0, arm))
+    expect next_frames(5) == [(95, 95, 45), (90, 90, 40), (85, 85, 35), (80, 80, 30), (75, 75, 25)]
+    expect next_frames(5) == [20, 15, 10, 5, 0].map(arm => (0, 0, arm))
     expect ann.is_connected()
   })
 }

@@ -5,9 +5,10 @@ import streams
 import system
 import tasks
 import ./journal
-import ./motors { Lease, Power, Wheels }
+import ./motors { Lease, Power, Time, Wheels }
 import ./protocol { Message, Name }
 import ./requests { Source }
+import ./robot
 import ./status { Status }
 import ./turns { Length, Scope }
 import ./uptime
@@ -28,15 +29,17 @@ fn Link.open(socket: Path) -> Link {
   Link { connection, lines: streams.LineReader.new(system.no_limit) }
 }
 
-fn Link.send(self, message: Message) {
-  tasks.limit_waits(patience, () => @connection.add(message.line())) catch e {
+// Sends them in one write.
+fn Link.send(self, messages: [Message]) {
+  lines = messages.map(message => message.line()).join("")
+  tasks.limit_waits(patience, () => @connection.add(lines)) catch e {
     fail error.other("the daemon isn't listening: {e}")
   }
 }
 
 // Returns what follows the "ok" of the next reply, and fails with any refusal.
 fn Link.ask(edit self, message: Message) -> Text {
-  @send(message)
+  @send([message])
   has_reply = tasks.limit_waits(patience, () => @connection.next_line(edit @lines)) catch e {
     fail error.other("the daemon didn't answer: {e}")
   }
@@ -85,22 +88,40 @@ pub fn show_status(socket: Path) {
 // What to ask for. A part that's none is left to other programs.
 pub data Course { source: Source, name: Name, wheels: Wheels?, arm: Power?, duration: Duration }
 
+fn Course.requests(self, until: Time) -> List<Message> {
+  var messages = List<Message>()
+  if @wheels is some(power) { messages.push(:wheels(Lease { power, until })) }
+  if @arm is some(power) { messages.push(:arm(Lease { power, until })) }
+  messages
+}
+
 // Keeps asking until the time is up. Fails once it may not drive, so that it won't block a reset.
 pub fn drive(socket: Path, course: Course) {
   var link = Link.open(socket)
   _ = link.ask(:hello(course.source, course.name))
 
   ends = uptime.now() + course.duration.ms()
+  var until = 0
   while uptime.now() < ends {
     until = uptime.now() + lifetime_ms
-    if course.wheels is some(power) { link.send(:wheels(Lease { power, until })) }
-    if course.arm is some(power) { link.send(:arm(Lease { power, until })) }
+    link.send(course.requests(until))
     if obstacle(link.status(), course) is some(why) {
       fail error.other("{system.unquoted_line(why)}")
     }
 
     if tasks.sleep(min(renew_every, Duration.from_ms(ends - uptime.now()))) is not :woke { return }
   }
+
+  if uptime.now() < until { link.let_go(course) }
+}
+
+// Easing ends at a request's deadline, and can take longer than `lifetime_ms`. The longer requests
+// go in one write with their releases, so a freeze can't leave them driving.
+fn Link.let_go(self, course: Course) {
+  last_requests = course.requests(uptime.now() + robot.max_request_ms)
+
+  // A daemon that has hung up has cut the power already.
+  @send(last_requests + [:release_wheels, :release_arm]) catch _ {}
 }
 
 // Returns why the program may not drive, or none if it may.

@@ -482,8 +482,8 @@ pub fn Robot.tick(edit self, now: Time, arm_height: Height?) {
   @count_turn_time(now)
   if @turns.take_finished() is some(turn) { @follow_turn(turn) }
   @ticked_at = now
-  wheels_ease_until = easing_deadline(@wheel_control, @wheel_parting.take())
-  arm_eases_until = easing_deadline(@arm_control, @arm_parting.take())
+  wheels_ease_until = easing_deadline(@wheel_control, @wheel_parting.take(), now)
+  arm_eases_until = easing_deadline(@arm_control, @arm_parting.take(), now)
   if @latch is not none { return }
 
   height = arm_height else {
@@ -501,22 +501,22 @@ pub fn Robot.tick(edit self, now: Time, arm_height: Height?) {
   if award(@wheel_requests, edit @wheel_control, @turns, now) is some(lease) {
     @frame.wheels = Lease { ..lease, power: wheels.ramp_to(lease.power.allowed_at(height)) }
   } else if wheels_ease_until is some(deadline) and wheels.ramp_to(Wheels {}) != Wheels {} {
-    @frame.wheels = Lease { power: wheels.ramp_to(Wheels {}), until: now + frame_ms }
+    @frame.wheels = Lease { power: wheels.ramp_to(Wheels {}), until: min(deadline, now + frame_ms) }
     @wheel_control = :easing(deadline)
   }
 
   if award(@arm_requests, edit @arm_control, @turns, now) is some(lease) {
     @frame.arm = Lease { ..lease, power: ramp(arm, lease.power) }
   } else if arm_eases_until is some(deadline) and ramp(arm, 0) != 0 {
-    @frame.arm = Lease { power: ramp(arm, 0), until: now + frame_ms }
+    @frame.arm = Lease { power: ramp(arm, 0), until: min(deadline, now + frame_ms) }
     @arm_control = :easing(deadline)
   }
 }
 
 // Until when a part that nobody takes may slow down by steps. It's none if the part is to be cut.
-fn easing_deadline(control: Control, parted: Parting?) -> Time? {
+fn easing_deadline(control: Control, parted: Parting?, now: Time) -> Time? {
   match (control, parted) {
-    (:easing(until), _) | (:driven(_, _), some(:let_go(until))) => until
+    (:easing(until), _) | (:driven(_, _), some(:let_go(until))) if now < until => until
     else => none
   }
 }

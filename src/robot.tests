@@ -249,12 +249,25 @@ fn under_way() -> Robot {
   robot
 }
 
-test "a part eases when its driver lets go, however little time its request had left" {
+test "a part eases when its driver lets go, until its request's deadline" {
+  (until, powers) =
+    each<(Time, List<Int>)>((101, [15]), (120, [15]), (121, [15, 10]), (900, [15, 10, 5]))
+  var robot = under_way()
+  robot.drive(ann, 20, until)
+  robot.release_wheels(ann.id, 80)
+  expect robot.run(powers.size) == powers and robot.wheel_control == :easing(until)
+  expect robot.frame.wheels.until == min(until, robot.ticked_at + 100)
+  expect robot.run(1) == [0] and robot.wheel_control == :idle
+}
+
+test "a driver that lets go again doesn't move the end of its easing" {
   var robot = under_way()
   robot.release_wheels(ann.id, 80)
-  expect robot.run(3) == [15, 10, 5] and robot.wheel_control is :easing(_)
-  expect robot.frame.wheels.until == robot.ticked_at + 100
-  expect robot.run(1) == [0] and robot.wheel_control == :idle
+  var powers = robot.run(each(0, 1))
+  robot.drive(ann, 20, until: each(0, 900))
+  robot.release_wheels(ann.id, robot.ticked_at)
+  powers += robot.run(3 - powers.size)
+  expect powers == [15, 10, 0]
 }
 
 test "a driver that runs out of time is cut, whatever else is released" {
@@ -275,6 +288,7 @@ test "a driver that lets go and takes the part back is cut when it runs out of t
 test "easing doesn't resume once its frame has run out, or the helper has been behind" {
   (gap, height) = each<(Int, Height?)>((100, 0), (20, none))
   var robot = under_way()
+  robot.drive(ann, 20, until: 900)
   robot.release_wheels(ann.id, 80)
   _ = robot.run(each(0, 1))
   robot.tick(robot.ticked_at + gap, height)
@@ -296,8 +310,8 @@ test "a driver eases only if it's neither shut out nor held when it first lets g
   expect robot.run(1) == [power]
 }
 
-test "a driver whose latest request has expired by the time it lets go is cut" {
-  (until, power) = each((0, 0), (90, 0), (91, 15))
+test "a driver whose latest request has expired by the tick after it lets go is cut" {
+  (until, power) = each((0, 0), (90, 0), (91, 0), (100, 0), (101, 15))
   var robot = under_way()
   robot.drive(ann, 20, until)
   robot.release_wheels(ann.id, 90)

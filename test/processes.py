@@ -148,12 +148,15 @@ def test_a_handover_is_smooth():
             assert abs(after[1] - before[1]) <= 5 or after[1] == 0 or ran_out and abs(after[1]) <= 5
 
 
-def test_a_driver_thats_killed_at_full_power_eases_to_a_halt():
+def test_a_driver_thats_killed_at_full_power_eases_until_its_deadline():
     with daemon(), driver("joystick", "100") as joystick:
         wait_for(lambda: status()["left"] == 100)
         joystick.kill()
+        joystick.wait()
+        last_deadline = now() + 250
         wait_for(lambda: frames()[-1][1] == 0)
         sent = frames()
+        assert all(until <= last_deadline for _, _, _, until, _, _ in sent)
         last_full = max(at for at, frame in enumerate(sent) if frame[1] == 100)
         for at in range(last_full + 1, len(sent)):
             before, after = sent[at - 1], sent[at]

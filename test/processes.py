@@ -1,113 +1,9 @@
 #!/usr/bin/env python3
-# Tests the built program, $PROGRAM, with real processes, sockets and signals. It runs in an empty
-# folder.
-import contextlib, glob, json, os, resource, shutil, signal, socket, subprocess, sys, time
+# Tests the built program with real processes, sockets and signals.
+import contextlib, glob, os, resource, shutil, signal, socket, subprocess, sys, time
 
-PROGRAM = os.environ["PROGRAM"]
-
-# A motor helper that records its process id, and each frame with the time that it arrived.
-RECORDER = f"""#!{sys.executable}
-import os, sys, time
-open("helper.pid", "w").write(str(os.getpid()))
-with open("frames", "w", buffering=1) as frames:
-    for line in sys.stdin:
-        frames.write(f"{{time.clock_gettime_ns(time.CLOCK_BOOTTIME) // 10**6}} {{line}}")
-        print(0, flush=True)
-"""
-
-STUBBORN = RECORDER + "time.sleep(60)\n"
-
-# A helper that does what README.md asks and no more, for a motor that keeps its power until it's
-# told otherwise. The file "power" is that motor. It answers with what's in the file "answer".
-BRIDGE = f"""#!{sys.executable}
-import os, select, sys, time
-open("helper.pid", "w").write(str(os.getpid()))
-frames = open(0, "rb", buffering=0)
-
-def set_power(power):
-    open("power.new", "w").write(str(power))
-    os.rename("power.new", "power")
-
-left = until = 0
-set_power(0)
-while True:
-    if select.select([frames], [], [], 0.01)[0]:
-        line = frames.readline()
-        if not line:
-            break
-        left, _, until, _, _ = map(int, line.split())
-        try:
-            os.write(1, open("answer", "rb").read())
-        except BrokenPipeError:
-            break
-    set_power(left if time.clock_gettime_ns(time.CLOCK_BOOTTIME) // 10**6 < until else 0)
-time.sleep(0.1)  # A motor takes a moment to hear.
-set_power(0)
-"""
-
-
-def now():
-    return time.clock_gettime_ns(time.CLOCK_BOOTTIME) // 10**6
-
-
-def wait_for(condition):
-    deadline = now() + 15_000
-    while not condition():
-        assert now() < deadline, "waited too long"
-        time.sleep(0.02)
-
-
-def connect():
-    connection = socket.socket(socket.AF_UNIX)
-    connection.connect("robot.sock")
-    connection.settimeout(15)
-    return connection
-
-
-def ask(line):
-    with connect() as connection:
-        connection.sendall(f"{line}\n".encode())
-        return connection.makefile().readline().strip()
-
-
-def status():
-    return json.loads(ask("status").removeprefix("ok "))
-
-
-def robot(*arguments):
-    return subprocess.run([PROGRAM, *arguments], capture_output=True).returncode
-
-
-def frames():
-    """Returns (arrived, left, right, until, arm, arm_until) for each frame."""
-    return [tuple(map(int, line.split())) for line in open("frames") if line.endswith("\n")]
-
-
-def helper_pid():
-    return int(open("helper.pid").read())
-
-
-@contextlib.contextmanager
-def running(*command, **options):
-    process = subprocess.Popen(command, **options)
-    try:
-        yield process
-    finally:
-        process.kill()
-        process.wait()
-
-
-@contextlib.contextmanager
-def daemon(helper="./recorder", path="robot.sock", **options):
-    with running(PROGRAM, "serve", "--helper", helper, "--socket", path, **options) as process:
-        wait_for(lambda: robot("status") == 0 and status()["arm_height"] is not None)
-        assert status()["stopped"] == "the daemon started"
-        assert robot("reset") == 0
-        yield process
-
-
-def driver(source, power):
-    return running(PROGRAM, "drive", "--as", source, "--wheels", power, power, "--for", "1m")
+sys.dont_write_bytecode = True
+from harness import *
 
 
 def test_a_frozen_sender_loses_the_wheels_and_blocks_a_reset():
@@ -197,13 +93,8 @@ def test_the_helper_ends_with_the_daemon_and_a_restart_is_stopped():
             assert robot("serve") == 1
             process.send_signal(kind)
             assert process.wait() == code
-            wait_for(lambda: not os.path.exists(f"/proc/{helper_pid()}"))
+            wait_for(is_helper_gone)
     assert frames()[-1][1:] == (0, 0, 0, 0, 0)
-
-
-def set_answer(text):
-    open("answer.new", "w").write(text)
-    os.rename("answer.new", "answer")
 
 
 def power_left_on_after(ending):
@@ -211,7 +102,7 @@ def power_left_on_after(ending):
     with daemon("./bridge") as process, driver("test", "60"):
         wait_for(lambda: open("power").read() == "60")
         ending(process)
-        wait_for(lambda: not os.path.exists(f"/proc/{helper_pid()}"))
+        wait_for(is_helper_gone)
         return int(open("power").read())
 
 
@@ -236,7 +127,7 @@ def test_however_a_helper_is_ended_it_gets_to_cut_the_power():
 def test_a_helper_that_never_exits_doesnt_outlive_a_killed_daemon():
     with daemon("./stubborn") as process:
         process.kill()
-        wait_for(lambda: not os.path.exists(f"/proc/{helper_pid()}"))
+        wait_for(is_helper_gone)
 
 
 def test_a_stop_counts_from_a_program_that_reads_nothing_and_leaves():
@@ -383,7 +274,7 @@ def test_a_daemon_that_loses_its_socket_cuts_the_power_and_exits():
             lost_at = now()
             assert process.wait(15) == 1 and ann.wait(15) == 1
             assert b"socket is gone from robot.sock\n" in process.stderr.read()
-            assert not os.path.exists(f"/proc/{helper_pid()}")
+            assert is_helper_gone()
             assert all(until <= lost_at + 100 for _, _, _, until, _, _ in frames())
             assert frames()[-1][1:] == (0, 0, 0, 0, 0)
             assert glob.glob("*.sock") == left
@@ -459,12 +350,4 @@ def test_a_log_thats_full_or_closed_doesnt_keep_a_daemon_with_no_socket_from_exi
             assert process.wait(15) == 1
 
 
-for name, text in [("recorder", RECORDER), ("stubborn", STUBBORN), ("bridge", BRIDGE)]:
-    with open(name, "w") as script:
-        script.write(text)
-    os.chmod(name, 0o755)
-
-for name, test in list(globals().items()):
-    if name.startswith("test_"):
-        print(name, flush=True)
-        test()
+run_tests(globals())

@@ -88,6 +88,8 @@ In the JSON, `turns` is the line in order, each as `{"name":"ann","source":"any"
 
 **The helper has to cut the wheels at the first UNTIL and the arm at the second,** even if no other line comes. They're at most 100 ms ahead, and are what stops the robot if the daemon freezes or dies. **When its input ends, or an answer meets a broken pipe, it has to cut the power and exit.** It gets a second for that before it's killed, even if it has failed or the daemon was killed.
 
+A helper may be a script. It has quit once the script ends, which the daemon sees in /proc. Whatever it started still gets that second, and a reset is refused until all of it is gone.
+
 **Don't use this with real motors: they'd need a watchdog of their own.** Only the helper keeps a frame's deadline, so if it crashes or freezes, the daemon can't cut the power.
 
 ## What's proved, and what's tested
@@ -128,7 +130,7 @@ These are proved of the daemon around those rules, in src/main.stet and the modu
 - that the file found at the start is the daemon's own socket, and that the daemon exits once it's gone
 - that ticks aren't late, and how soon a stop is read
 - that a tick or a reset goes by what was sent before it, and not just by what has been parsed
-- noticing that the helper has failed, and giving it a second to exit
+- noticing that the helper has failed, and giving it, and all that it started, a second to exit
 - that the simulator keeps to its deadlines
 - the log, the status and the commands, including the reasons that they give
 

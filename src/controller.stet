@@ -96,7 +96,10 @@ fn Controller.tick(edit self, now: Time) {
   // A helper that has failed is told to cut the power, and isn't killed in the same tick.
   claim if old @helper is not none and @helper is none { has_sent_off() and @dismissed is not none }
 
-  if @dismissed is some(leaving) and leaving.is_done(now) { @dismissed = none }
+  if @dismissed is some(leaving) {
+    leaving.kill_if_overdue(now)
+    if leaving.is_gone() { @dismissed = none }
+  }
 
   // A frame lasts 100 ms from `now`. Checking after that was read means that it can't outlast the
   // socket by more, even if the daemon freezes.
@@ -122,6 +125,7 @@ fn Controller.tick_with_helper(edit self, now: Time) {
   running.listen()
   @state.tick(now, running.fresh_reading()?.height)
   running.send(@state.frame)
+  running.check_alive()  // This comes last, so that it never delays a frame.
 }
 
 fn Controller.dismiss_helper(edit self, now: Time) {

@@ -1,7 +1,8 @@
-// The motor helper's process. Only starting it and `wait_for_exit` wait, so one that hangs can't
-// hold up a tick.
+// The motor helper's process. Only starting it and `wait_for_exit` wait for it, so one that hangs
+// can't hold up a tick.
 import cli
 import exec
+import io
 import net
 import streams
 import tasks
@@ -21,12 +22,16 @@ const max_unanswered = 500
 // How long a helper has to exit, before it's killed.
 pub const grace = 1s
 
+// The longest that a tick waits to see whether the helper's process has ended.
+const max_check_time = 5ms
+
 // `how` completes a sentence that begins "the motor helper".
 pub data HelperFailed { how: Text }
 
 // Dropping a Helper kills its process, and a motor may then keep its power. So `dismiss` it.
 pub type Helper {
   child: exec.Child,
+  process_stat: io.File?,  // its /proc/PID/stat, unless it was gone at once
   input: net.ConnId,
   output: net.ConnId,
   lines: streams.LineReader,
@@ -43,10 +48,11 @@ pub fn Helper.start(program: cli.Setting?) -> Helper {
     error: :inherit,
     input_permit: exec.any_input(),     // It's only sent numbers.
     overrides: exec.any_environment(),  // It may need a display, or a Python environment.
-    // A helper may be a script, so whatever it starts ends with it. If the daemon is killed, they
-    // all get a moment to see their input end and turn the motors off. A signal has to be named for
-    // that, so it's one that ends nothing.
-    group: :tree(0s),
+    // A helper may be a script, so it hasn't ended until all that it started has. The tree's own
+    // time runs from the script's end, so it leaves room to notice that and then give the grace.
+    group: :tree(grace * 2),
+    // If the daemon is killed, they all get a moment to see their input end and turn the motors
+    // off. A signal has to be named for that, so it's one that ends nothing.
     parent_death_signal: :cont,
     ends_group: :after(grace),
   }
@@ -64,7 +70,45 @@ pub fn Helper.start(program: cli.Setting?) -> Helper {
 
   input = Exec.stream(child, :input) else panic("the input is a pipe")
   output = Exec.stream(child, :output) else panic("the output is a pipe")
-  Helper { child, input, output, lines: streams.LineReader.new(helper_protocol.max_line_bytes) }
+  process_stat = open_process_stat(child) catch e {
+    fail HelperFailed { how: "can't be watched: {e}" }
+  }
+
+  Helper {
+    child,
+    process_stat,
+    input,
+    output,
+    lines: streams.LineReader.new(helper_protocol.max_line_bytes),
+  }
+}
+
+fn open_process_stat(child: exec.Child) -> io.File? {
+  io.open("/proc/{Exec.pid(child)}/stat") catch io.Error { reason: :missing, .. } { none }
+}
+
+// Fails if the helper's own process has ended. What a script started may still hold its pipes and
+// answer, and exec only tells when the whole tree has ended.
+pub fn Helper.check_alive(self) {
+  file = @process_stat else return
+  var stat = [u8(0); 512]
+
+  // The next tick tries again. The file can't be read once the tree has ended, but the pipes show
+  // that.
+  size = tasks.limit_waits(max_check_time, () => file.read_at(0, edit stat)) catch _ { return }
+  if shows_exit(stat[..size]) { fail HelperFailed { how: "quit" } }
+}
+
+// After the name come the first thread's state, and 17 fields later the number of threads.
+fn shows_exit(stat: [u8]) -> Bool {
+  (_, some(rest)) = stat.cut_last(')') else return false
+  rest.words().first() is some("Z") and rest.words().get(17) is some("1")
+}
+
+test "a process has exited once all of its threads have, whatever its name" {
+  (name, state, threads) = (each("run", "a) Z (b"), each("R", "S", "T", "Z"), each(1, 2))
+  stat = "7 ({name}) {state} 6 7 5 0 -1 4227084 90 0 0 0 0 0 0 0 20 0 {threads} 0 3185 0 0"
+  expect shows_exit(stat) == (state == "Z" and threads == 1)
 }
 
 // Returns none unless the helper is keeping up.
@@ -128,8 +172,13 @@ pub fn Helper.dismiss(take self, now: Time) -> Dismissed {
 // A helper that has been asked to exit. Dropping this kills it.
 pub type Dismissed { child: exec.Child, kill_at: Time }
 
-// Whether it has exited, or has had its time to.
-pub fn Dismissed.is_done(self, now: Time) -> Bool { now >= @kill_at or Exec.has_ended(@child) }
+// Whether it has exited, along with all that it started.
+pub fn Dismissed.is_gone(self) -> Bool { Exec.has_ended(@child) }
+
+// Times are rounded down, so only a later one shows that it has had its whole grace.
+pub fn Dismissed.kill_if_overdue(self, now: Time) {
+  if now > @kill_at { _ = Exec.signal(@child, :kill, true) }
+}
 
 pub fn Dismissed.wait_for_exit(take self) {
   _ = tasks.uncanceled(grace, () => exec.wait_for_end(@child))

@@ -1,6 +1,6 @@
 #!/usr/bin/env python3
 # Tests daemons that start with few files to spare.
-import contextlib, os, resource, sys
+import contextlib, os, resource, subprocess, sys
 
 sys.dont_write_bytecode = True
 from harness import *
@@ -29,6 +29,46 @@ def test_idle_connections_dont_keep_a_stop_from_a_daemon_that_inherited_files():
                 others.enter_context(connect())
             assert robot("stop") == 0, limit
             wait_for(lambda: frames()[-1][1:] == (0, 0, 0, 0, 0))
+
+
+def starts_with(limit, inherited):
+    """Checks that the daemon refuses to start, or else works in a crowd, and returns which."""
+    case = (limit, inherited)
+
+    # A path with a folder in it, and a log that's a pipe, each take more files.
+    command = [PROGRAM, "serve", "--socket", os.path.abspath("robot.sock")]
+    with contextlib.ExitStack() as stack:
+        process = stack.enter_context(running(*command, stderr=subprocess.PIPE, **with_files(*case)))
+        first_line = process.stderr.readline()
+        if not first_line.endswith(b"stopped: the daemon started\n"):
+            assert b"too few files" in first_line and process.wait(15) == 1, (case, first_line)
+            return False
+
+        assert robot("reset") == 0, case
+        ann = stack.enter_context(driver("test", "5"))
+        wait_for(lambda: status()["left"] == 5)
+        for _ in range(limit - inherited):
+            stack.enter_context(connect())
+        assert robot("status") == 0 and ann.poll() is None, case
+        assert robot("stop") == 0 and status()["stopped"].endswith("said stop"), case
+        return True
+
+
+def test_whatever_its_files_a_daemon_hears_a_stop_or_refuses_to_start():
+    for inherited in [0, 1, 20, 800]:
+        for free in [*range(12, 34), 48, 64, 224, 270, 280, 290]:
+            assert starts_with(inherited + free, inherited) == (free >= 29), (free, inherited)
+
+
+def test_with_the_fewest_files_a_crowd_leaves_enough_to_replace_a_helper():
+    path = os.path.abspath("robot.sock")
+    with daemon(path=path, stderr=subprocess.PIPE, **with_files(29, 0)), contextlib.ExitStack() as crowd:
+        os.kill(helper_pid(), signal.SIGKILL)
+        wait_for(lambda: status()["stopped"] is not None and is_helper_gone())
+        for _ in range(600):
+            crowd.enter_context(connect())
+        wait_for(lambda: robot("reset") == 0)
+        wait_for(lambda: status()["arm_height"] == 0)
 
 
 run_tests(globals())

@@ -40,7 +40,7 @@
 - A turn's time runs while the helper is behind, and through a freeze of a second or less. A longer freeze costs it nothing from the last tick on. `ms_left` is as of the last tick.
 - A turn or a hold is given as why nobody has a part only while it keeps a live request from driving. If both do, the hold is given, and of several held programs the one that connected first. A driver that's shut out or held, and leaves before the next tick, isn't said to have let go.
 - A name is 1 to 32 letters, digits, dots, dashes or underscores. Any line but a stop is at most 256 bytes with its newline, from a program or from the helper.
-- There are at most 256 connections, or half the daemon's limit on open files if that's fewer. A newcomer is never refused: the process with the most loses its quietest, and those that never said hello go first.
+- There are at most 256 connections, and no more than half the daemon's limit on open files, or 16 fewer than it can still open as it starts. A newcomer is never refused: the process with the most loses its quietest, and those that never said hello go first.
 - Up to 4 KB is read from each connection in a round. A tick waits for that to be handled, but for no more than 5 ms, and not for what's still to be read.
 - A program that leaves 64 KB of replies unread loses later ones, but is still obeyed.
 - While the helper is four frames behind, the motors get no power. It has failed if it quits, answers wrongly, is silent for a second once it has started, or falls ten seconds behind. It's then told to cut the power, its input is ended, and it's killed if it hasn't exited in a second. A reset is refused until it's gone, with all that it started, and then starts another.

@@ -21,6 +21,8 @@ The log has lines such as this, each after its time:
 
 Every command takes `--socket PATH`. Anyone who may write to the socket may drive, stop, reset, book and cancel, so to share it between users, start the daemon with `umask 007` in a folder of the club's group. A command exits with 1 if it's refused or gets no answer in 2 s, and with 2 for a wrong option.
 
+Give the daemon a limit of at least 30 open files (`ulimit -n`), plus one for each that it inherits besides the standard streams. With too few to be sure of hearing a stop, it says so and exits with 1. When it's short of files it keeps fewer connections, down to 4 from the usual 256, and drops one to make room for each newcomer.
+
 ## Who drives
 - **Priority.** Joystick beats autonomous, which beats test. Among equals, whoever has control keeps it, or else the latest request wins.
 - **Expiry.** A request has a deadline at most 1 s ahead, and is live until 40 ms before that, which leaves time to hand over. Disconnecting withdraws it. When the last live request runs out, power is cut.
@@ -126,7 +128,7 @@ These are proved of the daemon around those rules, in src/main.stet and the modu
 - reading and writing the lines of both protocols, including the arm's height
 - that a reset, a booking or a cancel reaches the rules at all, even if it's answered `ok`
 - that a turn judges a program by the name in its hello
-- the socket, its limits, and noticing that a program has left or was dropped
+- the socket, its limits, having enough files to hear a newcomer, and noticing that a program has left or was dropped
 - that the file found at the start is the daemon's own socket, and that the daemon exits once it's gone
 - that ticks aren't late, and how soon a stop is read
 - that a tick or a reset goes by what was sent before it, and not just by what has been parsed

@@ -5,4 +5,4 @@ limits src/main.stet
   may run $--helper *, /proc/self/exe motors *
   may listen on $--socket or ./robot.sock
   may connect to $--socket or ./robot.sock
-  may read $--socket or ./robot.sock, /proc/*/stat
+  may read $--socket or ./robot.sock, /proc/*/stat, /proc/self/fd

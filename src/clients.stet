@@ -1,4 +1,6 @@
 // The connections to the daemon's socket. Nothing here waits for any one of them.
+import error
+import io
 import net
 import sockets
 import tasks
@@ -13,6 +15,14 @@ const max_clients = 256
 const newcomers_per_round = 32
 const accept_time = 1ms
 const overrun_ms = 5  // Accepting never takes this long, unless the daemon is held up.
+
+// With a driver and someone who's about to say stop connected, a process that leaks connections
+// still has the most, and so is the one to lose them.
+const min_clients = 4
+
+// The daemon keeps about half of these for its socket, helper and log. It needs the rest to start
+// another helper, and for newcomers, since room is made for one only after it's accepted.
+const reserved_files = 16
 
 // Each client gets this much read in a round, so one that floods the socket can't starve the rest.
 const round_bytes = 4096
@@ -100,13 +110,28 @@ pub type Clients {
   claim every method { @next_id >= old @next_id }
 
 pub fn Clients.listen(socket: Path) -> Clients {
-  // Making room for a newcomer comes after accepting it, so there have to be files to spare.
-  room = match Process.resource_limit(:files) {
-    :ok(files, _) => min(max_clients, files / 2)
-    :failed(_) => max_clients
+  room = measure_room()
+  if room < min_clients {
+    fail error.other("too few files can be opened to be sure of hearing a stop (see ulimit -n)")
   }
 
   Clients { listener: net.listen_at(socket), room }
+}
+
+// Returns how many connections there are files for, given those that the daemon inherited.
+fn measure_room() -> Int {
+  :ok(limit, _) = Process.resource_limit(:files) else return max_clients
+  open = io.list_names("/proc/self/fd") catch e {
+    match e.reason {
+      :too_many | :denied => return 0  // With almost no files, the link can't be followed.
+      :missing => []                   // Only a simulated machine can start a helper without /proc.
+      else => fail e
+    }
+  }
+
+  // The limit is on a file's number, so one that was opened under a higher limit may not count.
+  free = limit - open.count(name => name.to_int() is some(number) and number < limit)
+  min(min(max_clients, limit / 2), free - reserved_files)
 }
 
 // Waits about this long, or until there's input, unless newcomers or a reset may be waiting. Then

@@ -1,12 +1,17 @@
 #!/usr/bin/env python3
 # Tests daemons that start with few files to spare.
-import contextlib, os, resource, subprocess, sys
+import contextlib, os, resource, signal, subprocess, sys
 
 sys.dont_write_bytecode = True
 from harness import *
 
 _, most_files = resource.getrlimit(resource.RLIMIT_NOFILE)
 resource.setrlimit(resource.RLIMIT_NOFILE, (most_files, most_files))
+
+# The daemon mustn't inherit what this script did.
+for number in map(int, os.listdir("/proc/self/fd")):
+    with contextlib.suppress(OSError):
+        os.set_inheritable(number, number <= 2)
 
 
 def with_files(limit, inherited):
@@ -38,10 +43,12 @@ def starts_with(limit, inherited):
     # A path with a folder in it, and a log that's a pipe, each take more files.
     command = [PROGRAM, "serve", "--socket", os.path.abspath("robot.sock")]
     with contextlib.ExitStack() as stack:
-        process = stack.enter_context(running(*command, stderr=subprocess.PIPE, **with_files(*case)))
+        options = with_files(limit, inherited)
+        process = stack.enter_context(running(*command, stderr=subprocess.PIPE, **options))
         first_line = process.stderr.readline()
         if not first_line.endswith(b"stopped: the daemon started\n"):
-            assert b"too few files" in first_line and process.wait(15) == 1, (case, first_line)
+            assert process.wait(15) == 1, case
+            assert b"too few files" in first_line + process.stderr.read(), case
             return False
 
         assert robot("reset") == 0, case
@@ -57,12 +64,16 @@ def starts_with(limit, inherited):
 def test_whatever_its_files_a_daemon_hears_a_stop_or_refuses_to_start():
     for inherited in [0, 1, 20, 800]:
         for free in [*range(12, 34), 48, 64, 224, 270, 280, 290]:
-            assert starts_with(inherited + free, inherited) == (free >= 29), (free, inherited)
+            has_started = starts_with(inherited + free, inherited)
+
+            # A thread of Stet's opens two files, before or after the daemon counts them.
+            if free not in [28, 29]:
+                assert has_started == (free >= 30), (free, inherited)
 
 
 def test_with_the_fewest_files_a_crowd_leaves_enough_to_replace_a_helper():
-    path = os.path.abspath("robot.sock")
-    with daemon(path=path, stderr=subprocess.PIPE, **with_files(29, 0)), contextlib.ExitStack() as crowd:
+    options = {"path": os.path.abspath("robot.sock"), "stderr": subprocess.PIPE}
+    with daemon(**options, **with_files(30, 0)), contextlib.ExitStack() as crowd:
         os.kill(helper_pid(), signal.SIGKILL)
         wait_for(lambda: status()["stopped"] is not None and is_helper_gone())
         for _ in range(600):

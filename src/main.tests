@@ -176,6 +176,41 @@ test "a command fails if the daemon is missing or frozen" {
   })
 }
 
+test "a stop that's typed in a hurry stops the robot" {
+  command = each("STOP", "Stop", "stop now", "stop the arm is stuck --socket robot.sock")
+  with_bench(_ => {
+    _ann = under_way()
+    expect run_command(command) == CommandResult {}
+    expect powers_during(40ms).last() == (0, 0, 0) and look().stopped is not none
+  })
+}
+
+test "other commands and options are as strict as ever" {
+  command = each(
+    "reset now",
+    "RESET",
+    "Status",
+    "status stop",
+    "stopp",
+    "now stop",
+    "stop --now",
+    "STOP now -x",
+    "stop -5",
+    "STOP --socket",
+  )
+  with_running_robot(_ => {
+    expect run_command(command).exit_code == 2 and look().stopped is none
+  })
+}
+
+test "a turn may be named STOP" {
+  with_running_robot(_ => {
+    expect run_command("book STOP --for 1m") == CommandResult {}
+    expect look().turns.map(turn => turn.name) == ["STOP"]
+    expect run_command("cancel STOP") == CommandResult {} and look().stopped is none
+  })
+}
+
 test "drive refuses a wrong option" {
   options = each("", "--arm 101", "--wheels 5", "--arm 1 --for 0s", "--arm 1 --name a;b")
   with_machine(() => { expect run_command("drive {options}").exit_code == 2 })

@@ -185,6 +185,41 @@ test "a stop that's typed in a hurry stops the robot" {
   })
 }
 
+// What may follow a stop, including words that mean something elsewhere on a command line.
+table Afterword | word: Str {
+  plain         | "now"
+  again         | "STOP"
+  other_command | "reset"
+  help          | "help"
+  number        | "100"
+  dashed        | "left-wheel"
+  accented      | "déjà!"
+}
+
+test "a stop in any capitals, with any words after it, reaches the socket that it names" (
+  capitals: [Bool; 4],
+  afterwords: [Afterword?; 3],
+  option_place: u8,
+) {
+  var verb = ""
+  for at, is_capital in capitals {
+    verb.add((if is_capital { "STOP" } else { "stop" })[at..at + 1])
+  }
+
+  var words: List<Text> = [verb]
+  for afterword in afterwords {
+    if afterword is some(chosen) { words.push(chosen.word) }
+  }
+
+  words.insert(Int(option_place) % (words.size + 1), "--socket STOP")
+  with_machine(() => {
+    server = start_daemon("--socket STOP")
+    expect run_command("reset --socket STOP") == CommandResult {}
+    expect run_command(words.join(" ")) == CommandResult {}
+    expect stops(server) == ["the daemon started", "process 2 said stop"]
+  })
+}
+
 test "other commands and options are as strict as ever" {
   command = each(
     "reset now",

@@ -19,7 +19,7 @@ The log has lines such as this, each after its time:
 
     wheels: autonomous ann (process 412), the only live request; joystick bo (process 413) let go
 
-Every command takes `--socket PATH`. Anyone who may write to the socket may drive, stop, reset, book and cancel, so to share it between users, start the daemon with `umask 007` in a folder of the club's group. A command exits with 1 if it's refused or gets no answer in 2 s, and with 2 for a wrong option.
+Every command takes `--socket PATH`. Anyone who may write to the socket may drive, stop, reset, book and cancel, so to share it between users, start the daemon with `umask 007` in a folder of the club's group. A command exits with 1 if it's refused or gets no answer in 2 s, and with 2 for a wrong option. `robot stop` may be in any capitals, and ignores further words that don't start with a dash, as in `robot STOP now`.
 
 Give the daemon a limit of at least 30 open files (`ulimit -n`), plus one for each that it inherits besides the standard streams. With too few to be sure of hearing a stop, it says so and exits with 1. When it's short of files it keeps fewer connections, down to 4 from the usual 256, and drops one to make room for each newcomer.
 

@@ -5,7 +5,7 @@ import ./controller { Controller }
 import ./daemon
 import ./helper { Helper }
 import ./motors { Power, Wheels }
-import ./protocol { Name }
+import ./protocol { Name, is_stop }
 import ./remote
 import ./requests { Source }
 import ./robot { Robot }
@@ -72,24 +72,31 @@ claim before Robot.cancel(_, name, now) {
 claim before Robot.release_wheels(_, _, now, _) { last uptime.now returned now }
 claim before Robot.release_arm(_, _, now, _) { last uptime.now returned now }
 
+// cli matches a command exactly, so a stop in other capitals comes as words with no command.
+data Options { socket: cli.File?, words: List<Word>, command: Command<cli.Setting>? }
+  where command is not none or (words.first() is some(first) and is_stop(first))
+
 // Decides who drives a practice robot.
-data Options {
-  socket: cli.File?,  // the daemon's socket, if it isn't robot.sock
-  command: Command,
+data Usage {
+  socket: Text?,  // the daemon's socket, if it isn't robot.sock
+  command: Command<Text>,
 }
 
-type Command =
-  | serve(Serve)            // run the daemon, which starts with the robot stopped
-  | drive(Drive)            // ask for the wheels, the arm or both
-  | stop                    // stop the robot until someone resets it
-  | reset                   // end a stop, if every input is at neutral
-  | book(name: Name, Book)  // add a turn to the end of the line
-  | cancel(name: Name)      // remove all of a name's turns
-  | status                  // show who has control, and why
-  | motors                  // be the built-in motor helper, which simulates a robot
+type Command<Program> =
+  | serve(Serve<Program>)    // run the daemon, which starts with the robot stopped
+  | drive(Drive)             // ask for the wheels, the arm or both
+  | stop(words: List<Word>)  // stop the robot until someone resets it
+  | reset                    // end a stop, if every input is at neutral
+  | book(name: Name, Book)   // add a turn to the end of the line
+  | cancel(name: Name)       // remove all of a name's turns
+  | status                   // show who has control, and why
+  | motors                   // be the built-in motor helper, which simulates a robot
 
-data Serve {
-  helper: cli.Setting?,  // the motor helper to run, in place of the built-in simulator
+// Someone in a hurry may say more after stop, which is ignored.
+type Word = Text where not it.starts_with("-"), "can't start with a dash"
+
+data Serve<Program> {
+  helper: Program?,  // the motor helper to run, in place of the built-in simulator
 }
 
 data Drive {
@@ -109,8 +116,12 @@ data Book {
 
 type TurnSpan = Duration where 1s <= it <= 10m, "must be from 1s to 10m"
 
-Options is cli.Cli { socket as "--socket PATH", command as "COMMAND" }
-Serve is cli.Cli { helper as "--helper PROGRAM" }
+Options is cli.Cli {
+  socket as "--socket PATH", words as "WORDS", command as "COMMAND"
+}
+
+Usage is cli.Cli { socket as "--socket PATH", command as "COMMAND" }
+Serve<Program: cli.Cli> is cli.Cli { helper as "--helper PROGRAM" }
 Book is cli.Cli { source as "--as SOURCE", duration as "--for DURATION" }
 
 Drive is cli.Cli {
@@ -128,10 +139,10 @@ fn Drive.course(self) -> remote.Course {
 
 fn run(options: Options) {
   socket: Path = if options.socket is some(file) { file.path() } else { "robot.sock" }
-  match options.command {
+  match options.command else :stop([]) {
     :serve(serve) => daemon.serve(socket, serve.helper)
     :drive(drive) => remote.drive(socket, drive.course())
-    :stop => remote.stop(socket)
+    :stop(_) => remote.stop(socket)
     :reset => remote.reset(socket)
     :book(name, book) => remote.book(socket, name, book.source, book.duration.ms())
     :cancel(name) => remote.cancel(socket, name)
@@ -140,8 +151,17 @@ fn run(options: Options) {
   }
 }
 
+// Reports a mistake or a request for help. That goes by Usage where it can, since for a type that
+// takes words, cli has no `help` command and suggests nothing for one that's mistyped.
+fn report_usage(refusal: cli.Error) -> u8 {
+  typed = Env.args()
+  words = typed.map(word => if is_stop(word) { "stop" } else { word[..] })
+  _ = cli.parse<Usage>("robot", words) catch e { return cli.report(e) }
+  cli.report(refusal)
+}
+
 fn main() -> u8 {
-  options = cli.read<Options>("robot") catch e { return cli.report(e) }
+  options = cli.read<Options>("robot", prints_help: false) catch e { return report_usage(e) }
   run(options) catch e {
     // The daemon has logged this one, and saying it again could wait for a log that nobody reads.
     if e is daemon.SocketGone(_) { return 1 }

@@ -238,6 +238,16 @@ test "other commands and options are as strict as ever" {
   })
 }
 
+test "there's help for each command, and a hint for one that's mistyped" {
+  with_machine(() => {
+    expect run_command(each("help", "--help")).stdout
+      .starts_with("usage: robot [options] COMMAND\n")
+    expect run_command("help drive").stdout.starts_with("usage: robot drive ")
+    expect run_command("STOP --help").stdout.starts_with("usage: robot stop ")
+    expect run_command("stpo").stderr.contains("Did you mean stop?")
+  })
+}
+
 test "a turn may be named STOP" {
   with_running_robot(_ => {
     expect run_command("book STOP --for 1m") == CommandResult {}

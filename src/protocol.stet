@@ -39,11 +39,13 @@ pub table Mistake | text: Str {
   second_hello    | "this connection has already said hello"
 }
 
+pub fn is_stop(word: [u8]) -> Bool { word.equals_no_case_ascii("stop") }
+
 pub fn parse(line: [u8]) -> Message {
   words = line.words().list()
 
   // A stop is never refused for its capitals, or for what follows it.
-  if words.first() is some(first) and first.equals_no_case_ascii("stop") { return :stop }
+  if words.first() is some(first) and is_stop(first) { return :stop }
   if line.size > max_line_bytes { fail Mistake.too_long }
 
   verb = words.first() else fail Mistake.unknown

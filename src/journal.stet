@@ -69,7 +69,7 @@ fn fate<P>(former: Sender, is_held: Bool, asked: Requests<P>, state: Robot) -> T
 pub fn describe_control(control: Control) -> Text {
   match control {
     :stopped => "nobody, as the robot is stopped"
-    :awaiting_helper => "nobody, until the motor helper answers"
+    :awaiting_helper(_) => "nobody, until the motor helper answers"
     :idle => "nobody, as there's no live request"
     :easing(_) => "nobody, as it's easing to a halt"
     :reserved(name, source) => "nobody, as it's {describe_turn(name, source)}"

@@ -49,7 +49,9 @@ type Step =
   | pause(Gap)  // time passes with no tick
   | stop
   | reset(Age)
+  | equals_ask(is_bo_later: Bool)
   | ticks(Height)
+  | helper_is_behind
   | odd_tick(Gap, Height?)
 
 data Wish { powers: List<Int>, until: Int, serial: Int }
@@ -60,6 +62,7 @@ data Part {
   held: Set<Student> = Set(),
   holder: Student? = none,
   has_holder_left: Bool = false,
+  is_paused: Bool = false,  // the last tick waited for the helper
   is_easing: Bool = false,
   deadline: Int = 0,  // of the request that was let go
   powers: List<Int>,
@@ -72,12 +75,20 @@ fn Part.cut(edit self) {
   @powers = @powers.map(_ => 0)
 }
 
+fn Part.await_helper(edit self) {
+  kept = if @has_holder_left { none } else { @holder }
+  @cut()
+  @holder = kept
+  @is_paused = true
+}
+
 fn Part.ask(edit self, who: Student, wish: Wish) {
   @wishes[who] = wish
   if wish.powers.all(power => power == 0) { @held.swap_remove(who) }
 }
 
 fn Part.release(edit self, who: Student, now: Int, shut_out: [Student]) {
+  if @holder == who and @is_paused { @holder = none }
   if @holder == who and not @has_holder_left {
     @has_holder_left = true
     @deadline = @wishes[who].until
@@ -93,6 +104,7 @@ fn Part.let_back_in(edit self, who: Student) {
 }
 
 fn Part.tick(edit self, now: Int, percent: Int, shut_out: [Student]) {
+  @is_paused = false
   if now >= @until { @powers = @powers.map(_ => 0) }
   live = @wishes.keys().filter(who => @wishes[who].until - now > 40)
   allowed = live.filter(who => not shut_out.has(who) and not @held.has(who))
@@ -123,6 +135,7 @@ fn Part.is_neutral(self) -> Bool { @wishes.values().all(wish => wish.powers.all(
 data Session {
   real: Robot = Robot.new(0),
   now: Int = 0,
+  serial: Int = 0,  // counts the steps
   ticked_at: Int = 0,
   stopped_at: Int? = 0,
   line: List<Turn> = [],
@@ -173,6 +186,9 @@ fn Session.tick(edit self, gap: Int, height: Height?) {
   if @stopped_at is none and height is some(known) {
     @wheels.tick(@now, if known > 25 { 30 } else { 100 }, @shut_out)
     @arm.tick(@now, 100, @shut_out)
+  } else if @stopped_at is none {
+    @wheels.await_helper()
+    @arm.await_helper()
   } else {
     @wheels.cut()
     @arm.cut()
@@ -186,23 +202,32 @@ fn Session.tick(edit self, gap: Int, height: Height?) {
   if @arm.powers != [0] { expect @real.frame.arm.until == @arm.until }
 }
 
-fn Session.take_step(edit self, step: Step, serial: Int) {
+fn Session.take_step(edit self, step: Step) {
+  @serial += 1
   match step {
     :wheels(who, left, right, lifetime) => {
       lease = Lease { power: Wheels { left, right }, until: @now + lifetime.ms }
       @real.ask_wheels(Request { sender: sender(who), lease }, @now) catch _ {}
-      wish = Wish { powers: [left, right], until: lease.until, serial }
+      wish = Wish { powers: [left, right], until: lease.until, serial: @serial }
       if lifetime.ms <= 1000 { @wheels.ask(who, wish) }
     }
     :arm(who, power, lifetime) => {
       lease = Lease { power, until: @now + lifetime.ms }
       @real.ask_arm(Request { sender: sender(who), lease }, @now) catch _ {}
       if lifetime.ms <= 1000 {
-        @arm.ask(who, Wish { powers: [power], until: lease.until, serial })
+        @arm.ask(who, Wish { powers: [power], until: lease.until, serial: @serial })
       }
     }
-    :center(who, true, lifetime) => @take_step(:arm(who, 0, lifetime), serial)
-    :center(who, false, lifetime) => @take_step(:wheels(who, 0, 0, lifetime), serial)
+    :center(who, true, lifetime) => @take_step(:arm(who, 0, lifetime))
+    :center(who, false, lifetime) => @take_step(:wheels(who, 0, 0, lifetime))
+    :equals_ask(is_bo_later) => {
+      order: [Student; 2] = if is_bo_later { [:cy, :bo] } else { [:bo, :cy] }
+      for who in order {
+        power = if who is :bo { 60 } else { -60 }
+        @take_step(:wheels(who, power, power, :longest))
+        @take_step(:arm(who, power, :longest))
+      }
+    }
     :leave(who) => {
       @real.release_wheels(Int(who), @now)
       @real.release_arm(Int(who), @now)
@@ -243,6 +268,7 @@ fn Session.take_step(edit self, step: Step, serial: Int) {
       if is_timely and @wheels.is_neutral() and @arm.is_neutral() { @stopped_at = none }
     }
     :ticks(height) => for _ in 0..4 { @tick(20, height) }
+    :helper_is_behind => for _ in 0..2 { @tick(20, none) }
     :odd_tick(gap, height) => @tick(gap, height)
   }
 
@@ -257,13 +283,12 @@ fn Session.take_step(edit self, step: Step, serial: Int) {
 // Random inputs are seldom all neutral, so each stretch begins with a reset that will work.
 test "the robot agrees with a plain model" (stretches: [[Step; 24]; 6]) {
   takes_turns = each(false, true)  // With turns, equals are seldom let in together.
-  var session = Session {}, serial = 0
+  var session = Session {}
   opening = Student.all.map(who => Step.leave(who)) + [:ticks(0), :reset(:fresh)]
   for stretch in stretches {
     for step in opening + copy stretch[..] {
       if step is :book(_, _, _) and not takes_turns { continue }
-      serial += 1
-      session.take_step(step, serial)
+      session.take_step(step)
     }
   }
 }

@@ -32,7 +32,7 @@ pub data Stop { cause: StopCause, at: Time }
 // Who had a part of the robot on the last tick, or why nobody did.
 pub type Control =
   | stopped
-  | awaiting_helper
+  | awaiting_helper(holder: Sender?)  // who had it when the helper fell behind, and hasn't left
   | idle
   | easing(until: Time)  // its driver let go of a request with that deadline
   | reserved(name: Text, Scope)  // that turn shuts out every live request
@@ -64,7 +64,8 @@ pub type Robot {
   pub readonly turns: Turns = Turns.new(),
   pub readonly wheel_control: Control = :stopped,
   pub readonly arm_control: Control = :stopped,
-  pub readonly wheel_parting: Parting? = none,  // none unless the last tick's driver has left since
+  // none unless the driver has left since the last tick
+  pub readonly wheel_parting: Parting? = none,
   pub readonly arm_parting: Parting? = none,
   pub readonly frame: Frame = Frame {},
   pub readonly ticked_at: Time,
@@ -168,7 +169,7 @@ pub fn Robot.release_wheels(edit self, sender_id: Int, now: Time, how: Leaving =
   claim @wheel_requests.is_without(sender_id, old @wheel_requests)
   claim @wheel_requests.lifts_only(sender_id, true, old @wheel_requests)
   claim if old @wheel_parting is none
-      and @wheel_control is :driven(driver, _)
+      and last_driver(@wheel_control) is some(driver)
       and driver.id == sender_id {
     is_settled(@wheel_parting, driver, how, old @wheel_requests, @turns, now)
   } else {
@@ -184,7 +185,7 @@ pub fn Robot.release_arm(edit self, sender_id: Int, now: Time, how: Leaving = :l
   claim @arm_requests.is_without(sender_id, old @arm_requests)
   claim @arm_requests.lifts_only(sender_id, true, old @arm_requests)
   claim if old @arm_parting is none
-      and @arm_control is :driven(driver, _)
+      and last_driver(@arm_control) is some(driver)
       and driver.id == sender_id {
     is_settled(@arm_parting, driver, how, old @arm_requests, @turns, now)
   } else {
@@ -405,7 +406,12 @@ pub fn Robot.tick(edit self, now: Time, arm_height: Height?) {
       and @wheel_requests.has_contender(@turns, now) {
     any request in @wheel_requests.latest {
       @wheel_requests.is_best(request, @turns, now)
-        and @wheel_requests.wins_ties(request, driver_id(old @wheel_control), @turns, now)
+        and @wheel_requests.wins_ties(
+          request,
+          incumbent_id(old @wheel_control, old @wheel_parting),
+          @turns,
+          now,
+        )
         and @wheel_control is :driven(driver, _)
         and driver == request.sender
         and @frame.wheels.until == min(request.lease.until, now + 100)
@@ -431,7 +437,12 @@ pub fn Robot.tick(edit self, now: Time, arm_height: Height?) {
   claim if @latch is none and arm_height is not none and @arm_requests.has_contender(@turns, now) {
     any request in @arm_requests.latest {
       @arm_requests.is_best(request, @turns, now)
-        and @arm_requests.wins_ties(request, driver_id(old @arm_control), @turns, now)
+        and @arm_requests.wins_ties(
+          request,
+          incumbent_id(old @arm_control, old @arm_parting),
+          @turns,
+          now,
+        )
         and @arm_control is :driven(driver, _)
         and driver == request.sender
         and @frame.arm.until == min(request.lease.until, now + 100)
@@ -445,6 +456,12 @@ pub fn Robot.tick(edit self, now: Time, arm_height: Height?) {
       and eases_while_powered(@arm_control, @frame.arm.power != 0, @frame.arm.until, deadline, now)
   } else {
     @frame.arm.power == 0 and @arm_control is not :driven(_, _) | :easing(_)
+  }
+
+  // However long the helper is behind, a driver keeps its place until it leaves.
+  claim if @latch is none and arm_height is none {
+    is_kept(@wheel_control, old @wheel_control, old @wheel_parting)
+      and is_kept(@arm_control, old @arm_control, old @arm_parting)
   }
 
   // Letting go counts for just one tick, so easing that has ended can't resume.
@@ -488,8 +505,8 @@ pub fn Robot.tick(edit self, now: Time, arm_height: Height?) {
 
   height = arm_height else {
     @frame = Frame {}
-    @wheel_control = :awaiting_helper
-    @arm_control = :awaiting_helper
+    @wheel_control = :awaiting_helper(none)
+    @arm_control = :awaiting_helper(none)
     return
   }
 
@@ -521,8 +538,26 @@ fn easing_deadline(control: Control, parted: Parting?, now: Time) -> Time? {
   }
 }
 
-spec fn driver_id(control: Control) -> Int? {
-  if control is :driven(driver, _) { driver.id } else { none }
+spec fn last_driver(control: Control) -> Sender? {
+  match control {
+    :driven(driver, _) | :awaiting_helper(some(driver)) => driver
+    else => none
+  }
+}
+
+// Who wins among equals. One that leaves while the helper is behind loses its place.
+spec fn incumbent_id(control: Control, parted: Parting?) -> Int? {
+  if control is :awaiting_helper(_) and parted is not none {
+    none
+  } else {
+    last_driver(control)?.id
+  }
+}
+
+// Whether the part waits for the helper, and is kept for its last driver unless that has left.
+spec fn is_kept(control: Control, before: Control, parted: Parting?) -> Bool {
+  control is :awaiting_helper(holder)
+    and if parted is none { holder == last_driver(before) } else { holder is none }
 }
 
 // The deadline of the request that the part's driver let go, if it did.

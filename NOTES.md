@@ -18,12 +18,14 @@
 12. Nothing about turns ends a stop, or keeps anyone from stopping the robot.
 13. A motor that's easing never gains power or changes direction.
 14. A stop cuts all power at once, even in the middle of easing.
+15. Among equals, a driver that keeps asking keeps control, even if the helper is briefly behind.
 
 ## Other rules
 - When the last request runs out, the motors lose power at once, as they do at a stop. If another program's request takes over, power ramps from where it was to what that one asks, even if that's zero. So a robot at full power may still be slowing down 360 ms after the first one's deadline.
 - A frame of easing lasts 100 ms, or until the deadline of the request that was let go if that's sooner. If one runs out, as in a freeze, the easing is over.
 - A part's driver is whoever had it on the last tick. So one that lets go before the next tick eases until its deadline, even if that tick would have found its request in its last 40 ms.
 - Whether a driver eases, and until when, is settled when it first lets go. A turn or a hold that begins or ends after that doesn't change it, and nor does a request that doesn't take the part.
+- While the helper is behind, a driver loses its place only by letting go, even just before the first tick without power, or at a stop. A request that lapses meanwhile, or a turn or a higher priority that comes and goes, doesn't cost it that.
 - An expired request isn't neutral. A program that last asked for motion blocks a reset until it sends zeros, lets go or disconnects, and the refusal names its process.
 - A request for zero holds the robot still, and has its source's priority like any other.
 - If the arm goes up while the wheels are fast, they slow down at the usual acceleration limit, since a jolt could tip the robot.

@@ -25,6 +25,7 @@ Give the daemon a limit of at least 30 open files (`ulimit -n`), plus one for ea
 
 ## Who drives
 - **Priority.** Joystick beats autonomous, which beats test. Among equals, whoever has control keeps it, or else the latest request wins.
+- **A helper that's behind.** The power is cut, and ramps from zero once the helper catches up. Whoever had a part still counts as having it then, unless it has let go or the robot was stopped meanwhile.
 - **Expiry.** A request has a deadline at most 1 s ahead, and is live until 40 ms before that, which leaves time to hand over. Disconnecting withdraws it. When the last live request runs out, power is cut.
 - **Acceleration.** Power runs from -100 to 100, and moves 5 points a tick, in a handover too.
 - **Letting go.** When a driver releases a part or disconnects, and nobody takes over, the part eases to a halt: each of its motors moves 5 points toward zero on each tick, for up to 400 ms. That ends at the deadline of the request that was let go, and any power left then is cut. To ease all the way, send a request with a longer deadline and its release in one write. `robot drive` does so at its normal end, but if it's frozen or killed, its power ends within 250 ms. The wheels and the arm ease separately. Meanwhile the part has no driver, so any program that may drive can take it, and ramps from the power that it has then. The status shows that power, and gives the driver as `nobody, as it's easing to a halt`. The log says so once, with who let go. If the first step reaches zero, neither speaks of easing.
@@ -103,6 +104,7 @@ These are proved of the rules in src/robot.stet, for all requests and times:
 - A stopped robot's motors are granted no power, even if they were easing, and only a reset ends a stop. A new robot is stopped, and so is one that goes over a second between ticks.
 - A reset of a stopped robot is allowed exactly when every input is at neutral and its time is after the latest stop, not in the future and at most 1000 ms ago. The daemon may still refuse it, as when a failed helper hasn't exited.
 - While the robot is running and its arm's height is known, each part moves toward a live request of the highest priority among those that aren't shut out or held. If there is none, it's easing or has no power. Among equals, whoever has control keeps it, or else the latest request wins.
+- A driver keeps that place among equals while the arm's height isn't known, unless it leaves or the robot is stopped.
 - A part that nobody takes over eases exactly when its driver let go while it still had control, and wasn't shut out, held or past its deadline. Control can end 40 ms before the deadline, so letting go that late may be a cut.
 - On each tick of easing, each of the part's motors moves 5 points toward zero, until no power is left. Easing ends for good at its request's deadline, at a stop, when a late tick lets the power run out, or when the arm's height isn't known.
 - A motor that's easing never gains power or changes direction.

@@ -40,6 +40,7 @@ pub fn Journal.news(edit self, state: Robot) -> List<Text> {
 // Returns none unless control changed hands, or nobody has it for a new reason.
 fn change<P>(before: Seen, after: Control, asked: Requests<P>, state: Robot) -> Text? {
   if before.control == after { return none }
+  if before.control is :awaiting_helper(_) and after is :awaiting_helper(_) { return none }
   :driven(former, _) = before.control else return describe_control(after)
   if after is :driven(driver, _) and driver == former { return none }
 

@@ -98,3 +98,16 @@ test "held programs that keep renewing are no news" {
     expect journal.after_tick(edit state, state.ticked_at + 20) == ""
   }
 }
+
+test "a wait for the helper is told once, though its driver lets go meanwhile" {
+  var journal = Journal.new(), state = Robot.new(0)
+  state.reset(1, 1)
+  state.ask_arm(Request { sender: bo, lease: Lease { power: 9, until: 900 } }, 1)
+  _ = journal.after_tick(edit state, 20)
+
+  state.tick(40, none)
+  expect journal.news(state).size == 2
+  state.release_arm(bo.id, 41)
+  state.tick(60, none)
+  expect journal.news(state).is_empty()
+}

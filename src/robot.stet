@@ -39,6 +39,13 @@ pub type Control =
   | held(Sender)  // every live request that's let in is held, and this is one's sender
   | driven(Sender, Merit)
 
+fn Control.holder(self) -> read Sender? {
+  match self {
+    :driven(holder, _) | :awaiting_helper(some(holder)) => holder
+    else => none
+  }
+}
+
 // How a driver's request was withdrawn. Only one that let go leaves its part to ease to a halt.
 pub type Leaving = let_go | cut_off
 
@@ -225,7 +232,7 @@ fn parting<P>(
   turns: Turns,
   now: Time,
 ) -> Parting? {
-  :driven(driver, _) = control else return none
+  driver = try control.holder()
   if driver.id != sender_id { return none }
   if how is :cut_off or not turns.lets_in(driver) or asked.held.has(driver.id) { return :cut_off }
 
@@ -499,14 +506,14 @@ pub fn Robot.tick(edit self, now: Time, arm_height: Height?) {
   @count_turn_time(now)
   if @turns.take_finished() is some(turn) { @follow_turn(turn) }
   @ticked_at = now
-  wheels_ease_until = easing_deadline(@wheel_control, @wheel_parting.take(), now)
-  arm_eases_until = easing_deadline(@arm_control, @arm_parting.take(), now)
+  wheels_parted = @wheel_parting.take()
+  arm_parted = @arm_parting.take()
   if @latch is not none { return }
 
   height = arm_height else {
     @frame = Frame {}
-    @wheel_control = :awaiting_helper(none)
-    @arm_control = :awaiting_helper(none)
+    @wheel_control = await_helper(@wheel_control, wheels_parted)
+    @arm_control = await_helper(@arm_control, arm_parted)
     return
   }
 
@@ -515,19 +522,25 @@ pub fn Robot.tick(edit self, now: Time, arm_height: Height?) {
   arm = @frame.arm_at(now)
   @frame = Frame {}
 
-  if award(@wheel_requests, edit @wheel_control, @turns, now) is some(lease) {
+  wheels_ease_until = easing_deadline(@wheel_control, wheels_parted, now)
+  if award(@wheel_requests, edit @wheel_control, wheels_parted, @turns, now) is some(lease) {
     @frame.wheels = Lease { ..lease, power: wheels.ramp_to(lease.power.allowed_at(height)) }
   } else if wheels_ease_until is some(deadline) and wheels.ramp_to(Wheels {}) != Wheels {} {
     @frame.wheels = Lease { power: wheels.ramp_to(Wheels {}), until: min(deadline, now + frame_ms) }
     @wheel_control = :easing(deadline)
   }
 
-  if award(@arm_requests, edit @arm_control, @turns, now) is some(lease) {
+  arm_eases_until = easing_deadline(@arm_control, arm_parted, now)
+  if award(@arm_requests, edit @arm_control, arm_parted, @turns, now) is some(lease) {
     @frame.arm = Lease { ..lease, power: ramp(arm, lease.power) }
   } else if arm_eases_until is some(deadline) and ramp(arm, 0) != 0 {
     @frame.arm = Lease { power: ramp(arm, 0), until: min(deadline, now + frame_ms) }
     @arm_control = :easing(deadline)
   }
+}
+
+fn await_helper(control: Control, parted: Parting?) -> Control {
+  :awaiting_helper(if parted is none { control.holder() } else { none })
 }
 
 // Until when a part that nobody takes may slow down by steps. It's none if the part is to be cut.
@@ -620,10 +633,12 @@ spec fn wheels_follow(
 fn award<P: Copy>(
   candidates: Requests<P>,
   edit control: Control,
+  parted: Parting?,
   turns: Turns,
   now: Time,
 ) -> Lease<P>? {
-  holder_id: Int? = if control is :driven(holder, _) { holder.id } else { none }
+  has_lost_place = control is :awaiting_helper(_) and parted is not none
+  holder_id = if has_lost_place { none } else { control.holder()?.id }
   chosen = candidates.choose(holder_id, turns, now) else {
     control = why_nobody(candidates, turns, now)
     return none

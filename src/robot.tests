@@ -317,3 +317,21 @@ test "a driver whose latest request has expired by the tick after it lets go is 
   robot.release_wheels(ann.id, 90)
   expect robot.run(1) == [power]
 }
+
+test "while the helper is behind, a driver loses its place only by letting go or at a stop" {
+  (meanwhile, power) = each(("nothing", 5), ("lapse", 5), ("release", -5), ("stop", -5))
+  rival = Sender { ..ann, id: 3 }
+  var robot = under_way()
+  _ = robot.run(each(0, 1), height: none)
+  robot.drive(ann, 0, until: if meanwhile == "lapse" { 0 } else { 900 })
+  if meanwhile == "release" { robot.release_wheels(ann.id, robot.ticked_at) }
+  if meanwhile == "stop" {
+    robot.stop(:asked(7), robot.ticked_at)
+    robot.reset(robot.ticked_at + 1, robot.ticked_at + 1)
+  }
+
+  expect robot.run(2, height: none) == [0, 0]
+  robot.drive(ann, 20, until: 900)
+  robot.drive(rival, -20, until: 900)
+  expect robot.run(1) == [power]
+}

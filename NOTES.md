@@ -1,7 +1,7 @@
 # Notes
 
 ## Open questions
-- Should a driver ease to a halt if the daemon drops its connection to make room for another? It didn't let go, so for now its power is cut. The log still says "let go" of it.
+None.
 
 ## Rules that must always hold
 1. An expired request never drives a motor, even while it's easing, or if its sender or the daemon is frozen.
@@ -40,7 +40,7 @@
 - A hold goes by the requests that the daemon has heard. Unlike a reset, a cancel doesn't wait for what other programs have sent.
 - A hold belongs to a connection. It lasts through stops and later turns, and can be lifted during them. It's logged once, when it begins.
 - A turn's time runs while the helper is behind, and through a freeze of a second or less. A longer freeze costs it nothing from the last tick on. `ms_left` is as of the last tick.
-- A turn or a hold is given as why nobody has a part only while it keeps a live request from driving. If both do, the hold is given, and of several held programs the one that connected first. A driver that's shut out or held, and leaves before the next tick, isn't said to have let go.
+- A turn or a hold is given as why nobody has a part only while it keeps a live request from driving. If both do, the hold is given, and of several held programs the one that connected first. A driver that's shut out or held, and leaves before the next tick, isn't said to have let go or been dropped.
 - A name is 1 to 32 letters, digits, dots, dashes or underscores. Any line but a stop is at most 256 bytes with its newline, from a program or from the helper.
 - There are at most 256 connections, and no more than half the daemon's limit on open files, or 16 fewer than it can still open as it starts. A newcomer is never refused: the process with the most loses its quietest, and those that never said hello go first.
 - Up to 4 KB is read from each connection in a round. A tick waits for that to be handled, but for no more than 5 ms, and not for what's still to be read.

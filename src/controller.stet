@@ -144,10 +144,14 @@ pub fn Controller.ask_arm(edit self, take request: Request<Power>) {
 
 pub fn Controller.release_wheels(edit self, sender_id: Int, how: Leaving) {
   @state.release_wheels(sender_id, uptime.now(), how)
+
+  // The journal has to see a drop before the next tick forgets it.
+  if how is :dropped { log_news(edit @journal, edit @state) }
 }
 
 pub fn Controller.release_arm(edit self, sender_id: Int, how: Leaving) {
   @state.release_arm(sender_id, uptime.now(), how)
+  if how is :dropped { log_news(edit @journal, edit @state) }
 }
 
 pub fn Controller.book(edit self, process: Int, turn: Turn) {

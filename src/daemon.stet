@@ -56,11 +56,11 @@ fn hear(edit control: Controller, edit client: Client, read_at: Time) {
 
   // It has let go, unless it was the daemon that ended its connection.
   claim if client.has_ended {
-    last Controller.release_wheels(_, _, how) returned _ and (how is :cut_off) == client.is_evicted
+    last Controller.release_wheels(_, _, how) returned _ and (how is :dropped) == client.is_evicted
   }
 
   claim if client.has_ended {
-    last Controller.release_arm(_, _, how) returned _ and (how is :cut_off) == client.is_evicted
+    last Controller.release_arm(_, _, how) returned _ and (how is :dropped) == client.is_evicted
   }
 
   // Every stop is acted on.
@@ -89,7 +89,7 @@ fn hear(edit control: Controller, edit client: Client, read_at: Time) {
   }
 
   if client.has_ended {
-    how: Leaving = if client.is_evicted { :cut_off } else { :let_go }
+    how: Leaving = if client.is_evicted { :dropped } else { :let_go }
     control.release_wheels(client.id, how)
     control.release_arm(client.id, how)
   }

@@ -158,7 +158,7 @@ test "a driver that's shut out when it lets go is cut" {
   })
 }
 
-test "a driver whose connection has to make way for a newcomer is cut" {
+test "a driver whose connection has to make way for a newcomer is cut, and the log says why" {
   with_running_robot(server => {
     crowd = List.filled_by(255, _ => join("test cy"))
     bo = under_way("joystick bo", ["wheels 60 60", "arm 60"])
@@ -167,6 +167,10 @@ test "a driver whose connection has to make way for a newcomer is cut" {
 
     _ = join("test cy")
     expect next_frames(1) == straight([0]) and not server.stderr().contains("easing")
+    expect story(server)[2..] == [
+      "wheels: {idle}; joystick bo (process 2) was dropped",
+      "arm: {idle}; joystick bo (process 2) was dropped",
+    ]
     expect not bo.is_connected() and crowd.all(program => program.is_connected())
   })
 }

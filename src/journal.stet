@@ -1,16 +1,17 @@
 // Puts into words who has control and why, and what has changed.
 import ./requests { Requests, Sender }
-import ./robot { Control, Event, Refusal, Robot, StopCause }
+import ./robot { Control, Event, Parting, Refusal, Robot, StopCause }
 import ./turns { Scope }
 
 // What the log has said so far.
 pub type Journal { stop_cause: StopCause? = none, wheels: Seen = Seen {}, arm: Seen = Seen {} }
 
 // A part as the journal last saw it. A cancel can hold its driver, who may leave before a tick.
-type Seen { control: Control = :stopped, is_driver_held: Bool = false }
+type Seen { control: Control = :stopped, parted: Parting? = none, is_driver_held: Bool = false }
 
-fn Seen.of<P>(control: Control, asked: Requests<P>) -> Seen {
-  Seen { control, is_driver_held: control is :driven(driver, _) and asked.held.has(driver.id) }
+fn Seen.of<P>(control: Control, parted: Parting?, asked: Requests<P>) -> Seen {
+  is_driver_held = control is :driven(driver, _) and asked.held.has(driver.id)
+  Seen { control, parted, is_driver_held }
 }
 
 pub fn Journal.new() -> Journal { Journal {} }
@@ -32,8 +33,8 @@ pub fn Journal.news(edit self, state: Robot) -> List<Text> {
   }
 
   @stop_cause = stop_cause
-  @wheels = Seen.of(state.wheel_control, state.wheel_requests)
-  @arm = Seen.of(state.arm_control, state.arm_requests)
+  @wheels = Seen.of(state.wheel_control, state.wheel_parting, state.wheel_requests)
+  @arm = Seen.of(state.arm_control, state.arm_parting, state.arm_requests)
   lines
 }
 
@@ -49,17 +50,17 @@ fn change<P>(before: Seen, after: Control, asked: Requests<P>, state: Robot) -> 
     return "{describe_control(after)}; {describe_sender(former)} let go"
   }
 
-  is_held = before.is_driver_held or asked.held.has(former.id)
-  "{describe_control(after)}; {describe_sender(former)} {fate(former, is_held, asked, state)}"
+  "{describe_control(after)}; {describe_sender(former)} {fate(former, before, asked, state)}"
 }
 
 // Says why a driver lost control. A turn or a hold comes first, as it may be why a program let go.
-fn fate<P>(former: Sender, is_held: Bool, asked: Requests<P>, state: Robot) -> Text {
+fn fate<P>(former: Sender, before: Seen, asked: Requests<P>, state: Robot) -> Text {
   if state.turns.line.first() is some(turn) and not turn.lets_in(former.name, former.source) {
     return "was shut out by {describe_turn(turn.name, turn.source)}"
   }
 
-  if is_held { return "was held" }
+  if before.is_driver_held or asked.held.has(former.id) { return "was held" }
+  if before.parted == :dropped { return "was dropped" }
   match asked.latest.first_where(request => request.sender == former) {
     none => "let go"
     some(request) if not request.is_live(state.ticked_at) => "ran out of time"

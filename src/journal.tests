@@ -111,3 +111,18 @@ test "a wait for the helper is told once, though its driver lets go meanwhile" {
   state.tick(60, none)
   expect journal.news(state).is_empty()
 }
+
+test "a driver is said to have been dropped only if it hadn't let go, whoever takes over" {
+  (dropped, lets_go, told) =
+    each((ann, false, "was dropped"), (ann, true, "let go"), (bo, true, "let go"))
+  var journal = Journal.new(), state = Robot.new(0)
+  state.reset(1, 1)
+  lease = Lease<motors.Power> { power: 9, until: 900 }
+  for sender in [bo, ann] { state.ask_arm(Request { sender, lease }, 1) }
+  _ = journal.after_tick(edit state, 20)
+
+  if lets_go { state.release_arm(ann.id, 21) }
+  state.release_arm(dropped.id, 21, :dropped)
+  expect journal.news(state).is_empty()
+  expect journal.after_tick(edit state, 40).ends_with("; joystick ann (process 11) {told}")
+}

@@ -47,10 +47,10 @@ fn Control.holder(self) -> read Sender? {
 }
 
 // How a driver's request was withdrawn. Only one that let go leaves its part to ease to a halt.
-pub type Leaving = let_go | cut_off
+pub type Leaving = let_go | dropped
 
 // What came of it. A part may ease until the deadline of the request that was let go.
-pub type Parting = let_go(until: Time) | cut_off
+pub type Parting = let_go(until: Time) | cut_off | dropped
 
 pub type Refusal =
   | deadline_too_far
@@ -213,7 +213,9 @@ spec fn is_settled<P>(
   turns: Turns,
   now: Time,
 ) -> Bool {
-  if how is :let_go and asked.is_in_good_standing(driver, turns, now) {
+  if how is :dropped {
+    parted == :dropped
+  } else if asked.is_in_good_standing(driver, turns, now) {
     any request in asked.latest {
       request.sender.id == driver.id and parted == :let_go(request.lease.until)
     }
@@ -234,7 +236,8 @@ fn parting<P>(
 ) -> Parting? {
   driver = try control.holder()
   if driver.id != sender_id { return none }
-  if how is :cut_off or not turns.lets_in(driver) or asked.held.has(driver.id) { return :cut_off }
+  if how is :dropped { return :dropped }
+  if not turns.lets_in(driver) or asked.held.has(driver.id) { return :cut_off }
 
   // Since the tick, it may have sent a shorter request that has already expired.
   for request in asked.latest {

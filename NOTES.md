@@ -46,7 +46,7 @@ None.
 - Up to 4 KB is read from each connection in a round. A tick waits for that to be handled, but for no more than 5 ms, and not for what's still to be read.
 - A program that leaves 64 KB of replies unread loses later ones, but is still obeyed.
 - While the helper is four frames behind, the motors get no power. It has failed if it quits, answers wrongly, is silent for a second once it has started, or falls ten seconds behind. It's then told to cut the power, its input is ended, and it's killed if it hasn't exited in a second. A reset is refused until it's gone, with all that it started, and then starts another.
-- If the helper can't be started at first, or another daemon has the socket, the daemon exits with 1.
+- If the helper can't be started at first, or another daemon has the socket, the daemon exits with 1. With only a file or two to spare, Stet's runtime may exit with 102 before the daemon can say that it has too few.
 - SIGINT, SIGTERM and SIGHUP cut the power and end the daemon with 0. The socket's file stays, and the next daemon replaces it.
 - The socket's path is checked on every tick, following links, and a relative one from the daemon's working folder even if that has moved. A path that can't be followed, as in a folder that the daemon may no longer enter, counts as gone. One miss is final: the daemon hears no more lines, and exits with 1 even if the file comes back or a signal comes too.
 - The log goes to standard error. If nobody reads it, lines are lost and the robot carries on. But a helper that writes there too may block, and then it has failed. A terminal that's paused with Ctrl-S can first hold the daemon up for half a second, during which the motors lose power.

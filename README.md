@@ -28,7 +28,8 @@ Give the daemon a limit of at least 30 open files (`ulimit -n`), plus one for ea
 - **A helper that's behind.** The power is cut, and ramps from zero once the helper catches up. Whoever had a part still counts as having it then, unless it has let go or the robot was stopped meanwhile.
 - **Expiry.** A request has a deadline at most 1 s ahead, and is live until 40 ms before that, which leaves time to hand over. Disconnecting withdraws it. When the last live request runs out, power is cut.
 - **Acceleration.** Power runs from -100 to 100, and moves 5 points a tick, in a handover too.
-- **Letting go.** When a driver releases a part or disconnects, and nobody takes over, the part eases to a halt: each of its motors moves 5 points toward zero on each tick, for up to 400 ms. That ends at the deadline of the request that was let go, and any power left then is cut. To ease all the way, send a request with a longer deadline and its release in one write. `robot drive` does so at its normal end, but if it's frozen or killed, its power ends within 250 ms. The wheels and the arm ease separately. Meanwhile the part has no driver, so any program that may drive can take it, and ramps from the power that it has then. The status shows that power, and gives the driver as `nobody, as it's easing to a halt`. The log says so once, with who let go. If the first step reaches zero, neither speaks of easing.
+- **Letting go.** When a driver releases a part or disconnects, and nobody takes over, the part eases to a halt: each of its motors moves 5 points toward zero on each tick, for up to 400 ms. The wheels and the arm ease separately. Meanwhile the part has no driver, so any program that may drive can take it, and ramps from the power that it has then. The status shows that power, and gives the driver as `nobody, as it's easing to a halt`. The log says so once, with who let go. If the first step reaches zero, neither speaks of easing.
+- **Easing's deadline.** Easing ends at the deadline of the request that was let go, and any power left then is cut. To ease all the way, send a request with a longer deadline and its release in one write. `robot drive` does so at its normal end, but if it's frozen or killed, its power ends within 250 ms.
 - **No easing.** A driver that's shut out or held when it lets go is cut at once, and so is one whose request has already expired. If the daemon drops a driver's connection to make room, it's cut too, and the log says that it `was dropped`. Whatever cuts all power, such as a stop or a helper that's behind, ends the easing for good.
 - **A raised arm.** Above a quarter of its height, the wheels aim for 30% of what's asked.
 - **Stopping.** A stop cuts all power until a reset. The daemon also stops the robot when it starts, when the helper fails, and when it was itself frozen for over a second.

@@ -82,6 +82,7 @@ data Usage {
   command: Command<Text>,
 }
 
+// Program is Text in a Usage, since cli.parse can't make a Setting.
 type Command<Program> =
   | serve(Serve<Program>)    // run the daemon, which starts with the robot stopped
   | drive(Drive)             // ask for the wheels, the arm or both
@@ -117,7 +118,9 @@ data Book {
 type TurnSpan = Duration where 1s <= it <= 10m, "must be from 1s to 10m"
 
 Options is cli.Cli {
-  socket as "--socket PATH", words as "WORDS", command as "COMMAND"
+  socket as "--socket PATH"
+  words as "WORDS"
+  command as "COMMAND"
 }
 
 Usage is cli.Cli { socket as "--socket PATH", command as "COMMAND" }

@@ -71,7 +71,7 @@ pub type Robot {
   pub readonly turns: Turns = Turns.new(),
   pub readonly wheel_control: Control = :stopped,
   pub readonly arm_control: Control = :stopped,
-  // none unless the driver has left since the last tick
+  // These are none unless the part's driver has left since the last tick.
   pub readonly wheel_parting: Parting? = none,
   pub readonly arm_parting: Parting? = none,
   pub readonly frame: Frame = Frame {},

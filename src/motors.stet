@@ -10,7 +10,7 @@ pub type Power = Int where -100 <= it <= 100
 // How far up the arm is, as a percentage of its travel.
 pub type Height = Int where 0 <= it <= 100
 
-pub type Part = wheels | arm
+pub type PartName = wheels | arm
 
 pub data Wheels { left: Power = 0, right: Power = 0 }
 

@@ -1,6 +1,6 @@
 // The rules of control: the latched stop, and what the motors get on each tick.
 import ./motors {
-  Frame, Height, Lease, Part, Power, Time, Wheels, allowed_power, is_one_step, ramp,
+  Frame, Height, Lease, PartName, Power, Time, Wheels, allowed_power, is_one_step, ramp,
 }
 import ./requests { Merit, Request, Requests, Sender }
 import ./turns { Scope, Turn, Turns }
@@ -62,7 +62,7 @@ pub type Refusal =
   | no_turns(name: Text)
 
 // What has happened to the turns. A look at the state could miss one, as two turns may be alike.
-pub type Event = began(Turn) | ended(Turn) | held(Sender, Part)
+pub type Event = began(Turn) | ended(Turn) | held(Sender, PartName)
 
 pub type Robot {
   pub readonly latch: Stop?,

@@ -2,7 +2,7 @@
 import json { Json }
 import ./helper_protocol { Reading }
 import ./journal
-import ./motors { Height, Part, Power }
+import ./motors { Height, PartName, Power }
 import ./robot { Robot }
 import ./turns { Turn }
 
@@ -16,14 +16,14 @@ pub data Status {
   arm_height: Height?,
   helper_note: Text?,
   turns: List<Turn> = [],
-  held: List<Part> = [],  // those for which the connection that asked is held
+  held: List<PartName> = [],  // those for which the connection that asked is held
 }
 
 Status is Json { writes_null = true }
 
 // Describes the last tick, and the turns and holds as they are now.
 pub fn Status.of(state: Robot, reading: Reading?, sender_id: Int) -> Status {
-  var held = List<Part>()
+  var held = List<PartName>()
   if state.wheel_requests.held.has(sender_id) { held.push(:wheels) }
   if state.arm_requests.held.has(sender_id) { held.push(:arm) }
 

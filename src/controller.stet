@@ -4,8 +4,9 @@ import system
 import ./helper { Dismissed, Helper, HelperFailed }
 import ./journal { Journal }
 import ./motors { Power, Time, Wheels }
+import ./part { Leaving }
 import ./requests { Request }
-import ./robot { Leaving, Robot }
+import ./robot { Robot }
 import ./socket_file { SocketFile }
 import ./status { Status }
 import ./turns { Turn }
@@ -30,10 +31,10 @@ pub type Controller {
   claim @helper is none or @dismissed is none
   // A part's requests change only when someone asks for that part or lets go of it.
   claim every method except [ask_wheels, release_wheels] {
-    @state.wheel_requests.latest == old @state.wheel_requests.latest
+    @state.wheels.requests.latest == old @state.wheels.requests.latest
   }
   claim every method except [ask_arm, release_arm] {
-    @state.arm_requests.latest == old @state.arm_requests.latest
+    @state.arm.requests.latest == old @state.arm.requests.latest
   }
   // Only a reset ends a stop.
   claim every method except [reset] {
@@ -42,7 +43,7 @@ pub type Controller {
 
 // Whether the helper has been sent the robot's present frame, or else has failed.
 spec fn Controller.has_told_helper(self) -> Bool {
-  @helper is none or last Helper.send(_, frame) returned _ and frame == @state.frame
+  @helper is none or last Helper.send(_, frame) returned _ and frame == @state.frame()
 }
 
 // Whether a frame with no power has been sent, or else the helper wouldn't take it.
@@ -111,7 +112,7 @@ fn Controller.tick(edit self, now: Time) {
 
     // One that has quit, or isn't reading, can't be told.
     if edit @helper is some(failed) {
-      failed.send(@state.frame) catch HelperFailed(_) {}
+      failed.send(@state.frame()) catch HelperFailed(_) {}
     }
 
     @dismiss_helper(now)
@@ -124,7 +125,7 @@ fn Controller.tick_with_helper(edit self, now: Time) {
   edit running = @helper else return @state.tick(now, none)
   running.listen()
   @state.tick(now, running.fresh_reading()?.height)
-  running.send(@state.frame)
+  running.send(@state.frame())
   running.check_alive()  // This comes last, so that it never delays a frame.
 }
 

@@ -10,9 +10,10 @@ import ./controller { Controller }
 import ./helper { HelperFailed }
 import ./journal
 import ./motors { Time }
+import ./part { Leaving }
 import ./protocol { Message, Mistake }
 import ./requests { Request, Sender }
-import ./robot { Leaving, Refusal }
+import ./robot { Refusal }
 import ./socket_file { SocketFile }
 import ./turns { Turn }
 import ./uptime
@@ -50,8 +51,8 @@ pub fn serve(socket: Path, helper_program: cli.Setting?) {
 fn hear(edit control: Controller, edit client: Client, read_at: Time) {
   // A program that has left has no requests.
   claim if client.has_ended {
-    (every request in control.state.wheel_requests.latest { request.sender.id != client.id })
-      and (every request in control.state.arm_requests.latest { request.sender.id != client.id })
+    (every request in control.state.wheels.requests.latest { request.sender.id != client.id })
+      and (every request in control.state.arm.requests.latest { request.sender.id != client.id })
   }
 
   // It has let go, unless it was the daemon that ended its connection.
@@ -112,26 +113,26 @@ fn answer(edit control: Controller, edit client: Client, message: Message) {
 
   claim if message is :wheels(lease) and client.sender is some(sender) {
     fails Refusal.deadline_too_far
-      or control.state.wheel_requests.is_with(
+      or control.state.wheels.requests.is_with(
         Request { sender, lease },
-        old control.state.wheel_requests,
+        old control.state.wheels.requests,
       )
   }
 
   claim if message is :arm(lease) and client.sender is some(sender) {
     fails Refusal.deadline_too_far
-      or control.state.arm_requests.is_with(
+      or control.state.arm.requests.is_with(
         Request { sender, lease },
-        old control.state.arm_requests,
+        old control.state.arm.requests,
       )
   }
 
   claim if message is :release_wheels {
-    control.state.wheel_requests.is_without(client.id, old control.state.wheel_requests)
+    control.state.wheels.requests.is_without(client.id, old control.state.wheels.requests)
   }
 
   claim if message is :release_arm {
-    control.state.arm_requests.is_without(client.id, old control.state.arm_requests)
+    control.state.arm.requests.is_without(client.id, old control.state.arm.requests)
   }
 
   // A release counts as letting go.
@@ -140,11 +141,11 @@ fn answer(edit control: Controller, edit client: Client, message: Message) {
 
   // Nothing else changes a request, so a stop or a reset can't make an input look neutral.
   claim if message is not :wheels(_) | :release_wheels {
-    control.state.wheel_requests.latest == old control.state.wheel_requests.latest
+    control.state.wheels.requests.latest == old control.state.wheels.requests.latest
   }
 
   claim if message is not :arm(_) | :release_arm {
-    control.state.arm_requests.latest == old control.state.arm_requests.latest
+    control.state.arm.requests.latest == old control.state.arm.requests.latest
   }
 
   match message {

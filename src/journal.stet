@@ -1,6 +1,7 @@
 // Puts into words who has control and why, and what has changed.
+import ./part { Control, Parting }
 import ./requests { Requests, Sender }
-import ./robot { Control, Event, Parting, Refusal, Robot, StopCause }
+import ./robot { Event, Refusal, Robot, StopCause }
 import ./turns { Scope }
 
 // What the log has said so far.
@@ -24,17 +25,17 @@ pub fn Journal.news(edit self, state: Robot) -> List<Text> {
     lines.push("stopped: {describe_stop(cause)}")
   }
 
-  if change(@wheels, state.wheel_control, state.wheel_requests, state) is some(text) {
+  if change(@wheels, state.wheels.control, state.wheels.requests, state) is some(text) {
     lines.push("wheels: {text}")
   }
 
-  if change(@arm, state.arm_control, state.arm_requests, state) is some(text) {
+  if change(@arm, state.arm.control, state.arm.requests, state) is some(text) {
     lines.push("arm: {text}")
   }
 
   @stop_cause = stop_cause
-  @wheels = Seen.of(state.wheel_control, state.wheel_parting, state.wheel_requests)
-  @arm = Seen.of(state.arm_control, state.arm_parting, state.arm_requests)
+  @wheels = Seen.of(state.wheels.control, state.wheels.parting, state.wheels.requests)
+  @arm = Seen.of(state.arm.control, state.arm.parting, state.arm.requests)
   lines
 }
 
@@ -60,7 +61,7 @@ fn fate<P>(former: Sender, before: Seen, asked: Requests<P>, state: Robot) -> Te
   }
 
   if before.is_driver_held or asked.held.has(former.id) { return "was held" }
-  if before.parted == :dropped { return "was dropped" }
+  if before.parted?.how == :dropped { return "was dropped" }
   match asked.latest.first_where(request => request.sender == former) {
     none => "let go"
     some(request) if not request.is_live(state.ticked_at) => "ran out of time"

@@ -21,7 +21,7 @@ claim before Robot.tick(_, now, _) { last uptime.now returned now }
 
 // The helper is only sent what the latest tick worked out.
 claim before Helper.send(_, frame) {
-  last Robot.tick(state, _, _) returned _ and frame == state.frame
+  last Robot.tick(state, _, _) returned _ and frame == state.frame()
 }
 
 // A helper that's four frames behind, or has yet to answer, is told to cut the power.

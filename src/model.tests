@@ -194,12 +194,13 @@ fn Session.tick(edit self, gap: Int, height: Height?) {
     @arm.cut()
   }
 
-  wheels = @real.frame.wheels_at(@now)
-  expect @wheels.powers == [wheels.left, wheels.right] and @arm.powers == [@real.frame.arm_at(@now)]
-  expect (@real.wheel_control is :easing(_)) == @wheels.is_easing
-  expect (@real.arm_control is :easing(_)) == @arm.is_easing
-  if @wheels.powers != [0, 0] { expect @real.frame.wheels.until == @wheels.until }
-  if @arm.powers != [0] { expect @real.frame.arm.until == @arm.until }
+  wheels = @real.frame().wheels_at(@now)
+  expect @wheels.powers == [wheels.left, wheels.right]
+    and @arm.powers == [@real.frame().arm_at(@now)]
+  expect (@real.wheels.control is :easing(_)) == @wheels.is_easing
+  expect (@real.arm.control is :easing(_)) == @arm.is_easing
+  if @wheels.powers != [0, 0] { expect @real.frame().wheels.until == @wheels.until }
+  if @arm.powers != [0] { expect @real.frame().arm.until == @arm.until }
 }
 
 fn Session.take_step(edit self, step: Step) {
@@ -275,8 +276,8 @@ fn Session.take_step(edit self, step: Step) {
   @see_who_is_in()
   expect @real.latch?.at == @stopped_at and @real.turns.line == @line
   for who in Student.all {
-    expect @real.wheel_requests.held.has(Int(who)) == @wheels.held.has(who)
-    expect @real.arm_requests.held.has(Int(who)) == @arm.held.has(who)
+    expect @real.wheels.requests.held.has(Int(who)) == @wheels.held.has(who)
+    expect @real.arm.requests.held.has(Int(who)) == @arm.held.has(who)
   }
 }
 

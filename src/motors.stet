@@ -41,28 +41,67 @@ pub spec fn is_one_step(before: Int, after: Int, target: Int) -> Bool {
   }
 }
 
-pub fn Wheels.ramp_to(self, target: Wheels) -> Wheels {
-  Wheels { left: ramp(@left, target.left), right: ramp(@right, target.right) }
-}
-
 pub fn is_raised(height: Height) -> Bool { height > raised_above }
 
-// Returns what the wheels may have of this request, with the arm at this height. Both sides are
-// scaled, rather than capped, so that the robot still follows the same curve.
-pub fn Wheels.allowed_at(self, height: Height) -> Wheels {
-  claim result.left == allowed_power(@left, height)
-  claim result.right == allowed_power(@right, height)
+pub type Side = left | right
 
-  if not is_raised(height) { return self }
-  Wheels { left: @left * raised_percent / 100, right: @right * raised_percent / 100 }
+// The power of all of one part's motors: a Wheels, or the arm's one Power.
+pub trait Powers: Plain + Equal {
+  const zero: Self
+  ramp_to(self, target: Self) -> Self
+
+  // Returns what the part may have of this request, with the arm at this height.
+  allowed_at(self, height: Height) -> Self
+
+  // For claims: one motor's power, and what it should aim for if this is what's asked.
+  spec motor(self, side: Side) -> Int
+  spec target(self, side: Side, height: Int) -> Int
 }
 
-pub spec fn allowed_power(asked: Int, height: Int) -> Int {
+pub spec fn Powers.is_zero(self) -> Bool { @motor(:left) == 0 and @motor(:right) == 0 }
+
+pub Wheels is Powers {
+  zero = Wheels {}
+
+  fn ramp_to(self, target: Wheels) -> Wheels {
+    Wheels { left: ramp(@left, target.left), right: ramp(@right, target.right) }
+  }
+
+  // Both sides are scaled, rather than capped, so that the robot still follows the same curve.
+  fn allowed_at(self, height: Height) -> Wheels {
+    claim result.left == allowed_power(@left, height)
+    claim result.right == allowed_power(@right, height)
+
+    if not is_raised(height) { return self }
+    Wheels { left: @left * raised_percent / 100, right: @right * raised_percent / 100 }
+  }
+
+  spec fn motor(self, side: Side) -> Int {
+    if side is :left { @left } else { @right }
+  }
+
+  spec fn target(self, side: Side, height: Int) -> Int {
+    allowed_power(if side is :left { @left } else { @right }, height)
+  }
+}
+
+spec fn allowed_power(asked: Int, height: Int) -> Int {
   if height > 25 { asked * 3 / 10 } else { asked }
+}
+
+// In a claim, the arm's one motor stands on both sides.
+pub Power is Powers {
+  zero = 0
+  fn ramp_to(self, target: Power) -> Power { ramp(self, target) }
+  fn allowed_at(self, _height: Height) -> Power { self }
+  spec fn motor(self, _side: Side) -> Int { self }
+  spec fn target(self, _side: Side, _height: Int) -> Int { self }
 }
 
 // Power that a motor may have until a deadline.
 pub data Lease<P> { power: P, until: Time }
+
+pub fn Lease.off<P: Powers>() -> Lease<P> { Lease { power: P.zero, until: 0 } }
 
 // Returns none from the deadline on.
 pub fn Lease.power_at<P: Copy>(self, now: Time) -> P? {
@@ -71,10 +110,7 @@ pub fn Lease.power_at<P: Copy>(self, now: Time) -> P? {
 
 // What the motor helper is told on each tick. The helper enforces the deadlines, so the motors stop
 // on time even if no other frame comes.
-pub data Frame {
-  wheels: Lease<Wheels> = Lease { power: Wheels {}, until: 0 },
-  arm: Lease<Power> = Lease { power: 0, until: 0 },
-}
+pub data Frame { wheels: Lease<Wheels> = Lease.off(), arm: Lease<Power> = Lease.off() }
 
 pub fn Frame.wheels_at(self, now: Time) -> Wheels {
   claim result == if now < @wheels.until { @wheels.power } else { Wheels { left: 0, right: 0 } }

@@ -1,3 +1,6 @@
+import ./motors { Lease }
+import ./turns { Scope }
+
 const ann = Sender { id: 1, source: :joystick, name: "ann", process: 11 }
 const bo = Sender { id: 2, source: :autonomous, name: "bo", process: 12 }
 
@@ -22,7 +25,7 @@ fn Robot.run(edit self, ticks: Size, height: Height? = 0) -> List<Int> {
   var powers = List<Int>()
   for _ in 0..ticks {
     @tick(@ticked_at + tick_ms, height)
-    powers.push(@frame.wheels_at(@ticked_at).left)
+    powers.push(@frame().wheels_at(@ticked_at).left)
   }
 
   powers
@@ -31,14 +34,14 @@ fn Robot.run(edit self, ticks: Size, height: Height? = 0) -> List<Int> {
 test "a new robot ignores requests" {
   var robot = Robot.new(0)
   robot.drive(ann, 100, until: 500)
-  expect robot.run(3) == [0, 0, 0] and robot.wheel_control == :stopped
+  expect robot.run(3) == [0, 0, 0] and robot.wheels.control == :stopped
 }
 
 test "power ramps up, and is cut when the only request runs out" {
   var robot = running()
   robot.drive(ann, 12, until: 130)
-  expect robot.run(4) == [5, 10, 12, 12] and robot.frame.wheels.until == 130
-  expect robot.run(1) == [0] and robot.wheel_control == :idle
+  expect robot.run(4) == [5, 10, 12, 12] and robot.frame().wheels.until == 130
+  expect robot.run(1) == [0] and robot.wheels.control == :idle
 }
 
 test "a handover ramps from one program's power to the other's" {
@@ -46,15 +49,15 @@ test "a handover ramps from one program's power to the other's" {
   robot.drive(ann, 10, until: 110)
   robot.drive(bo, -10, until: 900)
   expect robot.run(8) == [5, 10, 10, 5, 0, -5, -10, -10]
-  expect robot.wheel_control == :driven(bo, :alone)
+  expect robot.wheels.control == :driven(bo, :alone)
 }
 
 test "the wheels and the arm can have different drivers" {
   var robot = running()
   robot.drive(ann, 10, until: 900)
   robot.lift(bo, 3, until: 900)
-  expect robot.run(1) == [5] and robot.frame.arm == Lease { power: 3, until: 120 }
-  expect robot.wheel_control == :driven(ann, :alone) and robot.arm_control == :driven(bo, :alone)
+  expect robot.run(1) == [5] and robot.frame().arm == Lease { power: 3, until: 120 }
+  expect robot.wheels.control == :driven(ann, :alone) and robot.arm.control == :driven(bo, :alone)
 }
 
 test "the wheels ramp down when the arm goes up, and wait while its height is unknown" {
@@ -71,7 +74,7 @@ test "a stop holds until a reset finds every input at neutral, even one that has
   robot.lift(bo, 1, until: 30)
   _ = robot.run(2)
   robot.stop(:asked(7), 40)
-  expect robot.frame == Frame {} and robot.run(2) == [0, 0]
+  expect robot.frame() == Frame {} and robot.run(2) == [0, 0]
 
   expect robot.reset(80, 80) fails Refusal.not_neutral(ann)
   robot.drive(ann, 0, until: 900)
@@ -115,7 +118,7 @@ test "after a short stall power starts from nothing, and a long one latches a st
   robot.drive(ann, 50, until: 900)
   _ = robot.run(5)
   robot.tick(200, 0)
-  expect robot.frame.wheels.power.left == 5
+  expect robot.frame().wheels.power.left == 5
 
   robot.tick(1201, 0)
   expect robot.latch == Stop { cause: :stalled, at: 1201 }
@@ -127,7 +130,7 @@ test "a request that has already expired replaces its sender's last one, but a r
   robot.lift(ann, 50, until: 900)
   expect robot.drive(ann, 0, until: 5000) fails Refusal.deadline_too_far
   robot.lift(ann, 50, until: Int.min_value())
-  expect robot.run(1) == [5] and robot.arm_control == :idle
+  expect robot.run(1) == [5] and robot.arm.control == :idle
 }
 
 fn turn_of(name: Str, ms_left: Int) -> Turn { Turn { name, source: :any, ms_left } }
@@ -201,7 +204,7 @@ test "a turn hands over as if the driver had let go" {
   robot.drive(bo, -10, until: 900)
   expect robot.run(2) == [5, 10]
   robot.book(turn_of("bo", 1000), 40)
-  expect robot.run(4) == [5, 0, -5, -10] and robot.wheel_control == :driven(bo, :allowed)
+  expect robot.run(4) == [5, 0, -5, -10] and robot.wheels.control == :driven(bo, :allowed)
 }
 
 test "a turn that no tick saw still holds, even for an expired request, until an expired zero" {
@@ -211,11 +214,11 @@ test "a turn that no tick saw still holds, even for an expired request, until an
   robot.book(turn_of("bo", 1000), 2)
   robot.cancel("bo", 3)
   robot.drive(ann, 50, until: 900)
-  expect robot.run(1) == [0] and robot.wheel_control == :held(ann)
+  expect robot.run(1) == [0] and robot.wheels.control == :held(ann)
 
   robot.drive(ann, 0, until: 0)
   robot.drive(ann, 50, until: 900)
-  expect robot.run(1) == [5] and robot.arm_control == :held(ann)
+  expect robot.run(1) == [5] and robot.arm.control == :held(ann)
 }
 
 test "being at neutral during a turn doesn't spare a program its hold" {
@@ -224,7 +227,7 @@ test "being at neutral during a turn doesn't spare a program its hold" {
   robot.drive(ann, 0, until: 900)
   robot.tick(900, 0)
   robot.drive(ann, 50, until: 1900)
-  expect robot.run(10) == List.filled(10, 0) and robot.wheel_control == :held(ann)
+  expect robot.run(10) == List.filled(10, 0) and robot.wheels.control == :held(ann)
 }
 
 test "a hold lasts through a stop and another turn, and is told once" {
@@ -237,7 +240,7 @@ test "a hold lasts through a stop and another turn, and is told once" {
   }
 
   expect robot.take_events().filter(event => event is :held(_, _)) == [:held(ann, :wheels)]
-  expect robot.wheel_requests.held.has(ann.id)
+  expect robot.wheels.requests.held.has(ann.id)
   expect robot.reset(4, 4) fails Refusal.not_neutral(ann)
 }
 
@@ -255,9 +258,9 @@ test "a part eases when its driver lets go, until its request's deadline" {
   var robot = under_way()
   robot.drive(ann, 20, until)
   robot.release_wheels(ann.id, 80)
-  expect robot.run(powers.size) == powers and robot.wheel_control == :easing(until)
-  expect robot.frame.wheels.until == min(until, robot.ticked_at + 100)
-  expect robot.run(1) == [0] and robot.wheel_control == :idle
+  expect robot.run(powers.size) == powers and robot.wheels.control == :easing(until)
+  expect robot.frame().wheels.until == min(until, robot.ticked_at + 100)
+  expect robot.run(1) == [0] and robot.wheels.control == :idle
 }
 
 test "a driver that lets go again doesn't move the end of its easing" {
@@ -292,8 +295,8 @@ test "easing doesn't resume once its frame has run out, or the helper has been b
   robot.release_wheels(ann.id, 80)
   _ = robot.run(each(0, 1))
   robot.tick(robot.ticked_at + gap, height)
-  expect robot.frame == Frame {} and robot.wheel_control is not :easing(_)
-  expect robot.run(1) == [0] and robot.wheel_control == :idle
+  expect robot.frame() == Frame {} and robot.wheels.control is not :easing(_)
+  expect robot.run(1) == [0] and robot.wheels.control == :idle
 }
 
 test "a driver eases only if it's neither shut out nor held when it first lets go" {

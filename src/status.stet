@@ -24,16 +24,16 @@ Status is Json { writes_null = true }
 // Describes the last tick, and the turns and holds as they are now.
 pub fn Status.of(state: Robot, reading: Reading?, sender_id: Int) -> Status {
   var held = List<PartName>()
-  if state.wheel_requests.held.has(sender_id) { held.push(:wheels) }
-  if state.arm_requests.held.has(sender_id) { held.push(:arm) }
+  if state.wheels.requests.held.has(sender_id) { held.push(:wheels) }
+  if state.arm.requests.held.has(sender_id) { held.push(:arm) }
 
   Status {
     stopped: state.latch.map(stop => journal.describe_stop(stop.cause)),
-    left: state.frame.wheels.power.left,
-    right: state.frame.wheels.power.right,
-    wheels_driver: journal.describe_control(state.wheel_control),
-    arm: state.frame.arm.power,
-    arm_driver: journal.describe_control(state.arm_control),
+    left: state.frame().wheels.power.left,
+    right: state.frame().wheels.power.right,
+    wheels_driver: journal.describe_control(state.wheels.control),
+    arm: state.frame().arm.power,
+    arm_driver: journal.describe_control(state.arm.control),
     arm_height: reading?.height,
     helper_note: reading?.note,
     turns: state.turns.line,

@@ -3,7 +3,7 @@ import cli
 import system
 import ./helper { Dismissed, Helper, HelperFailed }
 import ./journal { Journal }
-import ./motors { Power, Time, Wheels }
+import ./motors { PartName, Power, Time, Wheels }
 import ./part { Leaving }
 import ./requests { Request }
 import ./robot { Robot }
@@ -30,10 +30,10 @@ pub type Controller {
   // Two helpers never have the motors at once.
   claim @helper is none or @dismissed is none
   // A part's requests change only when someone asks for that part or lets go of it.
-  claim every method except [ask_wheels, release_wheels] {
+  claim every method except [ask_wheels, release] {
     @state.wheels.requests.latest == old @state.wheels.requests.latest
   }
-  claim every method except [ask_arm, release_arm] {
+  claim every method except [ask_arm, release] {
     @state.arm.requests.latest == old @state.arm.requests.latest
   }
   // Only a reset ends a stop.
@@ -143,15 +143,16 @@ pub fn Controller.ask_arm(edit self, take request: Request<Power>) {
   @state.ask_arm(request, uptime.now())
 }
 
-pub fn Controller.release_wheels(edit self, sender_id: Int, how: Leaving) {
-  @state.release_wheels(sender_id, uptime.now(), how)
+pub fn Controller.release(edit self, name: PartName, sender_id: Int, how: Leaving) {
+  claim if name is :arm {
+    @state.wheels.requests.latest == old @state.wheels.requests.latest
+  }
+
+  claim if name is :wheels { @state.arm.requests.latest == old @state.arm.requests.latest }
+
+  @state.release(name, sender_id, uptime.now(), how)
 
   // The journal has to see a drop before the next tick forgets it.
-  if how is :dropped { log_news(edit @journal, edit @state) }
-}
-
-pub fn Controller.release_arm(edit self, sender_id: Int, how: Leaving) {
-  @state.release_arm(sender_id, uptime.now(), how)
   if how is :dropped { log_news(edit @journal, edit @state) }
 }
 

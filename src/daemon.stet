@@ -57,11 +57,11 @@ fn hear(edit control: Controller, edit client: Client, read_at: Time) {
 
   // It has let go, unless it was the daemon that ended its connection.
   claim if client.has_ended {
-    last Controller.release_wheels(_, _, how) returned _ and (how is :dropped) == client.is_evicted
-  }
-
-  claim if client.has_ended {
-    last Controller.release_arm(_, _, how) returned _ and (how is :dropped) == client.is_evicted
+    how: Leaving = if client.is_evicted { :dropped } else { :let_go }
+    last Controller.release(_, :wheels, _, wheels_how) returned _
+      and last Controller.release(_, :arm, _, arm_how) returned _
+      and wheels_how == how
+      and arm_how == how
   }
 
   // Every stop is acted on.
@@ -91,8 +91,8 @@ fn hear(edit control: Controller, edit client: Client, read_at: Time) {
 
   if client.has_ended {
     how: Leaving = if client.is_evicted { :dropped } else { :let_go }
-    control.release_wheels(client.id, how)
-    control.release_arm(client.id, how)
+    control.release(:wheels, client.id, how)
+    control.release(:arm, client.id, how)
   }
 }
 
@@ -127,24 +127,23 @@ fn answer(edit control: Controller, edit client: Client, message: Message) {
       )
   }
 
-  claim if message is :release_wheels {
+  claim if message is :release(:wheels) {
     control.state.wheels.requests.is_without(client.id, old control.state.wheels.requests)
   }
 
-  claim if message is :release_arm {
+  claim if message is :release(:arm) {
     control.state.arm.requests.is_without(client.id, old control.state.arm.requests)
   }
 
   // A release counts as letting go.
-  claim before Controller.release_wheels(_, _, how) { how is :let_go }
-  claim before Controller.release_arm(_, _, how) { how is :let_go }
+  claim before Controller.release(_, _, _, how) { how is :let_go }
 
   // Nothing else changes a request, so a stop or a reset can't make an input look neutral.
-  claim if message is not :wheels(_) | :release_wheels {
+  claim if message is not :wheels(_) | :release(:wheels) {
     control.state.wheels.requests.latest == old control.state.wheels.requests.latest
   }
 
-  claim if message is not :arm(_) | :release_arm {
+  claim if message is not :arm(_) | :release(:arm) {
     control.state.arm.requests.latest == old control.state.arm.requests.latest
   }
 
@@ -156,8 +155,7 @@ fn answer(edit control: Controller, edit client: Client, message: Message) {
     }
     :wheels(lease) => control.ask_wheels(Request { sender: sender_of(client), lease })
     :arm(lease) => control.ask_arm(Request { sender: sender_of(client), lease })
-    :release_wheels => control.release_wheels(client.id, :let_go)
-    :release_arm => control.release_arm(client.id, :let_go)
+    :release(name) => control.release(name, client.id, :let_go)
     :stop => {
       control.stop(client.process)
       client.reply("ok")

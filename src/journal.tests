@@ -27,7 +27,7 @@ test "each handover is told once, with why one program won and the other lost" {
   expect journal.after_tick(edit state, 80)
     == "arm: test bo (process 12), the only live request; joystick ann (process 11) ran out of time"
 
-  state.release_arm(bo.id, 81)
+  state.release(:arm, bo.id, 81)
   expect journal.after_tick(edit state, 100)
     == "arm: nobody, as it's easing to a halt; test bo (process 12) let go"
   expect journal.after_tick(edit state, 120) == "arm: nobody, as there's no live request"
@@ -48,7 +48,7 @@ test "a turn is why a driver lost control, even if it has let go since" {
 
   state.book(turns.Turn { name: "bo", source: :joystick, ms_left: 1000 }, 21)
   lets_go = each(false, true)
-  if lets_go { state.release_arm(bo.id, 22) }
+  if lets_go { state.release(:arm, bo.id, 22) }
   why = if lets_go { "there's no live request" } else { "it's bo's turn (joystick only)" }
   expect journal.after_tick(edit state, 40)
     == "arm: nobody, as {why}; test bo (process 12) was shut out by bo's turn (joystick only)"
@@ -64,7 +64,7 @@ test "a hold is why a driver lost control, even if it has let go since" {
   state.cancel("ann", 22)
   expect journal.news(state).is_empty()
   lets_go = each(false, true)
-  if lets_go { state.release_arm(bo.id, 23) }
+  if lets_go { state.release(:arm, bo.id, 23) }
   why = if lets_go { "there's no live request" } else { "test bo (process 12) is held" }
   expect journal.after_tick(edit state, 40)
     == "arm: nobody, as {why}; test bo (process 12) was held"
@@ -77,7 +77,7 @@ test "a driver that let go just before a turn is said to have let go" {
   for sender in [bo, ann] { state.ask_arm(Request { sender, lease }, 1) }
   for now in [20, 40] { _ = journal.after_tick(edit state, now) }
 
-  state.release_arm(ann.id, 41)
+  state.release(:arm, ann.id, 41)
   state.book(turns.Turn { name: "cy", source: :any, ms_left: 1000 }, 41)
   expect journal.after_tick(edit state, 60)
     == "arm: nobody, as it's easing to a halt; joystick ann (process 11) let go"
@@ -107,7 +107,7 @@ test "a wait for the helper is told once, though its driver lets go meanwhile" {
 
   state.tick(40, none)
   expect journal.news(state).size == 2
-  state.release_arm(bo.id, 41)
+  state.release(:arm, bo.id, 41)
   state.tick(60, none)
   expect journal.news(state).is_empty()
 }
@@ -121,8 +121,8 @@ test "a driver is said to have been dropped only if it hadn't let go, whoever ta
   for sender in [bo, ann] { state.ask_arm(Request { sender, lease }, 1) }
   _ = journal.after_tick(edit state, 20)
 
-  if lets_go { state.release_arm(ann.id, 21) }
-  state.release_arm(dropped.id, 21, :dropped)
+  if lets_go { state.release(:arm, ann.id, 21) }
+  state.release(:arm, dropped.id, 21, :dropped)
   expect journal.news(state).is_empty()
   expect journal.after_tick(edit state, 40).ends_with("; joystick ann (process 11) {told}")
 }

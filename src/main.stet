@@ -69,8 +69,7 @@ claim before Robot.cancel(_, name, now) {
 }
 
 // Whether a request had expired when it was released goes by the same clock.
-claim before Robot.release_wheels(_, _, now, _) { last uptime.now returned now }
-claim before Robot.release_arm(_, _, now, _) { last uptime.now returned now }
+claim before Robot.release(_, _, _, now, _) { last uptime.now returned now }
 
 // cli matches a command exactly, so a stop in other capitals comes as words with no command.
 data Options { socket: cli.File?, words: List<Word>, command: Command<cli.Setting>? }

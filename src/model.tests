@@ -230,17 +230,17 @@ fn Session.take_step(edit self, step: Step) {
       }
     }
     :leave(who) => {
-      @real.release_wheels(Int(who), @now)
-      @real.release_arm(Int(who), @now)
+      @real.release(:wheels, Int(who), @now)
+      @real.release(:arm, Int(who), @now)
       @wheels.release(who, @now, @shut_out)
       @arm.release(who, @now, @shut_out)
     }
     :driver_releases(true) => if @arm.holder is some(who) {
-      @real.release_arm(Int(who), @now)
+      @real.release(:arm, Int(who), @now)
       @arm.release(who, @now, @shut_out)
     }
     :driver_releases(false) => if @wheels.holder is some(who) {
-      @real.release_wheels(Int(who), @now)
+      @real.release(:wheels, Int(who), @now)
       @wheels.release(who, @now, @shut_out)
     }
     :book(team, source, booking) => {

@@ -1,6 +1,6 @@
 // The lines that programs send to the daemon's socket. README.md describes them.
 import ./helper_protocol { parse_power }
-import ./motors { Lease, Power, Time, Wheels }
+import ./motors { Lease, PartName, Power, Time, Wheels }
 import ./requests { Source }
 import ./turns { Length, Scope }
 
@@ -16,8 +16,7 @@ pub type Message =
   | hello(Source, Name)
   | wheels(Lease<Wheels>)
   | arm(Lease<Power>)
-  | release_wheels
-  | release_arm
+  | release(PartName)
   | stop
   | reset(sent_at: Time)
   | book(Name, Scope, Length)
@@ -54,8 +53,8 @@ pub fn parse(line: [u8]) -> Message {
     "hello" => parse_hello(rest) else fail Mistake.hello
     "wheels" => :wheels(parse_wheels(rest) else fail Mistake.wheels)
     "arm" => :arm(parse_arm(rest) else fail Mistake.arm)
-    "release" if rest is ["wheels"] => :release_wheels
-    "release" if rest is ["arm"] => :release_arm
+    "release" if rest is ["wheels"] => :release(:wheels)
+    "release" if rest is ["arm"] => :release(:arm)
     "release" => fail Mistake.release
     "reset" => :reset(parse_reset(rest) else fail Mistake.reset)
     "book" => parse_book(rest) else fail Mistake.book
@@ -100,8 +99,7 @@ pub fn Message.line(self) -> Text {
     :hello(source, name) => "hello {source.name} {name}\n"
     :wheels(lease) => "wheels {lease.power.left} {lease.power.right} {lease.until}\n"
     :arm(lease) => "arm {lease.power} {lease.until}\n"
-    :release_wheels => "release wheels\n"
-    :release_arm => "release arm\n"
+    :release(part) => "release {part.name}\n"
     :stop => "stop\n"
     :reset(sent_at) => "reset {sent_at}\n"
     :book(name, source, length) => "book {name} {source.name} {length}\n"

@@ -121,7 +121,7 @@ fn Link.let_go(self, course: Course) {
   last_requests = course.requests(uptime.now() + robot.max_request_ms)
 
   // A daemon that has hung up has cut the power already.
-  @send(last_requests + [:release_wheels, :release_arm]) catch _ {}
+  @send(last_requests + [:release(:wheels), :release(:arm)]) catch _ {}
 }
 
 // Returns why the program may not drive, or none if it may.

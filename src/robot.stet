@@ -57,17 +57,16 @@ pub type Robot {
     @wheels.control == old @wheels.control and @arm.control == old @arm.control
   }
   // Nothing but a release says that a driver has left, and only a tick forgets it.
-  claim every method except [release_wheels, tick] { @wheels.parting == old @wheels.parting }
-  claim every method except [release_arm, tick] { @arm.parting == old @arm.parting }
+  claim every method except [release, tick] {
+    @wheels.parting == old @wheels.parting and @arm.parting == old @arm.parting
+  }
   // Only a tick moves the time that the next tick, and a stall, are measured from.
   claim every method except [tick] { @ticked_at == old @ticked_at }
   // A part's requests change only when someone asks for that part or lets go of it.
-  claim every method except [ask_wheels, release_wheels] {
+  claim every method except [ask_wheels, release] {
     @wheels.requests.latest == old @wheels.requests.latest
   }
-  claim every method except [ask_arm, release_arm] {
-    @arm.requests.latest == old @arm.requests.latest
-  }
+  claim every method except [ask_arm, release] { @arm.requests.latest == old @arm.requests.latest }
   // Only a reset ends a stop.
   claim every method except [reset] {
     if old @latch is not none { @latch is not none }
@@ -126,16 +125,18 @@ fn check_deadline(until: Time, now: Time) {
   if until > now + max_request_ms { fail Refusal.deadline_too_far }
 }
 
-pub fn Robot.release_wheels(edit self, sender_id: Int, now: Time, how: Leaving = :let_go) {
-  claim @wheels.has_released(sender_id, how, old @wheels, @turns, now)
+pub fn Robot.release(edit self, name: PartName, sender_id: Int, now: Time, how: Leaving = :let_go) {
+  claim match name {
+    :wheels =>
+      @wheels.has_released(sender_id, how, old @wheels, @turns, now) and identical(@arm, old @arm)
+    :arm =>
+      @arm.has_released(sender_id, how, old @arm, @turns, now) and identical(@wheels, old @wheels)
+  }
 
-  @wheels.release(sender_id, how, @turns, now)
-}
-
-pub fn Robot.release_arm(edit self, sender_id: Int, now: Time, how: Leaving = :let_go) {
-  claim @arm.has_released(sender_id, how, old @arm, @turns, now)
-
-  @arm.release(sender_id, how, @turns, now)
+  match name {
+    :wheels => @wheels.release(sender_id, how, @turns, now)
+    :arm => @arm.release(sender_id, how, @turns, now)
+  }
 }
 
 pub fn Robot.book(edit self, turn: Turn, now: Time) {

@@ -79,7 +79,7 @@ test "a stop holds until a reset finds every input at neutral, even one that has
   expect robot.reset(80, 80) fails Refusal.not_neutral(ann)
   robot.drive(ann, 0, until: 900)
   expect robot.reset(80, 80) fails Refusal.not_neutral(bo)
-  robot.release_arm(bo.id, 80)
+  robot.release(:arm, bo.id, 80)
   robot.reset(80, 80)
   robot.drive(ann, 50, until: 900)
   expect robot.run(2) == [5, 10]
@@ -257,7 +257,7 @@ test "a part eases when its driver lets go, until its request's deadline" {
     each<(Time, List<Int>)>((101, [15]), (120, [15]), (121, [15, 10]), (900, [15, 10, 5]))
   var robot = under_way()
   robot.drive(ann, 20, until)
-  robot.release_wheels(ann.id, 80)
+  robot.release(:wheels, ann.id, 80)
   expect robot.run(powers.size) == powers and robot.wheels.control == :easing(until)
   expect robot.frame().wheels.until == min(until, robot.ticked_at + 100)
   expect robot.run(1) == [0] and robot.wheels.control == :idle
@@ -265,10 +265,10 @@ test "a part eases when its driver lets go, until its request's deadline" {
 
 test "a driver that lets go again doesn't move the end of its easing" {
   var robot = under_way()
-  robot.release_wheels(ann.id, 80)
+  robot.release(:wheels, ann.id, 80)
   var powers = robot.run(each(0, 1))
   robot.drive(ann, 20, until: each(0, 900))
-  robot.release_wheels(ann.id, robot.ticked_at)
+  robot.release(:wheels, ann.id, robot.ticked_at)
   powers += robot.run(3 - powers.size)
   expect powers == [15, 10, 0]
 }
@@ -276,14 +276,14 @@ test "a driver that lets go again doesn't move the end of its easing" {
 test "a driver that runs out of time is cut, whatever else is released" {
   var robot = under_way()
   robot.drive(bo, 20, until: 900)
-  robot.release_wheels(bo.id, 80)
-  robot.release_arm(ann.id, 80)
+  robot.release(:wheels, bo.id, 80)
+  robot.release(:arm, ann.id, 80)
   expect robot.run(1) == [0]
 }
 
 test "a driver that lets go and takes the part back is cut when it runs out of time" {
   var robot = under_way()
-  robot.release_wheels(ann.id, 80)
+  robot.release(:wheels, ann.id, 80)
   robot.drive(ann, 20, until: 150)
   expect robot.run(2) == [20, 0]
 }
@@ -292,7 +292,7 @@ test "easing doesn't resume once its frame has run out, or the helper has been b
   (gap, height) = each<(Int, Height?)>((100, 0), (20, none))
   var robot = under_way()
   robot.drive(ann, 20, until: 900)
-  robot.release_wheels(ann.id, 80)
+  robot.release(:wheels, ann.id, 80)
   _ = robot.run(each(0, 1))
   robot.tick(robot.ticked_at + gap, height)
   expect robot.frame() == Frame {} and robot.wheels.control is not :easing(_)
@@ -302,14 +302,14 @@ test "easing doesn't resume once its frame has run out, or the helper has been b
 test "a driver eases only if it's neither shut out nor held when it first lets go" {
   (moment, power) = each(("before", 15), ("during", 0), ("after", 0))
   var robot = under_way()
-  if moment == "before" { robot.release_wheels(ann.id, 80) }
+  if moment == "before" { robot.release(:wheels, ann.id, 80) }
   robot.book(turn_of("bo", 1000), 81)
-  if moment == "during" { robot.release_wheels(ann.id, 81) }
+  if moment == "during" { robot.release(:wheels, ann.id, 81) }
   robot.cancel("bo", 82)
-  if moment == "after" { robot.release_wheels(ann.id, 82) }
+  if moment == "after" { robot.release(:wheels, ann.id, 82) }
 
   // A program that releases and then disconnects lets go twice.
-  if each(false, true) { robot.release_wheels(ann.id, 83) }
+  if each(false, true) { robot.release(:wheels, ann.id, 83) }
   expect robot.run(1) == [power]
 }
 
@@ -317,7 +317,7 @@ test "a driver whose latest request has expired by the tick after it lets go is 
   (until, power) = each((0, 0), (90, 0), (91, 0), (100, 0), (101, 15))
   var robot = under_way()
   robot.drive(ann, 20, until)
-  robot.release_wheels(ann.id, 90)
+  robot.release(:wheels, ann.id, 90)
   expect robot.run(1) == [power]
 }
 
@@ -327,7 +327,7 @@ test "while the helper is behind, a driver loses its place only by letting go or
   var robot = under_way()
   _ = robot.run(each(0, 1), height: none)
   robot.drive(ann, 0, until: if meanwhile == "lapse" { 0 } else { 900 })
-  if meanwhile == "release" { robot.release_wheels(ann.id, robot.ticked_at) }
+  if meanwhile == "release" { robot.release(:wheels, ann.id, robot.ticked_at) }
   if meanwhile == "stop" {
     robot.stop(:asked(7), robot.ticked_at)
     robot.reset(robot.ticked_at + 1, robot.ticked_at + 1)

@@ -1,37 +1,13 @@
 // Has students take turns, with the real main on a simulated machine.
 import tasks
-import server/scenarios { CommandResult, HostProcess, run_command, start_command, wait }
+import server/scenarios { CommandResult, run_command, start_command, wait }
 import ./bench { Bench, Recorder }
-import ./main
 import ./programs { Program, ask_once, join, look, reset }
+import ./scenes { start_daemon, story, with_running_robot, with_stopped_robot }
 import ./turns { Turn }
 import ./uptime
 
 with scenarios, Bench = Recorder.new()
-
-fn start_daemon() -> HostProcess {
-  server = start_command("serve --helper bench")
-  wait(100ms)
-  server
-}
-
-fn with_stopped_robot(scene: fn(HostProcess)) {
-  scenarios.run(main.main, autostart: false, other_programs: _ => bench.run(), () => {
-    scene(start_daemon())
-  })
-}
-
-fn with_running_robot(scene: fn(HostProcess)) {
-  with_stopped_robot(server => {
-    expect reset() == "ok"
-    scene(server)
-  })
-}
-
-// Returns the log since the first reset, without its times. Every process in a scene is number 2.
-fn story(server: HostProcess) -> List<Text> {
-  server.stderr().lines()[4..].filter_map(line => copy line.cut(' ').1)
-}
 
 fn book(turn: Str) { expect ask_once("book {turn}") == "ok" }
 
@@ -81,7 +57,7 @@ test "turns wait through a stop, outlast their connection, and go at a cancel or
 
     server.signal(:term)
     expect server.wait_for_exit(1s) == 0
-    _ = start_daemon()
+    _ = start_daemon("--helper bench")
     expect ask_once("status").contains(`"turns":[]`)
   })
 }

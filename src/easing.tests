@@ -1,10 +1,10 @@
 // Has drivers let go, with the real main on a simulated machine.
 import io
 import net
-import server/scenarios { CommandResult, HostProcess, run_command, start_command, wait }
+import server/scenarios { CommandResult, run_command, start_command, wait }
 import ./bench { Bench, Recorder }
-import ./main
 import ./programs { Program, join, reset }
+import ./scenes { story, with_running_robot }
 import ./status { Status }
 import ./uptime
 
@@ -12,20 +12,6 @@ with scenarios, Bench = Recorder.new()
 
 const easing = "nobody, as it's easing to a halt"
 const idle = "nobody, as there's no live request"
-
-fn with_running_robot(scene: fn(HostProcess)) {
-  scenarios.run(main.main, autostart: false, other_programs: _ => bench.run(), () => {
-    server = start_command("serve --helper bench")
-    wait(100ms)
-    expect reset() == "ok"
-    scene(server)
-  })
-}
-
-// Returns the log since the first reset, without its times. Every process in a scene is number 2.
-fn story(server: HostProcess) -> List<Text> {
-  server.stderr().lines()[4..].filter_map(line => copy line.cut(' ').1)
-}
 
 // Returns a program that has the power it asks for, just after a tick.
 fn under_way(who: Str, requests: [Str]) -> Program {

@@ -1,9 +1,9 @@
 // Has programs act while the daemon is frozen, and checks that it then goes by all that they did.
 import net
-import server/scenarios { HostProcess, start_command, wait }
+import server/scenarios { wait }
 import ./bench { Bench, Recorder }
-import ./daemon
 import ./programs { Program, connect, join }
+import ./scenes { with_running_robot, with_stopped_robot }
 import ./uptime
 
 with scenarios, Bench = Recorder.new()
@@ -74,19 +74,6 @@ fn Club.make(edit self, noise: Noise) {
   }
 }
 
-fn serve() -> u8 {
-  daemon.serve("robot.sock", none) catch _ { return 1 }
-  0
-}
-
-fn with_daemon(scene: fn(HostProcess)) {
-  scenarios.run(serve, autostart: false, other_programs: _ => bench.run(), () => {
-    server = start_command("")
-    wait(100ms)
-    scene(server)
-  })
-}
-
 type Stop = by_student(Student) | by_newcomer | without_newline
 
 test "the first frame after a freeze goes by all that was sent meanwhile" (
@@ -94,8 +81,7 @@ test "the first frame after a freeze goes by all that was sent meanwhile" (
   stop: Stop?,
 ) {
   phase = each(0ms, 10ms)  // The freeze comes in the listener's turn, or in the wait before it.
-  with_daemon(server => {
-    expect programs.reset() == "ok"
+  with_running_robot(server => {
     var club = Club.new()
     club.act(:ask(:cy, :ahead))
     wait(100ms + phase)
@@ -125,7 +111,7 @@ test "a reset works exactly when all that was sent before it leaves every input 
   acts: [(Noise?, Act); 3],
   comes_in_pieces: Bool,
 ) {
-  with_daemon(server => {
+  with_stopped_robot(server => {
     var resetter = connect(), club = Club.new()
     resetter.connection.add(if comes_in_pieces { "res" } else { "" })
     wait(50ms)

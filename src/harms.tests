@@ -1,10 +1,10 @@
 // Plays generated sessions against the whole daemon, and looks for harm in what the motors are
 // told. Nothing here works out what the power should be. model.tests does that.
 import net
-import server/scenarios { HostProcess, start_command, wait }
+import server/scenarios { HostProcess, wait }
 import ./bench { Bench, Heard, Recorder }
-import ./daemon
 import ./programs { Program, ask_once, join }
+import ./scenes { with_stopped_robot }
 import ./uptime
 
 with scenarios, Bench = Recorder.new()
@@ -169,11 +169,6 @@ fn expect_no_lurch(earlier: [Heard], frame: Heard) {
   if frame.powers() != (0, 0, 0) and last.powers() != (0, 0, 0) { expect frame.at - last.at >= 20 }
 }
 
-fn serve() -> u8 {
-  daemon.serve("robot.sock", none) catch _ { return 1 }
-  0
-}
-
 // Random inputs are seldom all neutral, so each stretch begins with the robot at speed.
 test "no session moves a stopped robot, outlasts its requests or lurches" (
   stretches: [[Step; 12]; 3],
@@ -189,9 +184,7 @@ test "no session moves a stopped robot, outlasts its requests or lurches" (
     :wait(:short),
   ]
 
-  scenarios.run(serve, autostart: false, other_programs: _ => bench.run(), () => {
-    server = start_command("")
-    wait(100ms)
+  with_stopped_robot(server => {
     var session = Session { server, programs: Student.all.map(who => seat(who)) }
     for stretch in stretches {
       for step in opening { session.take_step(step) }

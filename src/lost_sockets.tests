@@ -6,10 +6,10 @@ import net
 import streams
 import system
 import tasks
-import server/scenarios { HostProcess, start_command, wait }
+import server/scenarios { HostProcess, wait }
 import ./bench { Bench, Recorder }
-import ./daemon
 import ./programs { Program }
+import ./scenes { start_daemon, with_machine }
 import ./uptime
 
 with scenarios, Bench = Recorder.new()
@@ -81,22 +81,12 @@ fn Change.make(self) {
   }
 }
 
-fn serve() -> u8 {
-  daemon.serve(socket, none) catch _ { return 1 }
-  0
-}
-
-fn with_machine(scene: fn()) {
-  scenarios.run(serve, autostart: false, other_programs: _ => bench.run(), () => {
+// The daemon has just started, with its socket in a folder.
+fn with_socket_in_folder(scene: fn(HostProcess)) {
+  with_machine(() => {
     io.make_folders("run")
-    scene()
+    scene(start_daemon("--helper bench --socket {socket.display()}"))
   })
-}
-
-fn start_daemon() -> HostProcess {
-  server = start_command("")
-  wait(100ms)
-  server
 }
 
 fn connect() -> Program {
@@ -145,8 +135,7 @@ fn Traffic.lines(self) -> Text {
 
 test "however its socket goes, a moving robot has no power 100 ms later" {
   (loss, traffic, phase) = (each(Loss.all), each(Traffic.all), each(0ms, 7ms, 14ms))
-  with_machine(() => {
-    server = start_daemon()
+  with_socket_in_folder(server => {
     ann = under_way()
     wait(phase)
     _usurper = loss.inflict()
@@ -165,8 +154,7 @@ test "however its socket goes, a moving robot has no power 100 ms later" {
 
 test "a daemon that freezes around the loss of its socket leaves no power on for longer" {
   (phase, frozen_after) = (each(0ms, 7ms, 14ms), each(0ms, 10ms, 20ms, 40ms, 80ms))
-  with_machine(() => {
-    server = start_daemon()
+  with_socket_in_folder(server => {
     _ann = under_way()
     wait(phase)
     io.remove(socket)
@@ -183,8 +171,7 @@ test "a daemon that freezes around the loss of its socket leaves no power on for
 
 test "however its socket goes, a stopped daemon that nobody talks to leaves too" {
   loss = each(Loss.all)
-  with_machine(() => {
-    server = start_daemon()
+  with_socket_in_folder(server => {
     _usurper = loss.inflict()
     left = files()
     wait(100ms)
@@ -195,8 +182,7 @@ test "however its socket goes, a stopped daemon that nobody talks to leaves too"
 
 test "while the path leads to its socket, the robot drives on and can be stopped" {
   change = each(Change.all)
-  with_machine(() => {
-    server = start_daemon()
+  with_socket_in_folder(server => {
     _ann = under_way()
     changed_at = uptime.now()
     change.make()

@@ -9,34 +9,11 @@ import tasks
 import server/scenarios { CommandResult, HostProcess, main_host, run_command, start_command, wait }
 import ./bench { Bench, Recorder }
 import ./programs { Program, ask_once, connect, join, look, reset }
+import ./scenes { start_daemon, stops, with_machine, with_running_robot, with_simulator }
 import ./status { Status }
 import ./uptime
 
 with scenarios, Bench = Recorder.new()
-
-// The daemon's built-in helper is another copy of main.
-fn with_machine(scene: fn()) {
-  scenarios.run(main, autostart: false, other_programs: _ => main(), scene)
-}
-
-fn start_daemon(options: Str = "") -> HostProcess {
-  process = start_command("serve {options}")
-  wait(100ms)
-  process
-}
-
-// Returns the causes of the stops in the daemon's log.
-fn stops(server: HostProcess) -> List<Text> {
-  server.stderr().lines().filter_map(line => copy line.cut_text(" stopped: ").1)
-}
-
-fn with_running_robot(scene: fn(HostProcess)) {
-  with_machine(() => {
-    server = start_daemon()
-    expect reset() == "ok"
-    scene(server)
-  })
-}
 
 test "the built-in helper answers each frame, and gives up at anything else" {
   with_machine(() => {
@@ -86,7 +63,7 @@ test "each way that a helper fails is a stop, and the daemon carries on" {
 }
 
 test "a sender that goes quiet loses the wheels, though it's still connected" {
-  with_running_robot(server => {
+  with_simulator(server => {
     ann = join("joystick ann")
     ann.request("wheels 60 -40")
     wait(500ms)
@@ -99,7 +76,7 @@ test "a sender that goes quiet loses the wheels, though it's still connected" {
 }
 
 test "a sender that disconnects or releases loses control at once" {
-  with_running_robot(_ => {
+  with_simulator(_ => {
     ann = join("joystick ann")
     ann.request("wheels 60 60")
     ann.request("arm 60")
@@ -116,7 +93,7 @@ test "a sender that disconnects or releases loses control at once" {
 }
 
 test "a stop holds until the inputs are at neutral and someone resets it" {
-  with_running_robot(_ => {
+  with_simulator(_ => {
     ann = join("joystick ann")
     ann.request("wheels 60 60")
     wait(100ms)
@@ -130,7 +107,7 @@ test "a stop holds until the inputs are at neutral and someone resets it" {
 }
 
 test "a mistake is answered, and the connection carries on" {
-  with_running_robot(_ => {
+  with_simulator(_ => {
     var program = connect()
     expect program.ask("arm 5 0") == "error say hello first"
     expect program.ask("hello test bo") == "ok"
@@ -178,7 +155,7 @@ test "a command fails if the daemon is missing or frozen" {
 
 test "a stop that's typed in a hurry stops the robot" {
   command = each("STOP", "Stop", "stop now", "stop the arm is stuck --socket robot.sock")
-  with_bench(_ => {
+  with_running_robot(_ => {
     _ann = under_way()
     expect run_command(command) == CommandResult {}
     expect powers_during(40ms).last() == (0, 0, 0) and look().stopped is not none
@@ -233,7 +210,7 @@ test "other commands and options are as strict as ever" {
     "stop -5",
     "STOP --socket",
   )
-  with_running_robot(_ => {
+  with_simulator(_ => {
     expect run_command(command).exit_code == 2 and look().stopped is none
   })
 }
@@ -249,7 +226,7 @@ test "there's help for each command, and a hint for one that's mistyped" {
 }
 
 test "a turn may be named STOP" {
-  with_running_robot(_ => {
+  with_simulator(_ => {
     expect run_command("book STOP --for 1m") == CommandResult {}
     expect look().turns.map(turn => turn.name) == ["STOP"]
     expect run_command("cancel STOP") == CommandResult {} and look().stopped is none
@@ -268,7 +245,7 @@ fn distance() -> F64 {
 }
 
 test "while the daemon is frozen the motors stop, and what waited in the socket moves nothing" {
-  with_running_robot(server => {
+  with_simulator(server => {
     ann = join("joystick ann")
     ann.request("wheels 100 100")
     wait(500ms)
@@ -471,7 +448,7 @@ test "a reset works among programs that never pause, but not after waiting a sec
 test "a stop that waited in the socket comes before the next frame" {
   phase = Duration.from_ms(each(0..20))
   is_newcomer = each(false, true)
-  with_bench(server => {
+  with_running_robot(server => {
     ann = under_way()
     wait(phase)
     server.signal(:stop)
@@ -487,7 +464,7 @@ test "a stop that waited in the socket comes before the next frame" {
 }
 
 test "a daemon that was frozen for long, or is started again, is stopped" {
-  with_running_robot(server => {
+  with_simulator(server => {
     server.signal(:stop)
     wait(2s)
     server.signal(:cont)
@@ -503,7 +480,7 @@ test "a daemon that was frozen for long, or is started again, is stopped" {
 }
 
 test "a machine that wakes from a long pause is stopped, and its helper hasn't failed" {
-  with_bench(_ => {
+  with_running_robot(_ => {
     _ann = under_way()
     paused_at = uptime.now()
     main_host().pause(1h)
@@ -556,7 +533,7 @@ test "a failed helper has a second to exit, and until it's gone a reset starts n
 }
 
 test "a program that leaks connections can't shut out a stop, or the driver" {
-  with_running_robot(_ => {
+  with_simulator(_ => {
     driver = start_command("drive --arm 5 --for 1m")
     wait(100ms)
     leaked = List.filled_by(300, _ => connect())
@@ -570,7 +547,7 @@ test "a program that leaks connections can't shut out a stop, or the driver" {
 test "a stop doesn't wait long behind a crowd of newcomers, whatever they do" {
   size = each(31, 32, 33, 300, 1000)
   (says_hello, leaves) = (each(false, true), each(false, true))
-  with_running_robot(server => {
+  with_simulator(server => {
     server.signal(:stop)
     crowd = List.filled_by(size, _ => connect())
     for program in crowd {
@@ -592,7 +569,7 @@ const courses: List<Text> = [
 ]
 
 test "programs that act at once get the parts by priority, and a stop beats them all" {
-  with_running_robot(_ => {
+  with_simulator(_ => {
     // A simulation holds up the daemon at each check of its socket, and the helper at each frame.
     // Longer delays rightly cut the power.
     sim.set_max_delay(5ms)
@@ -614,7 +591,7 @@ test "programs that act at once get the parts by priority, and a stop beats them
 }
 
 test "however late programs that act at once are run, nothing lurches and a stop beats them all" {
-  with_bench(server => {
+  with_running_robot(server => {
     (stopped_by, drives) = simulate(only: [], () => {
       tasks.all(
         () => {
@@ -666,18 +643,9 @@ fn expect_gentle_frames(stopped_by: Int) {
   }
 }
 
-// Runs the daemon with a helper that records its frames, and resets the robot.
-fn with_bench(scene: fn(HostProcess)) {
-  scenarios.run(main, autostart: false, other_programs: _ => bench.run(), () => {
-    server = start_daemon("--helper bench")
-    expect reset() == "ok"
-    scene(server)
-  })
-}
-
 test "frames come 20 ms apart, however often programs wake the daemon" {
   pause = each(1ms, 7ms, 600ms)
-  with_bench(_ => {
+  with_running_robot(_ => {
     ann = join("joystick ann")
     wait(10ms)  // The reset's own frame has been recorded by then.
     began = uptime.now()
@@ -710,7 +678,7 @@ fn powers_during(time: Duration) -> List<(Int, Int, Int)> {
 }
 
 test "the motors get no power while the helper is four frames behind, and then start from nothing" {
-  with_bench(_ => {
+  with_running_robot(_ => {
     _ann = under_way()
     Bench.set_lag(3)
     expect powers_during(200ms) == List.filled(10, (50, 50, 50))
@@ -767,7 +735,7 @@ test "an answer may come in pieces, and be 256 bytes long but no more" {
 test "a stop or a signal reaches the helper at once, wherever it falls between ticks" {
   delay = Duration.from_ms(each(0..20))
   is_signal = each(false, true)
-  with_bench(server => {
+  with_running_robot(server => {
     ann = under_way()
     wait(delay)
     if is_signal { server.signal(:term) } else { ann.say("stop") }
@@ -787,7 +755,7 @@ test "a stop or a signal reaches the helper at once, wherever it falls between t
 
 test "a release lets go of just that part, and for just that program" {
   (part, after) = each(("wheels", (10, 10, 50)), ("arm", (50, 50, 10)))
-  with_bench(_ => {
+  with_running_robot(_ => {
     ann = under_way()
     bo = join("test bo")
     bo.request("wheels 10 10")
@@ -800,7 +768,7 @@ test "a release lets go of just that part, and for just that program" {
 }
 
 test "a frame lasts 100 ms, or until its request's deadline if that's sooner" {
-  with_bench(_ => {
+  with_running_robot(_ => {
     ann = join("joystick ann")
     began = uptime.now()
     ann.say("wheels 9 -8 {began + 200}\narm 7 {began + 400}")
@@ -834,7 +802,7 @@ test "a time that's too far ahead is refused" {
 
 test "a reset of a running robot does nothing, whatever its time" {
   time = each(0, Int.max_value())
-  with_bench(server => {
+  with_running_robot(server => {
     _ann = under_way()
     log = server.stderr()
     expect ask_once("reset {time}") == "ok"
@@ -843,7 +811,7 @@ test "a reset of a running robot does nothing, whatever its time" {
 }
 
 test "a reset that's five seconds old leaves a running robot's driver alone" {
-  with_bench(_ => {
+  with_running_robot(_ => {
     _ = start_command("drive --name ann --wheels 60 60 --for 1m")
     wait(6s)
     expect ask_once("reset {uptime.now() - 5000}") == "ok"
@@ -853,7 +821,7 @@ test "a reset that's five seconds old leaves a running robot's driver alone" {
 
 test "a stop counts however long its reason is, and nothing in the reason is obeyed" {
   size = each(10, 245, 300, 10_000)
-  with_bench(_ => {
+  with_running_robot(_ => {
     var ann = under_way()
     expect ann.ask("stop {"x".repeat(size)} status") == "ok"
     expect powers_during(100ms).last() == (0, 0, 0)
@@ -877,7 +845,7 @@ test "there's room for 256 connections, and then the quietest makes way" {
 }
 
 test "a stop counts without its newline" {
-  with_running_robot(_ => {
+  with_simulator(_ => {
     program = connect()
     program.connection.add("stop")
     Net.close(program.connection)
@@ -909,7 +877,7 @@ test "the commands use the socket that they're given, and report a refusal" {
 }
 
 test "drive holds its power steady, and loses it within 250 ms of freezing" {
-  with_bench(_ => {
+  with_running_robot(_ => {
     driver = start_command("drive --wheels 20 -10 --arm 5 --for 1m")
     wait(200ms)
     expect powers_during(2s) == List.filled(100, (20, -10, 5))
@@ -923,7 +891,7 @@ test "drive holds its power steady, and loses it within 250 ms of freezing" {
 }
 
 test "the robot doesn't drive on once its socket is deleted" {
-  with_bench(server => {
+  with_running_robot(server => {
     driver = start_command("drive --as autonomous --name ann --wheels 60 60 --for 3s")
     wait(500ms)
     expect Bench.latest().powers() == (60, 60, 0)
@@ -937,7 +905,7 @@ test "the robot doesn't drive on once its socket is deleted" {
 }
 
 test "a daemon whose socket is taken by a second one leaves it to that one" {
-  with_running_robot(first => {
+  with_simulator(first => {
     driver = start_command("drive --wheels 60 60 --for 3s")
     wait(500ms)
     file_details.make_hard_link("robot.sock", "pin")  // See `pin_inode` in lost_sockets.tests.

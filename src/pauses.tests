@@ -1,8 +1,8 @@
 // Has the helper fall behind while equals ask for opposite things.
-import server/scenarios { start_command, wait }
+import server/scenarios { wait }
 import ./bench { Bench, Recorder }
-import ./main
-import ./programs { Program, join, reset }
+import ./programs { Program, join }
+import ./scenes { with_running_robot }
 
 with scenarios, Bench = Recorder.new()
 
@@ -27,11 +27,7 @@ fn Rivals.play(self, time: Duration) {
 // powers from her last full frame on, without their repeats.
 fn powers_around_pause(source: Str, meanwhile: fn(Rivals)) -> List<(Int, Int, Int)> {
   var powers = List<(Int, Int, Int)>()
-  scenarios.run(main.main, autostart: false, other_programs: _ => bench.run(), () => {
-    _ = start_command("serve --helper bench")
-    wait(100ms)
-    expect reset() == "ok"
-
+  with_running_robot(_ => {
     rivals = Rivals { ann: join("{source} ann"), bo: join("{source} bo") }
     rivals.ann.push(60)
     wait(50ms)

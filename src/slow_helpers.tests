@@ -1,10 +1,11 @@
 // Runs the daemon with generated helpers that fall behind, and answer in fits and starts.
 import exec { Script, ScriptStep }
 import server/scenarios { start_command, wait }
-import ./daemon
+import ./bench { Bench, Recorder }
 import ./programs { look }
+import ./scenes { with_machine }
 
-with scenarios
+with scenarios, Bench = Recorder.new()
 
 table Pause | ms: Int {
   one_tick  | 20
@@ -17,11 +18,6 @@ table Share | percent: Int {
   one       | 0
   half      | 50
   all       | 100
-}
-
-fn serve() -> u8 {
-  daemon.serve("robot.sock", none) catch _ { return 1 }
-  0
 }
 
 test "a helper has failed only once it's silent for a second, however it fell behind" (
@@ -38,9 +34,9 @@ test "a helper has failed only once it's silent for a second, however it fell be
     steps.append([:sleep(Duration.from_ms(pause.ms)), :stdout(answer.repeat(count))])
   }
 
-  scenarios.run(serve, autostart: false, () => {
+  with_machine(() => {
     Exec.register("/proc/self/exe", Script { steps: steps + [:sleep(1h)] })
-    _ = start_command("")
+    _ = start_command("serve")
     wait(Duration.from_ms(elapsed + 900))
     expect look().stopped == "the daemon started"
     wait(1s)
@@ -50,9 +46,9 @@ test "a helper has failed only once it's silent for a second, however it fell be
 
 test "a helper that answers too seldom has failed once it's ten seconds behind" {
   trickle: List<ScriptStep> = [:sleep(500ms), :stdout("0\n")]
-  scenarios.run(serve, autostart: false, () => {
+  with_machine(() => {
     Exec.register("/proc/self/exe", Script { steps: List.filled(40, trickle).join([]) })
-    _ = start_command("")
+    _ = start_command("serve")
     wait(10.3s)
     expect look().stopped == "the daemon started"
     wait(200ms)

@@ -3,7 +3,7 @@ import tasks
 import server/scenarios { CommandResult, run_command, start_command, wait }
 import ./bench { Bench, Recorder }
 import ./programs { Program, ask_once, join, look, reset }
-import ./scenes { start_daemon, story, with_running_robot, with_stopped_robot }
+import ./scenes { changes, start_daemon, story, with_running_robot, with_stopped_robot }
 import ./turns { Turn }
 import ./uptime
 
@@ -12,17 +12,17 @@ with scenarios, Bench = Recorder.new()
 fn book(turn: Str) { expect ask_once("book {turn}") == "ok" }
 
 // A program that keeps renewing its requests while the club plays.
-data Student { program: Program, requests: List<Text> }
+data Player { program: Program, requests: List<Text> }
 
-fn seat(who: Str, take requests: List<Text>) -> Student { Student { program: join(who), requests } }
+fn player(who: Str, take requests: List<Text>) -> Player { Player { program: join(who), requests } }
 
 // Returns the left wheel's power in each frame that came meanwhile.
-fn play(club: [Student], time: Duration) -> List<Int> {
+fn play(club: [Player], time: Duration) -> List<Int> {
   last = Bench.latest()
   ends = uptime.now() + time.ms()
   while uptime.now() < ends {
-    for student in club {
-      for request in student.requests { student.program.say("{request} {uptime.now() + 250}") }
+    for member in club {
+      for request in member.requests { member.program.say("{request} {uptime.now() + 250}") }
     }
 
     wait(50ms)
@@ -135,7 +135,7 @@ test "a freeze that stops the robot doesn't use up a turn" {
 
 test "a program that's shut out can stop the robot and block its reset, and the turn waits" {
   with_running_robot(_ => {
-    var club = [seat("autonomous ann", ["wheels 60 60"]), seat("joystick bo", ["wheels 30 30"])]
+    var club = [player("autonomous ann", ["wheels 60 60"]), player("joystick bo", ["wheels 30 30"])]
     book("ann any 5000")
     expect play(club, 1s).last() == 60
     expect club[1].program.ask("stop") == "ok"
@@ -169,24 +169,18 @@ test "drive exits when it's shut out, and drives in its own turn" {
   })
 }
 
-// Returns the powers without their repeats.
-fn changes(take powers: List<Int>) -> List<Int> {
-  powers.dedup()
-  powers
-}
-
 // Returns the powers from one to the other, five points apart.
 fn slope(from: Int, to: Int) -> List<Int> {
   List.filled_by((to - from).abs() / 5 + 1, step => from + 5 * step * (to - from).sign())
 }
 
-fn Student.is_held_for(edit self, parts: Str) -> Bool {
+fn Player.is_held_for(edit self, parts: Str) -> Bool {
   @program.ask("status").contains(`"held":` + parts)
 }
 
 test "a turn gets past a joystick at rest, which takes over again afterward" {
   with_running_robot(server => {
-    var club = [seat("joystick bo", ["wheels 0 0"]), seat("autonomous ann", ["wheels 60 60"])]
+    var club = [player("joystick bo", ["wheels 0 0"]), player("autonomous ann", ["wheels 60 60"])]
     expect changes(play(club, 100ms)) == [0]
     expect run_command("book ann --for 2s") == CommandResult {}
     _ = play(club, 1950ms)
@@ -199,7 +193,7 @@ test "a turn gets past a joystick at rest, which takes over again afterward" {
 
 test "a program that comes back is held for the part that it asks to move, until it lets go" {
   with_running_robot(server => {
-    var club = [seat("autonomous bo", ["wheels 80 80", "arm 0"])]
+    var club = [player("autonomous bo", ["wheels 80 80", "arm 0"])]
     expect play(club, 500ms).last() == 80
     book("ann any 1000")
     expect changes(play(club, 1500ms)) == [0]
@@ -226,7 +220,10 @@ test "a program that comes back is held for the part that it asks to move, until
 
 test "one student's programs take turns, and neither takes over unasked" {
   with_running_robot(server => {
-    var club = [seat("autonomous ann", ["wheels 40 40"]), seat("joystick ann", ["wheels -50 -50"])]
+    var club = [
+      player("autonomous ann", ["wheels 40 40"]),
+      player("joystick ann", ["wheels -50 -50"]),
+    ]
     book("ann autonomous 1000")
     book("ann joystick 2000")
     expect changes([0] + play(club, 1200ms)) == slope(0, 40) + [0]
@@ -288,7 +285,7 @@ test "whatever turns follow, a program that was shut out and is never at neutral
   mishaps: [Mishap; 8],
 ) {
   with_running_robot(server => {
-    club = [seat("autonomous bo", ["wheels 80 80", "arm -50"])]
+    club = [player("autonomous bo", ["wheels 80 80", "arm -50"])]
     namesake = join("test bo")
     expect play(club, 400ms).last() == 80
     book("ann any 1000")

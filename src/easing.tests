@@ -4,7 +4,7 @@ import net
 import server/scenarios { CommandResult, run_command, start_command, wait }
 import ./bench { Bench, Recorder }
 import ./programs { Program, join, reset }
-import ./scenes { story, with_running_robot }
+import ./scenes { changes, next_frames, powers_since, story, under_way, with_running_robot }
 import ./status { Status }
 import ./uptime
 
@@ -13,25 +13,6 @@ with scenarios, Bench = Recorder.new()
 const easing = "nobody, as it's easing to a halt"
 const idle = "nobody, as there's no live request"
 
-// Returns a program that has the power it asks for, just after a tick.
-fn under_way(who: Str, requests: [Str]) -> Program {
-  program = join(who)
-  for _ in 0..10 {
-    for request in requests { program.request(request) }
-    wait(50ms)
-  }
-
-  _ = next_frames(1)
-  program
-}
-
-// Waits for this many more frames, and returns their powers.
-fn next_frames(count: Int) -> List<(Int, Int, Int)> {
-  from = Bench.latest().at + 1
-  while Bench.since(from).size < count { wait(1ms) }
-  Bench.since(from).map(frame => frame.powers())
-}
-
 fn straight(powers: [Int]) -> List<(Int, Int, Int)> { powers.map(power => (power, power, 0)) }
 
 // A new connection would wait for a tick.
@@ -39,7 +20,7 @@ fn Program.look(edit self) -> Status { Status.from_json(@ask("status").trim_pref
 
 test "each wheel eases to a halt after a release, and the status and the log say so" {
   with_running_robot(server => {
-    var bo = under_way("joystick bo", ["wheels 40 -20"])
+    var bo = under_way("joystick bo", (40, -20, 0))
     bo.say("release wheels")
     for (left, right) in [(35, -15), (30, -10), (25, -5), (20, 0), (15, 0), (10, 0), (5, 0)] {
       expect next_frames(1) == [(left, right, 0)]
@@ -55,7 +36,7 @@ test "each wheel eases to a halt after a release, and the status and the log say
 
 test "the wheels and the arm ease separately after a disconnect" {
   with_running_robot(server => {
-    ann = under_way("autonomous ann", ["wheels 30 30", "arm -12"])
+    ann = under_way("autonomous ann", (30, 30, -12))
     Net.close(ann.connection)
     expect next_frames(6) == [(25, 25, -7), (20, 20, -2)] + straight([15, 10, 5, 0])
     expect story(server)[2..] == [
@@ -69,7 +50,7 @@ test "the wheels and the arm ease separately after a disconnect" {
 
 test "the arm eases while its driver keeps the wheels" {
   with_running_robot(_ => {
-    var ann = under_way("autonomous ann", ["wheels 30 30", "arm -12"])
+    var ann = under_way("autonomous ann", (30, 30, -12))
     ann.say("release arm")
     expect next_frames(3) == [(30, 30, -7), (30, 30, -2), (30, 30, 0)]
     expect ann.look().arm_driver == idle
@@ -79,7 +60,7 @@ test "the arm eases while its driver keeps the wheels" {
 test "any program takes over a part that's easing, from the power that it has" {
   with_running_robot(_ => {
     ann = join("test ann")
-    bo = under_way("joystick bo", ["wheels 80 80"])
+    bo = under_way("joystick bo", (80, 80, 0))
     bo.say("release wheels")
     expect next_frames(6) == straight([75, 70, 65, 60, 55, 50])
     ann.request("wheels 70 70")
@@ -90,7 +71,7 @@ test "any program takes over a part that's easing, from the power that it has" {
 
 test "a stop ends the easing at once, and a reset works and doesn't bring it back" {
   with_running_robot(_ => {
-    var bo = under_way("joystick bo", ["wheels 100 100"])
+    var bo = under_way("joystick bo", (100, 100, 0))
     bo.say("release wheels")
     expect next_frames(2) == straight([95, 90])
     ticked_at = Bench.latest().at
@@ -109,7 +90,7 @@ type Upset = slow_helper | short_freeze | long_freeze | signal | lost_socket
 test "whatever else cuts the power ends the easing for good" {
   upset = each(Upset.all)
   with_running_robot(server => {
-    bo = under_way("joystick bo", ["wheels 100 100", "arm 100"])
+    bo = under_way("joystick bo", (100, 100, 100))
     Net.close(bo.connection)
     expect next_frames(1) == [(95, 95, 95)]
     ticked_at = Bench.latest().at
@@ -129,8 +110,7 @@ test "whatever else cuts the power ends the easing for good" {
     }
 
     wait(500ms)
-    var powers = Bench.since(ticked_at + 1).map(frame => frame.powers())
-    powers.dedup()
+    powers = changes(powers_since(ticked_at + 1))
     expected: List<Int> = if upset is :slow_helper { [90, 85, 80, 75, 0] } else { [0] }
     expect powers == expected.map(power => (power, power, power))
   })
@@ -138,7 +118,7 @@ test "whatever else cuts the power ends the easing for good" {
 
 test "a driver that's shut out when it lets go is cut" {
   with_running_robot(server => {
-    bo = under_way("joystick bo", ["wheels 60 60"])
+    bo = under_way("joystick bo", (60, 60, 0))
     bo.say("book ann any 1000\nrelease wheels")
     expect next_frames(2) == straight([0, 0]) and not server.stderr().contains("easing")
   })
@@ -147,7 +127,7 @@ test "a driver that's shut out when it lets go is cut" {
 test "a driver whose connection has to make way for a newcomer is cut, and the log says why" {
   with_running_robot(server => {
     crowd = List.filled_by(255, _ => join("test cy"))
-    bo = under_way("joystick bo", ["wheels 60 60", "arm 60"])
+    bo = under_way("joystick bo", (60, 60, 60))
     for program in crowd { program.say("release wheels") }  // That makes bo the quietest.
     expect next_frames(1) == [(60, 60, 60)]
 
@@ -180,7 +160,7 @@ fn all_the_way() -> List<Int> { List.filled_by(20, step => 95 - 5 * step) }
 
 test "easing ends at the deadline of the request that was let go" {
   with_running_robot(server => {
-    bo = under_way("joystick bo", ["wheels 100 100"])
+    bo = under_way("joystick bo", (100, 100, 0))
     deadline = uptime.now() + 100
     bo.say("wheels 100 100 {deadline}\nrelease wheels")
     for power in [95, 90, 85, 80, 75] {
@@ -196,7 +176,7 @@ test "easing ends at the deadline of the request that was let go" {
 
 test "with a second to go, the wheels ease all the way in frames of 100 ms" {
   with_running_robot(_ => {
-    bo = under_way("joystick bo", ["wheels 100 100"])
+    bo = under_way("joystick bo", (100, 100, 0))
     bo.say("wheels 100 100 {uptime.now() + 1000}\nrelease wheels")
     for power in all_the_way() {
       expect next_frames(1) == straight([power])
@@ -211,7 +191,7 @@ test "each part eases until its own deadline, whatever a program that's shut out
   with_running_robot(_ => {
     ann = join("joystick ann")
     expect programs.ask_once("book bo any 60000") == "ok"
-    bo = under_way("joystick bo", ["wheels 100 100", "arm 50"])
+    bo = under_way("joystick bo", (100, 100, 50))
     ann.request("wheels 100 100")
     ann.request("arm 50")
     bo.request("wheels 100 100 {uptime.now() + 100}\narm 50")
@@ -227,8 +207,7 @@ test "drive eases all the way from full power at its normal end" {
   with_running_robot(_ => {
     expect run_command("drive --wheels 100 100 --arm -100 --for {duration}") == CommandResult {}
     wait(500ms)
-    var powers = Bench.since(0).map(frame => frame.powers())
-    powers.dedup()
+    powers = changes(powers_since(0))
     expect powers.last_items(21) == ([100] + all_the_way()).map(power => (power, power, -power))
   })
 }

@@ -2,24 +2,12 @@
 import net
 import server/scenarios { wait }
 import ./bench { Bench, Recorder }
-import ./programs { Program, connect, join }
+import ./club { Club, Push, Student }
+import ./programs { Program, connect }
 import ./scenes { with_running_robot, with_stopped_robot }
 import ./uptime
 
 with scenarios, Bench = Recorder.new()
-
-// In order of priority.
-table Student | source: Str {
-  ann         | "joystick"
-  bo          | "autonomous"
-  cy          | "test"
-}
-
-table Push | power: Int {
-  back     | -100
-  neutral  | 0
-  ahead    | 100
-}
 
 type Act = ask(Student, Push) | release(Student) | reconnect(Student)
 
@@ -31,45 +19,34 @@ type Noise =
   | mistake(Student)
   | crowd
 
-// The students' programs, and what each last asked of the wheels.
-data Club {
-  programs: List<Program>,
-  wishes: List<Int?> = [none, none, none],
-  onlookers: List<Program> = [],
-}
+// The students' programs, in order of priority, and what each last asked of the wheels.
+data Session { club: Club, wishes: List<Int?> = [none, none, none], onlookers: List<Program> = [] }
 
-fn seat(who: Student) -> Program {
-  program = connect()
-  program.say("hello {who.source} {who.name}")
-  program
-}
+fn Session.new() -> Session { Session { club: Club.new([:joystick, :autonomous, :test]) } }
 
-fn Club.new() -> Club { Club { programs: Student.all.map(who => seat(who)) } }
-
-fn Club.act(edit self, act: Act) {
+fn Session.act(edit self, act: Act) {
   match act {
     :ask(who, push) => {
-      @programs[Int(who)].request("wheels {push.power} 0")
+      @club.request(who, "wheels {push.power} 0")
       @wishes[Int(who)] = push.power
     }
     :release(who) => {
-      @programs[Int(who)].say("release wheels")
+      @club.say(who, "release wheels")
       @wishes[Int(who)] = none
     }
     :reconnect(who) => {
-      Net.close(@programs[Int(who)].connection)
-      @programs[Int(who)] = seat(who)
+      @club.reconnect(who)
       @wishes[Int(who)] = none
     }
   }
 }
 
-fn Club.make(edit self, noise: Noise) {
+fn Session.make(edit self, noise: Noise) {
   match noise {
-    :backlog(who) => @programs[Int(who)].say("{"release arm\n".repeat(1000)}release arm")
-    :stale_reset(who) => @programs[Int(who)].say("reset 0")
-    :future_reset(who) => @programs[Int(who)].say("reset {Clock.now().ms()}")
-    :mistake(who) => @programs[Int(who)].say("preset")
+    :backlog(who) => @club.say(who, "{"release arm\n".repeat(1000)}release arm")
+    :stale_reset(who) => @club.say(who, "reset 0")
+    :future_reset(who) => @club.say(who, "reset {Clock.now().ms()}")
+    :mistake(who) => @club.say(who, "preset")
     :crowd => for _ in 0..80 { @onlookers.push(connect()) }
   }
 }
@@ -82,16 +59,16 @@ test "the first frame after a freeze goes by all that was sent meanwhile" (
 ) {
   phase = each(0ms, 10ms)  // The freeze comes in the listener's turn, or in the wait before it.
   with_running_robot(server => {
-    var club = Club.new()
-    club.act(:ask(:cy, :ahead))
+    var session = Session.new()
+    session.act(:ask(:cy, :ahead))
     wait(100ms + phase)
 
     server.signal(:stop)
     wait(200ms)  // The last frame has run out, so power starts again from nothing.
-    for act in acts { club.act(act) }
+    for act in acts { session.act(act) }
     newcomer = connect()
     match stop {
-      some(:by_student(who)) => club.programs[Int(who)].say("stop")
+      some(:by_student(who)) => session.club.say(who, "stop")
       some(:by_newcomer) => newcomer.say("stop")
       some(:without_newline) => newcomer.connection.add("stop")
       none => {}
@@ -102,7 +79,7 @@ test "the first frame after a freeze goes by all that was sent meanwhile" (
     server.signal(:cont)
     wait(30ms)
 
-    wanted = club.wishes.filter_map(wish => wish).first() else 0
+    wanted = session.wishes.filter_map(wish => wish).first() else 0
     expect Bench.since(thawed_at)[0].left == if stop is none { 5 * wanted.sign() } else { 0 }
   })
 }
@@ -112,14 +89,14 @@ test "a reset works exactly when all that was sent before it leaves every input 
   comes_in_pieces: Bool,
 ) {
   with_stopped_robot(server => {
-    var resetter = connect(), club = Club.new()
+    var resetter = connect(), session = Session.new()
     resetter.connection.add(if comes_in_pieces { "res" } else { "" })
     wait(50ms)
 
     server.signal(:stop)
     for (noise, act) in acts {
-      if noise is some(some_noise) { club.make(some_noise) }
-      club.act(act)
+      if noise is some(some_noise) { session.make(some_noise) }
+      session.act(act)
     }
 
     wait(50ms)
@@ -127,7 +104,7 @@ test "a reset works exactly when all that was sent before it leaves every input 
     server.signal(:cont)
 
     reply = resetter.reply()
-    is_neutral = club.wishes.all(wish => (wish else 0) == 0)
+    is_neutral = session.wishes.all(wish => (wish else 0) == 0)
     expect if is_neutral { reply == "ok" } else { reply.ends_with("isn't at neutral") }
     expect (programs.look().stopped is none) == is_neutral
   })

@@ -1,27 +1,15 @@
 // Plays generated sessions against the whole daemon, and looks for harm in what the motors are
 // told. Nothing here works out what the power should be. model.tests does that.
-import net
 import server/scenarios { HostProcess, wait }
 import ./bench { Bench, Heard, Recorder }
-import ./programs { Program, ask_once, join }
+import ./club { Club, Push, Student }
+import ./programs { ask_once }
 import ./scenes { with_stopped_robot }
 import ./uptime
 
 with scenarios, Bench = Recorder.new()
 
-table Student | source: Str {
-  ann         | "joystick"
-  bo          | "autonomous"
-  cy          | "autonomous"
-}
-
 type Part = wheels | arm
-
-table Push | power: Int {
-  back     | -100
-  neutral  | 0
-  ahead    | 100
-}
 
 table Span | ms: Int {
   instant  | 1
@@ -45,7 +33,7 @@ data Wish { power: Int, until: Int }
 
 type Session {
   server: HostProcess,
-  programs: List<Program>,
+  club: Club,
   wishes: Map<(Student, Part), Wish> = Map(),
   let_go: Set<(Part, Int)> = Set(),  // the deadlines that were left, while their parts keep slowing
   is_stopped: Bool = true,
@@ -53,12 +41,10 @@ type Session {
   seen: Int = 0,  // how many frames have been checked
 }
 
-fn seat(who: Student) -> Program { join("{who.source} {who.name}") }
-
 fn Session.ask(edit self, who: Student, part: Part, power: Int, lasts: Span) {
   until = uptime.now() + lasts.ms
   powers = if part is :wheels { "{power} {-power}" } else { "{power}" }
-  @programs[Int(who)].say("{part.name} {powers} {until}")
+  @club.say(who, "{part.name} {powers} {until}")
   @wishes[(who, part)] = Wish { power, until }
 }
 
@@ -70,7 +56,7 @@ fn Session.take_step(edit self, step: Step) {
     :ask(who, part, push, lasts) => @ask(who, part, push.power, lasts)
     :ask_and_release(who, part, lasts) => {
       @ask(who, part, 100, lasts)
-      @programs[Int(who)].say("release {part.name}")
+      @club.say(who, "release {part.name}")
       just_let_go.add((part, @wishes[(who, part)].until))
       _ = @wishes.swap_remove((who, part))
     }
@@ -79,8 +65,8 @@ fn Session.take_step(edit self, step: Step) {
         if owner == who { just_let_go.add((part, wish.until)) }
       }
 
-      Net.close(@programs[Int(who)].connection)
-      @programs[Int(who)] = seat(who)
+      @club.reconnect(who)
+      expect @club.reply(who) == "ok"
       @wishes.retain(((owner, _), _) => owner != who)
     }
     :stop => {
@@ -185,7 +171,8 @@ test "no session moves a stopped robot, outlasts its requests or lurches" (
   ]
 
   with_stopped_robot(server => {
-    var session = Session { server, programs: Student.all.map(who => seat(who)) }
+    var session = Session { server, club: Club.new([:joystick, :autonomous, :autonomous]) }
+    for who in Student.all { expect session.club.reply(who) == "ok" }
     for stretch in stretches {
       for step in opening { session.take_step(step) }
       expect Bench.latest().left >= 30 and Bench.latest().arm <= -30

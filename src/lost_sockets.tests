@@ -3,13 +3,12 @@
 import file_details
 import io
 import net
-import streams
 import system
 import tasks
 import server/scenarios { HostProcess, wait }
 import ./bench { Bench, Recorder }
-import ./programs { Program }
-import ./scenes { start_daemon, with_machine }
+import ./programs { Program, connect, reset }
+import ./scenes { start_daemon, under_way, with_machine }
 import ./uptime
 
 with scenarios, Bench = Recorder.new()
@@ -89,19 +88,12 @@ fn with_socket_in_folder(scene: fn(HostProcess)) {
   })
 }
 
-fn connect() -> Program {
-  Program { connection: net.connect_at(socket), lines: streams.LineReader.new(4096) }
-}
-
-// Resets the robot, and returns a joystick that has every motor at 20, for another 900 ms.
-fn under_way() -> Program {
-  var ann = connect()
-  expect ann.ask("hello joystick ann") == "ok" and ann.ask("reset {uptime.now()}") == "ok"
-  ann.request("wheels 20 20")
-  ann.request("arm 20")
-  wait(100ms)
-  expect Bench.latest().powers() == (20, 20, 20)
-  ann
+// The same, once it's reset and a joystick has every motor at 20.
+fn with_moving_robot(scene: fn(HostProcess, Program)) {
+  with_socket_in_folder(server => {
+    expect reset(socket) == "ok"
+    scene(server, under_way(powers: (20, 20, 20), socket: socket))
+  })
 }
 
 fn files() -> List<Int?> {
@@ -135,8 +127,7 @@ fn Traffic.lines(self) -> Text {
 
 test "however its socket goes, a moving robot has no power 100 ms later" {
   (loss, traffic, phase) = (each(Loss.all), each(Traffic.all), each(0ms, 7ms, 14ms))
-  with_socket_in_folder(server => {
-    ann = under_way()
+  with_moving_robot((server, ann) => {
     wait(phase)
     _usurper = loss.inflict()
     lost_at = uptime.now()
@@ -154,8 +145,7 @@ test "however its socket goes, a moving robot has no power 100 ms later" {
 
 test "a daemon that freezes around the loss of its socket leaves no power on for longer" {
   (phase, frozen_after) = (each(0ms, 7ms, 14ms), each(0ms, 10ms, 20ms, 40ms, 80ms))
-  with_socket_in_folder(server => {
-    _ann = under_way()
+  with_moving_robot((server, _) => {
     wait(phase)
     io.remove(socket)
     lost_at = uptime.now()
@@ -182,15 +172,14 @@ test "however its socket goes, a stopped daemon that nobody talks to leaves too"
 
 test "while the path leads to its socket, the robot drives on and can be stopped" {
   change = each(Change.all)
-  with_socket_in_folder(server => {
-    _ann = under_way()
+  with_moving_robot((server, _) => {
     changed_at = uptime.now()
     change.make()
     wait(300ms)
     frames = Bench.since(changed_at)
     expect frames.size >= 15 and frames.all(frame => frame.powers() == (20, 20, 20))
 
-    var stopper = connect()
+    var stopper = connect(socket)
     expect stopper.ask("stop") == "ok"
     wait(10ms)
     expect Bench.latest().powers() == (0, 0, 0) and server.exit_code() is none

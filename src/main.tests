@@ -9,7 +9,9 @@ import tasks
 import server/scenarios { CommandResult, HostProcess, main_host, run_command, start_command, wait }
 import ./bench { Bench, Recorder }
 import ./programs { Program, ask_once, connect, join, look, reset }
-import ./scenes { start_daemon, stops, with_machine, with_running_robot, with_simulator }
+import ./scenes {
+  powers_during, start_daemon, stops, under_way, with_machine, with_running_robot, with_simulator,
+}
 import ./status { Status }
 import ./uptime
 
@@ -660,23 +662,6 @@ test "frames come 20 ms apart, however often programs wake the daemon" {
   })
 }
 
-// Returns a joystick that has every motor at 50, for another 700 ms.
-fn under_way() -> Program {
-  ann = join("joystick ann")
-  ann.request("wheels 50 50")
-  ann.request("arm 50")
-  wait(300ms)
-  expect Bench.latest().powers() == (50, 50, 50)
-  ann
-}
-
-// Waits, and returns the powers in the frames that came meanwhile.
-fn powers_during(time: Duration) -> List<(Int, Int, Int)> {
-  last = Bench.latest()
-  wait(time)
-  Bench.since(last.at + 1).map(frame => frame.powers())
-}
-
 test "the motors get no power while the helper is four frames behind, and then start from nothing" {
   with_running_robot(_ => {
     _ann = under_way()
@@ -867,7 +852,7 @@ test "the commands use the socket that they're given, and report a refusal" {
 
       """
 
-    var ann = Program { connection: net.connect_at("club.sock"), lines: streams.LineReader.new(99) }
+    var ann = connect("club.sock")
     expect ann.ask("hello joystick ann\narm 1 0") == "ok"
     expect run_command("--socket club.sock reset") is CommandResult { exit_code: 1, stderr, .. }
       and stderr.starts_with("robot: refused: joystick ann (process ")

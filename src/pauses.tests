@@ -2,23 +2,18 @@
 import server/scenarios { wait }
 import ./bench { Bench, Recorder }
 import ./programs { Program, join }
-import ./scenes { with_running_robot }
+import ./scenes { changes, powers_since, with_running_robot }
 
 with scenarios, Bench = Recorder.new()
 
 // Ann asks for 60 on every motor, and bo for -60. His requests are always the later ones.
 data Rivals { ann: Program, bo: Program }
 
-fn Program.push(self, power: Int) {
-  @request("wheels {power} {power}")
-  @request("arm {power}")
-}
-
 fn Rivals.play(self, time: Duration) {
   for _ in 0..time.ms() / 50 {
-    @ann.push(60)
+    @ann.push((60, 60, 60))
     wait(5ms)
-    @bo.push(-60)
+    @bo.push((-60, -60, -60))
     wait(45ms)
   }
 }
@@ -29,7 +24,7 @@ fn powers_around_pause(source: Str, meanwhile: fn(Rivals)) -> List<(Int, Int, In
   var powers = List<(Int, Int, Int)>()
   with_running_robot(_ => {
     rivals = Rivals { ann: join("{source} ann"), bo: join("{source} bo") }
-    rivals.ann.push(60)
+    rivals.ann.push((60, 60, 60))
     wait(50ms)
     rivals.play(300ms)
 
@@ -40,11 +35,10 @@ fn powers_around_pause(source: Str, meanwhile: fn(Rivals)) -> List<(Int, Int, In
     rivals.play(50ms)
     Bench.set_lag(0)
     rivals.play(400ms)
-    powers = Bench.since(paused_at).map(frame => frame.powers())
+    powers = powers_since(paused_at)
   })
 
-  powers.dedup()
-  powers
+  changes(powers)
 }
 
 // Returns ann's power, a cut, and a ramp to 60 in these directions.

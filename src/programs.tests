@@ -10,12 +10,12 @@ import ./uptime
 // A student's program, at the other end of the socket.
 pub data Program { connection: net.Conn, lines: streams.LineReader }
 
-pub fn connect() -> Program {
-  Program { connection: net.connect_at("robot.sock"), lines: streams.LineReader.new(4096) }
+pub fn connect(socket: Path = "robot.sock") -> Program {
+  Program { connection: net.connect_at(socket), lines: streams.LineReader.new(4096) }
 }
 
-pub fn join(who: Str) -> Program {
-  var program = connect()
+pub fn join(who: Str, socket: Path = "robot.sock") -> Program {
+  var program = connect(socket)
   expect program.ask("hello {who}") == "ok"
   program
 }
@@ -37,14 +37,22 @@ pub fn Program.request(self, what: Str) { @say("{what} {uptime.now() + 1000}") }
 
 pub fn Program.is_connected(self) -> Bool { Net.peek(@connection) is :quiet }
 
+// Asks for each part that's to move, by the powers of the left wheel, the right and the arm.
+pub fn Program.push(self, powers: (Int, Int, Int)) {
+  (left, right, arm) = powers
+  if (left, right) != (0, 0) { @request("wheels {left} {right}") }
+  if arm != 0 { @request("arm {arm}") }
+}
+
 pub fn ask_once(line: Str, patience: Duration = 1s) -> Text {
   var program = connect()
   program.ask(line, patience)
 }
 
-pub fn reset() -> Text {
+pub fn reset(socket: Path = "robot.sock") -> Text {
   wait(2ms)
-  ask_once("reset {uptime.now()}")
+  var program = connect(socket)
+  program.ask("reset {uptime.now()}")
 }
 
 pub fn look(patience: Duration = 1s) -> Status {

@@ -1,9 +1,9 @@
 // What the scenes share. A scene is a test that runs the real main on a simulated machine, where
 // every process is number 2. Its file needs the line `with scenarios, Bench = Recorder.new()`.
 import server/scenarios { HostProcess, start_command, wait }
-import ./bench
+import ./bench { Bench }
 import ./main
-import ./programs { reset }
+import ./programs { Program, join, reset }
 
 // The machine has two helpers: `--helper bench`, and the built-in one, which is a copy of main.
 pub fn with_machine(scene: fn()) {
@@ -41,6 +41,47 @@ pub fn with_simulator(scene: fn(HostProcess)) {
     expect reset() == "ok"
     scene(server)
   })
+}
+
+// Returns a program that has these powers, just after a tick. Its requests last another 900 ms.
+pub fn under_way(
+  who: Str = "joystick ann",
+  powers: (Int, Int, Int) = (50, 50, 50),
+  socket: Path = "robot.sock",
+) -> Program {
+  program = join(who, socket)
+  for _ in 0..10 {
+    program.push(powers)
+    wait(50ms)
+  }
+
+  expect next_frames(1) == [powers]
+  program
+}
+
+// Returns the powers in the frames from that time on: the left wheel's, the right's and the arm's.
+pub fn powers_since(time: Int) -> List<(Int, Int, Int)> {
+  Bench.since(time).map(frame => frame.powers())
+}
+
+// Waits, and returns the powers in the frames that came meanwhile.
+pub fn powers_during(time: Duration) -> List<(Int, Int, Int)> {
+  from = Bench.latest().at + 1
+  wait(time)
+  powers_since(from)
+}
+
+// Waits for this many more frames, and returns their powers.
+pub fn next_frames(count: Int) -> List<(Int, Int, Int)> {
+  from = Bench.latest().at + 1
+  while Bench.since(from).size < count { wait(1ms) }
+  powers_since(from)
+}
+
+// Returns the powers without their repeats.
+pub fn changes<T: Equal>(take powers: List<T>) -> List<T> {
+  powers.dedup()
+  powers
 }
 
 // Returns the log since the first reset, without its times.

@@ -82,4 +82,24 @@ def test_with_the_fewest_files_a_crowd_leaves_enough_to_replace_a_helper():
         wait_for(lambda: status()["arm_height"] == 0)
 
 
+def test_a_crowd_cant_shut_out_a_stop_by_using_up_the_daemons_files():
+    for files in [64, 128, 256, 280, 512]:
+        with daemon(**with_files(files, 0)), contextlib.ExitStack() as crowd:
+            for _ in range(600):
+                crowd.enter_context(connect())
+            assert robot("stop") == 0 and robot("reset") == 0, files
+
+
+def test_a_crowd_cant_make_the_daemon_miss_its_socket():
+    path = os.path.abspath("robot.sock")  # Checking a path with a folder in it takes a file.
+    for files in [32, 48, 64, 80, 128]:
+        with daemon(path=path, **with_files(files, 0)) as process, contextlib.ExitStack() as crowd:
+            process.send_signal(signal.SIGSTOP)
+            for _ in range(600):
+                # That's enough for ticks to fall due in the middle of a round.
+                crowd.enter_context(connect()).sendall(b"status\n" * 1000)
+            process.send_signal(signal.SIGCONT)
+            assert robot("stop") == 0 and process.poll() is None, files
+
+
 run_tests(globals())

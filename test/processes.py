@@ -1,6 +1,6 @@
 #!/usr/bin/env python3
 # Tests the built program with real processes, sockets and signals.
-import contextlib, glob, os, resource, shutil, signal, socket, subprocess, sys, time
+import contextlib, glob, os, shutil, signal, socket, subprocess, sys, time
 
 sys.dont_write_bytecode = True
 from harness import *
@@ -199,28 +199,6 @@ def test_a_crowd_that_books_and_cancels_holds_up_neither_ticks_nor_a_stop():
             program.sendall(burst.encode() * 50)
         assert status()["stopped"] is None  # A gap in the ticks would have stopped it.
         assert robot("stop") == 0
-
-
-def test_a_crowd_cant_shut_out_a_stop_by_using_up_the_daemons_files():
-    for files in [64, 128, 256, 280, 512]:
-        limit_files = lambda: resource.setrlimit(resource.RLIMIT_NOFILE, (files, files))
-        with daemon(preexec_fn=limit_files), contextlib.ExitStack() as crowd:
-            for _ in range(600):
-                crowd.enter_context(connect())
-            assert robot("stop") == 0 and robot("reset") == 0, files
-
-
-def test_a_crowd_cant_make_the_daemon_miss_its_socket():
-    path = os.path.abspath("robot.sock")  # Checking a path with a folder in it takes a file.
-    for files in [32, 48, 64, 80, 128]:
-        limit_files = lambda: resource.setrlimit(resource.RLIMIT_NOFILE, (files, files))
-        with daemon(path=path, preexec_fn=limit_files) as process, contextlib.ExitStack() as crowd:
-            process.send_signal(signal.SIGSTOP)
-            for _ in range(600):
-                # That's enough for ticks to fall due in the middle of a round.
-                crowd.enter_context(connect()).sendall(b"status\n" * 1000)
-            process.send_signal(signal.SIGCONT)
-            assert robot("stop") == 0 and process.poll() is None, files
 
 
 def test_an_idle_daemon_sleeps_between_ticks():

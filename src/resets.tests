@@ -4,9 +4,7 @@ import tasks
 import server/scenarios { start_command, wait }
 import ./bench { Bench, Recorder }
 import ./programs { Program, ask_once, connect, join, look, reset }
-import ./scenes {
-  powers_during, start_daemon, under_way, with_machine, with_running_robot, with_simulator,
-}
+import ./scenes { powers_during, start_daemon, with_machine, with_running_robot, with_simulator }
 import ./uptime
 
 with scenarios, Bench = Recorder.new()
@@ -37,21 +35,12 @@ test "a stop holds until the inputs are at neutral and someone resets it" {
 }
 
 test "a reset of a running robot does nothing, whatever its time" {
-  time = each(0, Int.max_value())
   with_running_robot(server => {
-    _ann = under_way()
-    log = server.stderr()
-    expect ask_once("reset {time}") == "ok"
-    expect powers_during(100ms) == List.filled(5, (50, 50, 50)) and server.stderr() == log
-  })
-}
-
-test "a reset that's five seconds old leaves a running robot's driver alone" {
-  with_running_robot(_ => {
-    _ = start_command("drive --name ann --wheels 60 60 --for 1m")
+    _ = start_command("drive --wheels 60 60 --arm 50 --for 1m")
     wait(6s)
-    expect ask_once("reset {uptime.now() - 5000}") == "ok"
-    expect powers_during(100ms) == List.filled(5, (60, 60, 0))
+    log = server.stderr()
+    expect ask_once("reset {each(0, uptime.now() - 5000, Int.max_value())}") == "ok"
+    expect powers_during(100ms) == List.filled(5, (60, 60, 50)) and server.stderr() == log
   })
 }
 

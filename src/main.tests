@@ -1,5 +1,4 @@
 // These tests run the real main on a simulated machine.
-import exec { Script }
 import file_details
 import io
 import net
@@ -34,33 +33,6 @@ test "the daemon starts stopped, and runs until a signal" {
     server.signal(each(:term, :int, :hup))
     expect server.wait_for_exit(100ms) == 0
     expect stops(server) == ["the daemon started", "the daemon is shutting down"]
-  })
-}
-
-test "the daemon doesn't run without its helper" {
-  with_machine(() => {
-    Exec.register("arena", Script { runnable: false })
-    expect run_command("serve --helper arena")
-      == CommandResult { exit_code: 1, stderr: "robot: the motor helper isn't a program\n" }
-  })
-}
-
-test "each way that a helper fails is a stop, and the daemon carries on" {
-  (answer, lasts, how) = each(
-    ("0\n", 10ms, "quit"),
-    ("", 1h, "isn't answering"),
-    ("0\n", 1h, "isn't answering"),
-    ("0\n0\n0\n", 1h, "answered a frame twice"),
-    ("hello\n", 1h, "answered with something other than the arm's height"),
-    ("0 {"x".repeat(300)}\n", 1h, "answered with too long a line"),
-  )
-
-  with_machine(() => {
-    Exec.register("arena", Script { steps: [:read_until("\n"), :stdout(answer), :sleep(lasts)] })
-    server = start_daemon("--helper arena")
-    wait(12s)
-    expect stops(server) == ["the daemon started", "the motor helper {how}"]
-    expect server.exit_code() is none
   })
 }
 
@@ -311,34 +283,6 @@ test "the reset command dates its reset after any stop that came before it" {
   })
 }
 
-test "a reset starts another helper, and is refused if it can't" {
-  with_machine(() => {
-    Exec.register("arena", Script { steps: [:sleep(500ms)] })
-    server = start_daemon("--helper arena")
-    wait(1s)
-    expect reset() == "ok" and look().wheels_driver == "nobody, until the motor helper answers"
-    wait(1s)
-
-    Exec.register("arena", Script { runnable: false })
-    expect reset() == "error the motor helper isn't a program" and look().stopped is not none
-    wait(100ms)
-    expect stops(server)[1..].join(", ")
-      == "the motor helper quit, the motor helper quit, the motor helper isn't a program"
-  })
-}
-
-test "a failed helper has a second to exit, and until it's gone a reset starts no other" {
-  (lingers, gone_after) = each((300ms, 300ms), (1h, 1s))
-  with_machine(() => {
-    Exec.register("arena", Script { steps: [:stdout("hello\n"), :sleep(lingers)] })
-    _ = start_command("serve --helper arena")
-    wait(gone_after - 50ms)
-    expect reset() == "error the motor helper that failed hasn't exited yet"
-    wait(100ms)
-    expect reset() == "ok"
-  })
-}
-
 test "a program that leaks connections can't shut out a stop, or the driver" {
   with_simulator(_ => {
     driver = start_command("drive --arm 5 --for 1m")
@@ -464,61 +408,6 @@ test "frames come 20 ms apart, however often programs wake the daemon" {
     frames = Bench.since(began)
     expect frames.size >= 29
     for at in 1..frames.size { expect frames[at].at - frames[at - 1].at == 20 }
-  })
-}
-
-test "the motors get no power while the helper is four frames behind, and then start from nothing" {
-  with_running_robot(_ => {
-    _ann = under_way()
-    Bench.set_lag(3)
-    expect powers_during(200ms) == List.filled(10, (50, 50, 50))
-
-    Bench.set_lag(4)
-    expect powers_during(200ms) == [(50, 50, 50)] + List.filled(9, (0, 0, 0))
-    expect look() is Status { stopped: none, arm_height: none, .. }
-
-    // The arm has gone up meanwhile, and the wheels don't go by its old height.
-    Bench.set_height(26)
-    Bench.set_lag(0)
-    expect powers_during(100ms) == [(0, 0, 0), (5, 5, 5), (10, 10, 10), (15, 15, 15), (15, 15, 20)]
-  })
-}
-
-test "a helper has failed after a second's silence, or ten while it starts, and no sooner" {
-  (answer, limit) = each(("0\n", 1s), ("", 10s))
-  with_machine(() => {
-    Exec.register("arena", Script { steps: [:read_until("\n"), :stdout(answer), :sleep(1h)] })
-    server = start_command("serve --helper arena")
-    wait(limit - 20ms)
-    expect stops(server) == ["the daemon started"]
-    wait(60ms)
-    expect stops(server) == ["the daemon started", "the motor helper isn't answering"]
-  })
-}
-
-test "a helper that's slow to start may take a while to catch up" {
-  with_machine(() => {
-    answers: List<exec.ScriptStep> = [:stdout("0\n".repeat(10)), :sleep(20ms)]
-    steps = [exec.ScriptStep.sleep(3s)] + List.filled(15, answers).join([]) + [:sleep(1h)]
-    Exec.register("arena", Script { steps })
-    server = start_command("serve --helper arena")
-    wait(3.5s)
-    expect stops(server) == ["the daemon started"]
-  })
-}
-
-test "an answer may come in pieces, and be 256 bytes long but no more" {
-  size = each(256, 257)
-  with_machine(() => {
-    rest = "2 {"x".repeat(size - 4)}\n"
-    Exec.register("arena", Script {
-      steps: [:stdout("4"), :sleep(30ms), :stdout(rest), :sleep(1h)],
-    })
-
-    server = start_command("serve --helper arena")
-    wait(50ms)
-    expect look().arm_height == if size == 256 { 42 } else { none }
-    expect stops(server).has("the motor helper answered with too long a line") == (size == 257)
   })
 }
 

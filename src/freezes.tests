@@ -1,13 +1,87 @@
-// Has programs act while the daemon is frozen, and checks that it then goes by all that they did.
+// Freezes the daemon, and checks that it then goes by all that programs did meanwhile.
 import net
-import server/scenarios { wait }
+import server/scenarios { main_host, run_command, wait }
 import ./bench { Bench, Recorder }
 import ./club { Club, Push, Student }
-import ./programs { Program, connect }
-import ./scenes { with_running_robot, with_stopped_robot }
+import ./programs { Program, connect, join, look, reset }
+import ./scenes { start_daemon, under_way, with_running_robot, with_simulator, with_stopped_robot }
+import ./status { Status }
 import ./uptime
 
 with scenarios, Bench = Recorder.new()
+
+// Returns how far the simulated robot has gone, in meters.
+fn distance() -> F64 {
+  note = look().helper_note else panic("the helper is answering")
+  note.cut(' ').0.trim_prefix("x=").to_float() else panic("the note begins with x")
+}
+
+test "while the daemon is frozen the motors stop, and what waited in the socket moves nothing" {
+  with_simulator(server => {
+    ann = join("joystick ann")
+    ann.request("wheels 100 100")
+    wait(500ms)
+    before = distance()
+
+    server.signal(:stop)
+    ann.say("wheels 100 100 {uptime.now() + 500}")
+    wait(800ms)
+    server.signal(:cont)
+    wait(200ms)
+
+    // The last frame lasts 100 ms, and the reading in `before` may be two ticks old.
+    expect distance() - before < 0.15
+    expect look() is Status { left: 0, stopped: none, .. }
+    ann.say("release wheels")
+  })
+}
+
+test "a stop that waited in the socket comes before the next frame" {
+  phase = Duration.from_ms(each(0..20))
+  is_newcomer = each(false, true)
+  with_running_robot(server => {
+    ann = under_way()
+    wait(phase)
+    server.signal(:stop)
+    wait(10ms)
+    newcomer = connect()
+    if is_newcomer { newcomer.say("stop") } else { ann.say("stop") }
+    wait(300ms)
+    thawed_at = uptime.now()
+    server.signal(:cont)
+    wait(100ms)
+    expect Bench.since(thawed_at).all(frame => frame.powers() == (0, 0, 0))
+  })
+}
+
+test "a daemon that was frozen for long, or is started again, is stopped" {
+  with_simulator(server => {
+    server.signal(:stop)
+    wait(2s)
+    server.signal(:cont)
+    expect look().stopped == "the daemon was frozen or asleep"
+
+    expect reset() == "ok"
+    expect run_command("serve").exit_code == 1 and look().stopped is none
+    server.signal(each(:kill, :term))
+    wait(100ms)
+    _ = start_daemon()
+    expect look().stopped == "the daemon started"
+  })
+}
+
+test "a machine that wakes from a long pause is stopped, and its helper hasn't failed" {
+  with_running_robot(_ => {
+    _ann = under_way()
+    paused_at = uptime.now()
+    main_host().pause(1h)
+    wait(1h + 100ms)
+    expect look()
+      is Status { stopped: some("the daemon was frozen or asleep"), arm_height: some(_), .. }
+    expect Bench.since(paused_at)
+      .all(frame => max(frame.wheels_until, frame.arm_until) <= paused_at + 100)
+  })
+}
 
 type Act = ask(Student, Push) | release(Student) | reconnect(Student)
 

@@ -5,10 +5,12 @@ import io
 import net
 import system
 import tasks
-import server/scenarios { HostProcess, wait }
+import server/scenarios { CommandResult, HostProcess, run_command, start_command, wait }
 import ./bench { Bench, Recorder }
 import ./programs { Program, connect, reset }
-import ./scenes { start_daemon, under_way, with_machine }
+import ./scenes {
+  powers_during, start_daemon, stops, under_way, with_machine, with_running_robot, with_simulator,
+}
 import ./uptime
 
 with scenarios, Bench = Recorder.new()
@@ -28,11 +30,11 @@ type Loss =
   | replaced_by_live_socket
 
 // Linux keeps a deleted socket's inode while it's open, but a scene's disk would use it again.
-fn pin_inode() { file_details.make_hard_link(socket, "pin") }
+fn pin_inode(path: Path) { file_details.make_hard_link(path, "pin") }
 
 // Returns the listener that took the path, if one did.
 fn Loss.inflict(self) -> net.Conn? {
-  pin_inode()
+  pin_inode(socket)
   match self {
     :deleted => io.remove(socket)
     :renamed => io.rename(socket, spare)
@@ -111,6 +113,34 @@ fn expect_power_cut(lost_at: Int) {
   expect frames.all(frame => max(frame.wheels_until, frame.arm_until) <= lost_at + 100)
   cut = frames.find_where(frame => frame.powers() == (0, 0, 0)) else panic("the power wasn't cut")
   expect frames[cut..].all(frame => frame.powers() == (0, 0, 0))
+}
+
+test "the robot doesn't drive on once its socket is deleted" {
+  with_running_robot(server => {
+    driver = start_command("drive --as autonomous --name ann --wheels 60 60 --for 3s")
+    wait(500ms)
+    expect Bench.latest().powers() == (60, 60, 0)
+
+    io.remove("robot.sock")
+    expect powers_during(100ms).last() == (0, 0, 0)
+    expect server.exit_code() == 1 and driver.exit_code() == 1
+    expect stops(server) == ["the daemon started", "the daemon's socket is gone from robot.sock"]
+    expect not io.exists("robot.sock")
+  })
+}
+
+test "a daemon whose socket is taken by a second one leaves it to that one" {
+  with_simulator(first => {
+    driver = start_command("drive --wheels 60 60 --for 3s")
+    wait(500ms)
+    pin_inode("robot.sock")
+    io.remove("robot.sock")
+    second = start_daemon()
+    expect first.exit_code() == 1 and driver.exit_code() == 1
+
+    expect run_command("status").stdout.starts_with("stopped: the daemon started\n")
+    expect run_command("reset") == CommandResult {} and second.exit_code() is none
+  })
 }
 
 // What the driver says each millisecond, once the socket has gone.

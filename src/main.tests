@@ -1,4 +1,4 @@
-// These tests run the real main on a simulated machine.
+// Runs each command, and tries the command line.
 import net
 import streams
 import server/scenarios { CommandResult, run_command, start_command, wait }
@@ -10,16 +10,6 @@ import ./scenes {
 import ./uptime
 
 with scenarios, Bench = Recorder.new()
-
-test "the built-in helper answers each frame, and gives up at anything else" {
-  with_machine(() => {
-    expect run_command("motors", input: "0 0 0 0 0\nfaster\n") == CommandResult {
-      exit_code: 1,
-      stdout: "0 x=0.00 y=0.00 heading=0\n",
-      stderr: "robot: a frame is LEFT RIGHT UNTIL ARM UNTIL\n",
-    }
-  })
-}
 
 test "the commands drive the robot, show it, stop it and reset it" {
   with_machine(() => {
@@ -45,6 +35,28 @@ test "the commands drive the robot, show it, stop it and reset it" {
   })
 }
 
+test "the commands use the socket that they're given, and report a refusal" {
+  with_machine(() => {
+    _ = start_daemon("--socket club.sock")
+    expect run_command("status").exit_code == 1
+    expect run_command("--socket club.sock status").stdout == """
+      stopped: the daemon started
+      wheels 0 0: nobody, as the robot is stopped
+      arm 0: nobody, as the robot is stopped
+      height 0
+      helper: x=0.00 y=0.00 heading=0
+
+      """
+
+    var ann = connect("club.sock")
+    expect ann.ask("hello joystick ann\narm 1 0") == "ok"
+    expect run_command("--socket club.sock reset") is CommandResult { exit_code: 1, stderr, .. }
+      and stderr.starts_with("robot: refused: joystick ann (process ")
+    ann.say("release arm")
+    expect run_command("--socket club.sock reset") == CommandResult {}
+  })
+}
+
 test "a command fails if the daemon is missing or frozen" {
   command = each("stop", "reset", "status", "drive --arm 1")
   with_machine(() => {
@@ -52,6 +64,34 @@ test "a command fails if the daemon is missing or frozen" {
       and stderr.starts_with("robot: can't reach the daemon")
     start_daemon().signal(:stop)
     expect run_command(command).stderr.starts_with("robot: the daemon didn't answer")
+  })
+}
+
+test "there's help for each command, and a hint for one that's mistyped" {
+  with_machine(() => {
+    expect run_command(each("help", "--help")).stdout
+      .starts_with("usage: robot [options] COMMAND\n")
+    expect run_command("help drive").stdout.starts_with("usage: robot drive ")
+    expect run_command("STOP --help").stdout.starts_with("usage: robot stop ")
+    expect run_command("stpo").stderr.contains("Did you mean stop?")
+  })
+}
+
+test "a mistyped command, or a word or option that it doesn't take, is refused" {
+  command = each(
+    "reset now",
+    "RESET",
+    "Status",
+    "status stop",
+    "stopp",
+    "now stop",
+    "stop --now",
+    "STOP now -x",
+    "stop -5",
+    "STOP --socket",
+  )
+  with_simulator(_ => {
+    expect run_command(command).exit_code == 2 and look().stopped is none
   })
 }
 
@@ -99,45 +139,12 @@ test "a stop in any capitals, with any words after it, reaches the socket that i
   })
 }
 
-test "other commands and options are as strict as ever" {
-  command = each(
-    "reset now",
-    "RESET",
-    "Status",
-    "status stop",
-    "stopp",
-    "now stop",
-    "stop --now",
-    "STOP now -x",
-    "stop -5",
-    "STOP --socket",
-  )
-  with_simulator(_ => {
-    expect run_command(command).exit_code == 2 and look().stopped is none
-  })
-}
-
-test "there's help for each command, and a hint for one that's mistyped" {
-  with_machine(() => {
-    expect run_command(each("help", "--help")).stdout
-      .starts_with("usage: robot [options] COMMAND\n")
-    expect run_command("help drive").stdout.starts_with("usage: robot drive ")
-    expect run_command("STOP --help").stdout.starts_with("usage: robot stop ")
-    expect run_command("stpo").stderr.contains("Did you mean stop?")
-  })
-}
-
 test "a turn may be named STOP" {
   with_simulator(_ => {
     expect run_command("book STOP --for 1m") == CommandResult {}
     expect look().turns.map(turn => turn.name) == ["STOP"]
     expect run_command("cancel STOP") == CommandResult {} and look().stopped is none
   })
-}
-
-test "drive refuses a wrong option" {
-  options = each("", "--arm 101", "--wheels 5", "--arm 1 --for 0s", "--arm 1 --name a;b")
-  with_machine(() => { expect run_command("drive {options}").exit_code == 2 })
 }
 
 test "the reset command dates its reset after any stop that came before it" {
@@ -152,26 +159,9 @@ test "the reset command dates its reset after any stop that came before it" {
   })
 }
 
-test "the commands use the socket that they're given, and report a refusal" {
-  with_machine(() => {
-    _ = start_daemon("--socket club.sock")
-    expect run_command("status").exit_code == 1
-    expect run_command("--socket club.sock status").stdout == """
-      stopped: the daemon started
-      wheels 0 0: nobody, as the robot is stopped
-      arm 0: nobody, as the robot is stopped
-      height 0
-      helper: x=0.00 y=0.00 heading=0
-
-      """
-
-    var ann = connect("club.sock")
-    expect ann.ask("hello joystick ann\narm 1 0") == "ok"
-    expect run_command("--socket club.sock reset") is CommandResult { exit_code: 1, stderr, .. }
-      and stderr.starts_with("robot: refused: joystick ann (process ")
-    ann.say("release arm")
-    expect run_command("--socket club.sock reset") == CommandResult {}
-  })
+test "drive refuses a wrong option" {
+  options = each("", "--arm 101", "--wheels 5", "--arm 1 --for 0s", "--arm 1 --name a;b")
+  with_machine(() => { expect run_command("drive {options}").exit_code == 2 })
 }
 
 test "drive holds its power steady, and loses it within 250 ms of freezing" {
@@ -185,5 +175,15 @@ test "drive holds its power steady, and loses it within 250 ms of freezing" {
     expect powers_during(1s).last() == (0, 0, 0)
     expect Bench.since(frozen_at)
       .all(frame => max(frame.wheels_until, frame.arm_until) <= frozen_at + 250)
+  })
+}
+
+test "the built-in helper answers each frame, and gives up at anything else" {
+  with_machine(() => {
+    expect run_command("motors", input: "0 0 0 0 0\nfaster\n") == CommandResult {
+      exit_code: 1,
+      stdout: "0 x=0.00 y=0.00 heading=0\n",
+      stderr: "robot: a frame is LEFT RIGHT UNTIL ARM UNTIL\n",
+    }
   })
 }

@@ -191,6 +191,23 @@ test "a turn gets past a joystick at rest, which takes over again afterward" {
   })
 }
 
+test "a turn takes a part from an equal that had it first, and the status says why each had it" {
+  with_running_robot(_ => {
+    club = [player("joystick ann", ["arm 10"]), player("joystick bo", ["arm -10"])]
+    _ = play(club[..1], 100ms)
+    _ = play(club, 100ms)
+    expect run_command("status").stdout.lines()[2]
+      == "arm 10: joystick ann (process 2), ahead of its equals, as it already had control"
+
+    booked_at = uptime.now()
+    expect run_command("book bo --for 1m") == CommandResult {}
+    _ = play(club, 200ms)
+    expect changes(Bench.since(booked_at - 20).map(frame => frame.arm)) == slope(10, -10)
+    expect run_command("status").stdout.lines()[2]
+      == "arm -10: joystick bo (process 2), the best of those that may drive"
+  })
+}
+
 test "a program that comes back is held for the part that it asks to move, until it lets go" {
   with_running_robot(server => {
     var club = [player("autonomous bo", ["wheels 80 80", "arm 0"])]

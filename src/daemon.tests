@@ -4,7 +4,8 @@ import server/scenarios { wait }
 import ./bench { Bench, Recorder }
 import ./programs { connect, join, look, reset }
 import ./scenes {
-  powers_during, start_daemon, stops, under_way, with_machine, with_running_robot, with_simulator,
+  changes, powers_during, powers_since, start_daemon, stops, under_way, with_machine,
+  with_running_robot, with_simulator,
 }
 import ./status { Status }
 import ./uptime
@@ -56,6 +57,20 @@ test "a frame lasts 100 ms, or until its request's deadline if that's sooner" {
     }
 
     ann.say("release wheels")
+  })
+}
+
+test "requests that end 40 ms ahead get no error, and no power" {
+  with_running_robot(_ => {
+    var bo = join("joystick bo")
+    for _ in 0..20 {
+      bo.say("wheels 100 100 {uptime.now() + 40}")
+      wait(50ms)
+    }
+
+    expect changes(powers_since(0)) == [(0, 0, 0)]
+    expect look().wheels_driver == "nobody, as there's no live request"
+    expect bo.ask("status").starts_with("ok ")
   })
 }
 

@@ -4,7 +4,9 @@ import net
 import server/scenarios { CommandResult, run_command, start_command, wait }
 import ./bench { Bench, Recorder }
 import ./programs { Program, join, reset }
-import ./scenes { changes, next_frames, powers_since, story, under_way, with_running_robot }
+import ./scenes {
+  changes, next_frames, powers_during, powers_since, story, under_way, with_running_robot,
+}
 import ./status { Status }
 import ./uptime
 
@@ -45,6 +47,18 @@ test "the wheels and the arm ease separately after a disconnect" {
       "arm: {idle}",
       "wheels: {idle}",
     ]
+  })
+}
+
+test "wheels that a raised arm has slowed ease from the power that they have" {
+  with_running_robot(_ => {
+    Bench.set_height(26)
+    bo = join("joystick bo")
+    bo.request("wheels 99 -41")
+    wait(300ms)
+    expect next_frames(1) == [(29, -12, 0)]
+    bo.say("release wheels")
+    expect next_frames(6) == [(24, -7, 0), (19, -2, 0), (14, 0, 0), (9, 0, 0), (4, 0, 0), (0, 0, 0)]
   })
 }
 
@@ -225,5 +239,18 @@ test "drive loses its power within 250 ms of being frozen or killed" {
     driver.signal(:kill)
     wait(500ms)
     expect Bench.since(0).all(frame => max(frame.wheels_until, frame.arm_until) <= ends)
+  })
+}
+
+test "drive eases when it's interrupted, until it's cut at its deadline" {
+  with_running_robot(_ => {
+    driver = start_command("drive --wheels 100 100 --for 5s")
+    wait(1s)
+    driver.signal(:int)
+    ends = uptime.now() + 250
+    powers = changes([(100, 100, 0)] + powers_during(500ms))
+    expect 4 <= powers.size <= 20
+    expect powers == straight([100] + all_the_way().first_items(powers.size - 2) + [0])
+    expect Bench.since(0).all(frame => frame.wheels_until <= ends)
   })
 }

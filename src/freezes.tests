@@ -1,6 +1,6 @@
 // Freezes the daemon, and checks that it then goes by all that programs did meanwhile.
 import net
-import server/scenarios { main_host, run_command, wait }
+import server/scenarios { CommandResult, main_host, run_command, wait }
 import ./bench { Bench, Recorder }
 import ./club { Club, Push, Student }
 import ./programs { Program, connect, join, look, reset }
@@ -51,6 +51,21 @@ test "a stop that waited in the socket comes before the next frame" {
     server.signal(:cont)
     wait(100ms)
     expect Bench.since(thawed_at).all(frame => frame.powers() == (0, 0, 0))
+  })
+}
+
+test "a booking that timed out on a frozen daemon takes effect when it wakes" {
+  with_running_robot(server => {
+    server.signal(:stop)
+    began = uptime.now()
+    expect run_command("book ann --for 1m") is CommandResult { exit_code: 1, stderr, .. }
+      and stderr.starts_with("robot: the daemon didn't answer")
+    expect 2000 <= uptime.now() - began <= 2050
+
+    server.signal(:cont)
+    lines = run_command("status").stdout.lines().map(line => copy line)
+    expect lines.has("stopped: the daemon was frozen or asleep")
+    expect lines.has("now: ann's turn, 60000 ms left")
   })
 }
 

@@ -35,6 +35,23 @@ test "each way that a helper fails is a stop, and the daemon carries on" {
   })
 }
 
+test "a helper's note comes after a space, and needn't be ASCII" {
+  (answer, shown) = each(
+    ("42 près du mur\n", "height 42: raised, so the wheels are slowed\nhelper: près du mur\n"),
+    (
+      "42\tprès du mur\n",
+      "stopped: the motor helper answered with something other than the arm's height\n",
+    ),
+  )
+
+  with_machine(() => {
+    Exec.register("arena", Script { steps: [:read_until("\n"), :stdout(answer), :sleep(1h)] })
+    _ = start_command("serve --helper arena")
+    wait(50ms)
+    expect run_command("status").stdout.contains(shown)
+  })
+}
+
 test "an answer may come in pieces, and be 256 bytes long but no more" {
   size = each(256, 257)
   with_machine(() => {

@@ -37,4 +37,5 @@ test "a reading is a height, and then any note" {
   expect parse_reading("42 at the wall") == Reading { height: 42, note: "at the wall" }
   expect parse_reading("0") == Reading { height: 0, note: "" }
   expect parse_reading(each("", "101", "-1", "4.5", "ready")) is none
+  expect parse_reading(['4', '2', ' ', 0xB5]) is none  // That byte alone isn't UTF-8.
 }

@@ -77,6 +77,24 @@ test "there's help for each command, and a hint for one that's mistyped" {
   })
 }
 
+test "a mistake on the command line is named" {
+  (command, mistake) = each(
+    ("RESET", "unknown command RESET. Did you mean reset?"),
+    ("", "a command is needed"),
+    ("STOP now -x", "unknown option -x"),
+    ("STOP -5", "WORDS: can't start with a dash"),
+    (
+      "STOP --socket -",
+      "--socket: - isn't accepted in place of a file. For a file with that name, write ./-",
+    ),
+  )
+
+  with_machine(() => {
+    expect run_command(command)
+      == CommandResult { exit_code: 2, stderr: "robot: {mistake} (see --help)\n" }
+  })
+}
+
 test "a mistyped command, or a word or option that it doesn't take, is refused" {
   command = each(
     "reset now",
@@ -136,6 +154,16 @@ test "a stop in any capitals, with any words after it, reaches the socket that i
     expect run_command("reset --socket STOP") == CommandResult {}
     expect run_command(words.join(" ")) == CommandResult {}
     expect stops(server) == ["the daemon started", "process 2 said stop"]
+  })
+}
+
+test "a stop with a dash among its words, or for another socket, doesn't stop the robot" {
+  with_running_robot(_ => {
+    expect run_command("stop - now").exit_code == 2
+    expect run_command("Stop now --socket other.sock").exit_code == 1
+    expect look().stopped is none
+    expect run_command("--socket robot.sock STOP now") == CommandResult {}
+    expect look().stopped is not none
   })
 }
 

@@ -151,9 +151,6 @@ pub fn Controller.release(edit self, name: PartName, sender_id: Int, how: Leavin
   claim if name is :wheels { @state.arm.requests.latest == old @state.arm.requests.latest }
 
   @state.release(name, sender_id, uptime.now(), how)
-
-  // The journal has to see a drop before the next tick forgets it.
-  if how is :dropped { log_news(edit @journal, edit @state) }
 }
 
 pub fn Controller.book(edit self, process: Int, turn: Turn) {
@@ -189,9 +186,6 @@ pub fn Controller.reset(edit self, process: Int, sent_at: Time) {
   @state.reset(sent_at, uptime.now())
   log("reset by process {process}")
 
-  // The journal has to see the stop end, or it wouldn't tell of another like it.
-  log_news(edit @journal, edit @state)
-
   if @helper is none {
     @helper = Helper.start(@helper_program) catch HelperFailed(failure) {
       @state.stop(:helper_failed(failure.how), uptime.now())
@@ -219,8 +213,7 @@ pub fn Controller.shut_down(edit self) {
 }
 
 fn log_news(edit written: Journal, edit state: Robot) {
-  for event in state.take_events() { log(journal.describe_event(event)) }
-  for line in written.news(state) { log(line) }
+  for line in written.news(edit state) { log(line) }
 }
 
 fn log(line: Str) { Log.line("{Clock.now()} {system.unquoted_line(line)}") }

@@ -1,71 +1,85 @@
 // Puts into words who has control and why, and what has changed.
-import ./part { Control, Parting }
-import ./requests { Requests, Sender }
+import ./motors { PartName }
+import ./part { Cause, Control, Loss }
+import ./requests { Sender }
 import ./robot { Event, Refusal, Robot, StopCause }
 import ./turns { Scope }
 
 // What the log has said so far.
-pub type Journal { stop_cause: StopCause? = none, wheels: Seen = Seen {}, arm: Seen = Seen {} }
-
-// A part as the journal last saw it. A cancel can hold its driver, who may leave before a tick.
-type Seen { control: Control = :stopped, parted: Parting? = none, is_driver_held: Bool = false }
-
-fn Seen.of<P>(control: Control, parted: Parting?, asked: Requests<P>) -> Seen {
-  is_driver_held = control is :driven(driver, _) and asked.held.has(driver.id)
-  Seen { control, parted, is_driver_held }
+pub type Journal {
+  stop_cause: StopCause? = none,
+  wheels: Control = :stopped,
+  arm: Control = :stopped,
 }
 
 pub fn Journal.new() -> Journal { Journal {} }
 
-// Returns a line for each change since the last call.
-pub fn Journal.news(edit self, state: Robot) -> List<Text> {
+// Takes the robot's events, and returns a line for each change since the last call.
+pub fn Journal.news(edit self, edit state: Robot) -> List<Text> {
   var lines = List<Text>()
-  stop_cause = state.latch?.cause
-  if stop_cause is some(cause) and stop_cause != @stop_cause {
-    lines.push("stopped: {describe_stop(cause)}")
+  events = state.take_events()
+  for event in events {
+    match event {
+      :began(turn) =>
+        lines.push("{describe_turn(turn.name, turn.source)} started, with {turn.ms_left} ms left")
+      :ended(turn) =>
+        lines.push("{describe_turn(turn.name, turn.source)} ended, with {turn.ms_left} ms left")
+      :held(sender, name) =>
+        lines.push("{describe_sender(sender)} is held for the {name.name}, until it's at neutral")
+      :lost(_, _) => {}             // It's told below, with who has the part now.
+      :reset => @stop_cause = none  // The next stop is news, even if it's like the last.
+    }
   }
 
-  if change(@wheels, state.wheels.control, state.wheels.requests, state) is some(text) {
+  if state.latch is some(stop) and @stop_cause != stop.cause {
+    lines.push("stopped: {describe_stop(stop.cause)}")
+    @stop_cause = stop.cause
+  }
+
+  if change(@wheels, state.wheels.control, first_loss(events, :wheels)) is some(text) {
     lines.push("wheels: {text}")
   }
 
-  if change(@arm, state.arm.control, state.arm.requests, state) is some(text) {
+  if change(@arm, state.arm.control, first_loss(events, :arm)) is some(text) {
     lines.push("arm: {text}")
   }
 
-  @stop_cause = stop_cause
-  @wheels = Seen.of(state.wheels.control, state.wheels.parting, state.wheels.requests)
-  @arm = Seen.of(state.arm.control, state.arm.parting, state.arm.requests)
+  if @wheels != state.wheels.control { @wheels = state.wheels.control }
+  if @arm != state.arm.control { @arm = state.arm.control }
   lines
 }
 
-// Returns none unless control changed hands, or nobody has it for a new reason.
-fn change<P>(before: Seen, after: Control, asked: Requests<P>, state: Robot) -> Text? {
-  if before.control == after { return none }
-  if before.control is :awaiting_helper(_) and after is :awaiting_helper(_) { return none }
-  :driven(former, _) = before.control else return describe_control(after)
-  if after is :driven(driver, _) and driver == former { return none }
-
-  // A turn that has begun since then isn't why it left.
-  if after is :easing(_) {
-    return "{describe_control(after)}; {describe_sender(former)} let go"
+// A helper's failure brings a second tick, whose loss may be of a driver that the log never named.
+fn first_loss(events: [Event], name: PartName) -> read Loss? {
+  for event in events {
+    if event is :lost(lost_part, loss) and lost_part == name { return loss }
   }
 
-  "{describe_control(after)}; {describe_sender(former)} {fate(former, before, asked, state)}"
+  none
 }
 
-// Says why a driver lost control. A turn or a hold comes first, as it may be why a program let go.
-fn fate<P>(former: Sender, before: Seen, asked: Requests<P>, state: Robot) -> Text {
-  if state.turns.line.first() is some(turn) and not turn.lets_in(former.name, former.source) {
-    return "was shut out by {describe_turn(turn.name, turn.source)}"
+// Returns none unless control changed hands, or nobody has it for a new reason.
+fn change(before: Control, after: Control, loss: read Loss?) -> Text? {
+  match (before, after) {
+    (:awaiting_helper(_), :awaiting_helper(_)) => none
+    (:driven(former, _), :driven(driver, _)) if driver == former => none
+    (:driven(_, _), _) if loss is some(lost) => {
+      // A turn that has begun since a driver let go isn't why its part is easing.
+      cause: Cause = if after is :easing(_) { :let_go } else { lost.cause }
+      "{describe_control(after)}; {describe_sender(lost.driver)} {describe_cause(cause)}"
+    }
+    else => if before == after { none } else { describe_control(after) }
   }
+}
 
-  if before.is_driver_held or asked.held.has(former.id) { return "was held" }
-  if before.parted?.how == :dropped { return "was dropped" }
-  match asked.latest.first_where(request => request.sender == former) {
-    none => "let go"
-    some(request) if not request.is_live(state.ticked_at) => "ran out of time"
-    some(_) => "was overridden"
+fn describe_cause(cause: Cause) -> Text {
+  match cause {
+    :shut_out(turn) => "was shut out by {describe_turn(turn.name, turn.source)}"
+    :held => "was held"
+    :dropped => "was dropped"
+    :let_go => "let go"
+    :ran_out => "ran out of time"
+    :overridden => "was overridden"
   }
 }
 
@@ -87,15 +101,6 @@ pub fn describe_sender(sender: Sender) -> Text {
 
 pub fn describe_turn(name: Str, source: Scope) -> Text {
   if source is :any { "{name}'s turn" } else { "{name}'s turn ({source.name} only)" }
-}
-
-pub fn describe_event(event: Event) -> Text {
-  match event {
-    :began(turn) => "{describe_turn(turn.name, turn.source)} started, with {turn.ms_left} ms left"
-    :ended(turn) => "{describe_turn(turn.name, turn.source)} ended, with {turn.ms_left} ms left"
-    :held(sender, part) =>
-      "{describe_sender(sender)} is held for the {part.name}, until it's at neutral"
-  }
 }
 
 pub fn describe_stop(cause: StopCause) -> Text {

@@ -29,11 +29,18 @@ pub type Leaving = let_go | dropped
 // How a driver left. With no time to ease until, its part is cut.
 pub data Parting { how: Leaving, eases_until: Time? }
 
+// Why a driver lost its part. `overridden` also covers a stop, and a helper that's behind.
+pub type Cause = shut_out(Turn) | held | dropped | let_go | ran_out | overridden
+
+pub data Loss { driver: Sender, cause: Cause }
+
 pub type Part<P> {
   pub readonly requests: Requests<P> = Requests.new(),
   pub readonly control: Control = :stopped,
   pub readonly parting: Parting? = none,  // none unless the driver has left since the last tick
   pub readonly lease: Lease<P>,           // its share of the frame
+  driver: Sender? = none,                 // on the last tick, even if a stop has come since
+  was_driver_held: Bool = false,          // see `note_hold`
 }
 
 pub fn Part.new<P: Powers>() -> Part<P> { Part { lease: Lease.off() } }
@@ -52,6 +59,13 @@ pub fn Part.release<P>(edit self, sender_id: Int, how: Leaving, turns: Turns, no
   }
 
   @requests.withdraw(sender_id)
+  if how is :dropped { @note_hold() }
+}
+
+// Remembers whether the driver is held, since it may lift its hold before the tick that asks why it
+// lost the part. This is done at each booking, cancel and drop, and only the last one counts.
+pub fn Part.note_hold<P>(edit self) {
+  @was_driver_held = @driver is some(driver) and @requests.held.has(driver.id)
 }
 
 // Returns the deadline of the driver's request, unless that has passed or it's shut out or held.
@@ -82,16 +96,45 @@ pub fn Part.stop<P: Powers>(edit self) {
   @lease = Lease.off()
 }
 
-// Works out who has the part, and its power in the next frame.
+// Works out who has the part, and its power in the next frame. Returns why the last tick's driver
+// lost it, if it did.
 pub fn Part.tick<P: Powers>(
   edit self,
   is_stopped: Bool,
   arm_height: Height?,
   turns: Turns,
   now: Time,
-) {
+) -> Loss? {
   if not is_stopped { @steer(arm_height, turns, now) }
+  loss = @loss(turns, now)
+
+  @driver = if @control is :driven(driver, _) { driver } else { none }
   @parting = none
+  @was_driver_held = false
+  loss
+}
+
+// A hold counts as a loss, even if the driver has been at neutral since and won the part back.
+fn Part.loss<P>(self, turns: Turns, now: Time) -> Loss? {
+  former = try @driver
+  is_kept = @control is :driven(driver, _) and driver == former and not @was_driver_held
+  if is_kept {
+    none
+  } else {
+    Loss { driver: former, cause: @cause_of_loss(former, turns, now) }
+  }
+}
+
+// A turn or a hold comes first, as it may be why a program let go.
+fn Part.cause_of_loss<P>(self, former: Sender, turns: Turns, now: Time) -> Cause {
+  if turns.line.first() is some(turn) and not turns.lets_in(former) { return :shut_out(turn) }
+  if @was_driver_held or @requests.held.has(former.id) { return :held }
+  if @parting?.how == :dropped { return :dropped }
+  match @requests.latest.first_where(request => request.sender == former) {
+    none => :let_go
+    some(request) if not request.is_live(now) => :ran_out
+    some(_) => :overridden
+  }
 }
 
 fn Part.steer<P: Powers>(edit self, arm_height: Height?, turns: Turns, now: Time) {

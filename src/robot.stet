@@ -1,6 +1,6 @@
 // The rules of control: the latched stop, and what the motors get on each tick.
 import ./motors { Frame, Height, PartName, Power, Time, Wheels }
-import ./part { Leaving, Part }
+import ./part { Leaving, Loss, Part }
 import ./requests { Request, Sender }
 import ./turns { Turn, Turns }
 
@@ -34,8 +34,8 @@ pub type Refusal =
   | line_full
   | no_turns(name: Text)
 
-// What has happened to the turns. A look at the state could miss one, as two turns may be alike.
-pub type Event = began(Turn) | ended(Turn) | held(Sender, PartName)
+// News that a look at the state can't give, as when two turns are alike or a driver has left.
+pub type Event = began(Turn) | ended(Turn) | held(Sender, PartName) | lost(PartName, Loss) | reset
 
 pub type Robot {
   pub readonly latch: Stop?,
@@ -146,6 +146,8 @@ pub fn Robot.book(edit self, turn: Turn, now: Time) {
 
   if not @turns.book(turn, now) { fail Refusal.line_full }
   if @turns.line.size == 1 { @events.push(:began(turn)) }
+  @wheels.note_hold()
+  @arm.note_hold()
 }
 
 pub fn Robot.cancel(edit self, name: Str, now: Time) {
@@ -162,6 +164,8 @@ pub fn Robot.cancel(edit self, name: Str, now: Time) {
   current = copy @turns.line.first()
   if not @turns.cancel(name, now) { fail Refusal.no_turns(name) }
   if current is some(turn) and turn.name == name { @follow_turn(turn) }
+  @wheels.note_hold()
+  @arm.note_hold()
 }
 
 // Call this when the current turn has left the line.
@@ -214,6 +218,7 @@ pub fn Robot.reset(edit self, sent_at: Time, now: Time) {
   if off_neutral is some(sender) { fail Refusal.not_neutral(sender) }
   @count_turn_time(now)
   @latch = none
+  @events.push(:reset)
 }
 
 pub fn Robot.check_reset_time(self, sent_at: Time, now: Time) {
@@ -276,6 +281,11 @@ pub fn Robot.tick(edit self, now: Time, arm_height: Height?) {
   if @turns.take_finished() is some(turn) { @follow_turn(turn) }
   @ticked_at = now
   is_stopped = @latch is not none
-  @wheels.tick(is_stopped, arm_height, @turns, now)
-  @arm.tick(is_stopped, arm_height, @turns, now)
+  if @wheels.tick(is_stopped, arm_height, @turns, now) is some(loss) {
+    @events.push(:lost(:wheels, loss))
+  }
+
+  if @arm.tick(is_stopped, arm_height, @turns, now) is some(loss) {
+    @events.push(:lost(:arm, loss))
+  }
 }

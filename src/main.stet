@@ -71,19 +71,14 @@ claim before Robot.cancel(_, name, now) {
 // Whether a request had expired when it was released goes by the same clock.
 claim before Robot.release(_, _, _, now, _) { last uptime.now returned now }
 
-// cli matches a command exactly, so a stop in other capitals comes as words with no command.
-data Options { socket: cli.File?, words: List<Word>, command: Command<cli.Setting>? }
-  where command is not none or (words.first() is some(first) and is_stop(first))
-
 // Decides who drives a practice robot.
-data Usage {
+data Options {
   socket: Text?,  // the daemon's socket, if it isn't robot.sock
-  command: Command<Text>,
+  command: Command,
 }
 
-// Program is Text in a Usage, since cli.parse can't make a Setting.
-type Command<Program> =
-  | serve(Serve<Program>)    // run the daemon, which starts with the robot stopped
+type Command =
+  | serve(Serve)             // run the daemon, which starts with the robot stopped
   | drive(Drive)             // ask for the wheels, the arm or both
   | stop(words: List<Word>)  // stop the robot until someone resets it
   | reset                    // end a stop, if every input is at neutral
@@ -95,8 +90,8 @@ type Command<Program> =
 // Someone in a hurry may say more after stop, which is ignored.
 type Word = Text where not it.starts_with("-"), "can't start with a dash"
 
-data Serve<Program> {
-  helper: Program?,  // the motor helper to run, in place of the built-in simulator
+data Serve {
+  helper: Text?,  // the motor helper to run, in place of the built-in simulator
 }
 
 data Drive {
@@ -116,14 +111,8 @@ data Book {
 
 type TurnSpan = Duration where 1s <= it <= 10m, "must be from 1s to 10m"
 
-Options is cli.Cli {
-  socket as "--socket PATH"
-  words as "WORDS"
-  command as "COMMAND"
-}
-
-Usage is cli.Cli { socket as "--socket PATH", command as "COMMAND" }
-Serve<Program: cli.Cli> is cli.Cli { helper as "--helper PROGRAM" }
+Options is cli.Cli { socket as "--socket PATH", command as "COMMAND" }
+Serve is cli.Cli { helper as "--helper PROGRAM" }
 Book is cli.Cli { source as "--as SOURCE", duration as "--for DURATION" }
 
 Drive is cli.Cli {
@@ -134,15 +123,43 @@ Drive is cli.Cli {
   duration as "--for DURATION"
 }
 
+// Only cli.read can make a path or a program that the limits allow, but it can't be given a line
+// that has been rewritten. So it just picks out these two, once the line has parsed as Options.
+// Keep this type plain. With a `where` or a generic field, `stet review` loses track of --socket,
+// and reports that any argument may name a file or a host.
+data Places { socket: cli.File?, helper: cli.Setting?, others: List<cli.AnyText> }
+
+Places is cli.Cli { others as "OTHERS" }
+
 fn Drive.course(self) -> remote.Course {
   wheels = @wheels.map(((left, right)) => Wheels { left, right })
   remote.Course { source: @source, name: @name, wheels, arm: @arm, duration: @duration }
 }
 
-fn run(options: Options) {
-  socket: Path = if options.socket is some(file) { file.path() } else { "robot.sock" }
-  match options.command else :stop([]) {
-    :serve(serve) => daemon.serve(socket, serve.helper)
+// The line is tried as it was typed first, since STOP may be someone's name.
+fn parse_options(typed: [Str]) -> Options {
+  cli.parse<Options>("robot", typed) catch e {
+    cli.parse<Options>("robot", with_plain_stop(typed, e.reason))
+  }
+}
+
+// A stop may be in any capitals, and may follow `--`. Returns it as cli would take it.
+fn with_plain_stop(typed: [Str], refusal: cli.StopReason) -> List<Str> {
+  var words = typed.map(word => if is_stop(word) { "stop" } else { word })
+  if refusal is :missing_command
+      and words.find("--") is some(at)
+      and words.get(at + 1) == "stop"
+      and words[at + 1..].all(word => Word.of(word) is not none) {
+    words.swap(at, at + 1)
+  }
+
+  words
+}
+
+fn run(command: Command, places: Places) {
+  socket: Path = if places.socket is some(file) { file.path() } else { "robot.sock" }
+  match command {
+    :serve(_) => daemon.serve(socket, places.helper)
     :drive(drive) => remote.drive(socket, drive.course())
     :stop(_) => remote.stop(socket)
     :reset => remote.reset(socket)
@@ -153,18 +170,10 @@ fn run(options: Options) {
   }
 }
 
-// Reports a mistake or a request for help. That goes by Usage where it can, since for a type that
-// takes words, cli has no `help` command and suggests nothing for one that's mistyped.
-fn report_usage(refusal: cli.Error) -> u8 {
-  typed = Env.args()
-  words = typed.map(word => if is_stop(word) { "stop" } else { word[..] })
-  _ = cli.parse<Usage>("robot", words) catch e { return cli.report(e) }
-  cli.report(refusal)
-}
-
 fn main() -> u8 {
-  options = cli.read<Options>("robot", prints_help: false) catch e { return report_usage(e) }
-  run(options) catch e {
+  options = parse_options(Env.args().map(word => word[..])) catch e { return cli.report(e) }
+  places = cli.read<Places>("robot") catch e { return cli.report(e) }
+  run(options.command, places) catch e {
     // The daemon has logged this one, and saying it again could wait for a log that nobody reads.
     if e is daemon.SocketGone(_) { return 1 }
     return io.report(1, "robot: {e}")

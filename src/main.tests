@@ -72,7 +72,7 @@ test "there's help for each command, and a hint for one that's mistyped" {
     expect run_command(each("help", "--help")).stdout
       .starts_with("usage: robot [options] COMMAND\n")
     expect run_command("help drive").stdout.starts_with("usage: robot drive ")
-    expect run_command("STOP --help").stdout.starts_with("usage: robot stop ")
+    expect run_command(each("STOP --help", "help STOP")).stdout.starts_with("usage: robot stop ")
     expect run_command("stpo").stderr.contains("Did you mean stop?")
   })
 }
@@ -114,7 +114,8 @@ test "a mistyped command, or a word or option that it doesn't take, is refused" 
 }
 
 test "a stop that's typed in a hurry stops the robot" {
-  command = each("STOP", "Stop", "stop now", "stop the arm is stuck --socket robot.sock")
+  command =
+    each("STOP", "Stop", "stop now", "stop the arm is stuck --socket robot.sock", "-- STOP now")
   with_running_robot(_ => {
     _ann = under_way()
     expect run_command(command) == CommandResult {}

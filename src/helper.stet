@@ -1,13 +1,13 @@
 // The motor helper's process. Only starting it and `wait_for_exit` wait for it, so one that hangs
-// can't hold up a tick.
+// can't hold up a tick. `check_alive` waits too, but for Linux, and for no more than 5 ms.
 import cli
 import exec
-import io
 import net
 import streams
 import tasks
 import ./helper_protocol { Reading }
 import ./motors { Frame, Time }
+import ./process_stat { ProcessStat }
 
 // With this many frames unanswered, the last one that the helper saw is running out.
 const behind_frames = 4
@@ -22,16 +22,13 @@ const max_unanswered = 500
 // How long a helper has to exit, before it's killed.
 pub const grace = 1s
 
-// The longest that a tick waits to see whether the helper's process has ended.
-const max_check_time = 5ms
-
 // `how` completes a sentence that begins "the motor helper".
 pub data HelperFailed { how: Text }
 
 // Dropping a Helper kills its process, and a motor may then keep its power. So `dismiss` it.
 pub type Helper {
   child: exec.Child,
-  process_stat: io.File?,  // its /proc/PID/stat, unless it was gone at once
+  stat: ProcessStat,
   input: net.ConnId,
   output: net.ConnId,
   lines: streams.LineReader,
@@ -70,45 +67,24 @@ pub fn Helper.start(program: cli.Setting?) -> Helper {
 
   input = Exec.stream(child, :input) else panic("the input is a pipe")
   output = Exec.stream(child, :output) else panic("the output is a pipe")
-  process_stat = open_process_stat(child) catch e {
+  stat = ProcessStat.open(Exec.pid(child)) catch e {
     fail HelperFailed { how: "can't be watched: {e}" }
   }
 
   Helper {
     child,
-    process_stat,
+    stat,
     input,
     output,
     lines: streams.LineReader.new(helper_protocol.max_line_bytes),
   }
 }
 
-fn open_process_stat(child: exec.Child) -> io.File? {
-  io.open("/proc/{Exec.pid(child)}/stat") catch io.Error { reason: :missing, .. } { none }
-}
-
 // Fails if the helper's own process has ended. What a script started may still hold its pipes and
 // answer, and exec only tells when the whole tree has ended.
 pub fn Helper.check_alive(self) {
-  file = @process_stat else return
-  var stat = [u8(0); 512]
-
-  // The next tick tries again. The file can't be read once the tree has ended, but the pipes show
-  // that.
-  size = tasks.limit_waits(max_check_time, () => file.read_at(0, edit stat)) catch _ { return }
-  if shows_exit(stat[..size]) { fail HelperFailed { how: "quit" } }
-}
-
-// After the name come the first thread's state, and 17 fields later the number of threads.
-fn shows_exit(stat: [u8]) -> Bool {
-  (_, some(rest)) = stat.cut_last(')') else return false
-  rest.words().first() is some("Z") and rest.words().get(17) is some("1")
-}
-
-test "a process has exited once all of its threads have, whatever its name" {
-  (name, state, threads) = (each("run", "a) Z (b"), each("R", "S", "T", "Z"), each(1, 2))
-  stat = "7 ({name}) {state} 6 7 5 0 -1 4227084 90 0 0 0 0 0 0 0 20 0 {threads} 0 3185 0 0"
-  expect shows_exit(stat) == (state == "Z" and threads == 1)
+  // If /proc can't tell, the next tick tries again. Once the tree has ended, the pipes show that.
+  if @stat.shows_exit() { fail HelperFailed { how: "quit" } }
 }
 
 // Returns none unless the helper is keeping up.

@@ -22,6 +22,7 @@ const min_clients = 4
 
 // The daemon keeps about half of these for its socket, helper and log. It needs the rest to start
 // another helper, and for newcomers, since room is made for one only after it's accepted.
+// A burst of newcomers can still take them all for a round, so SocketFile keeps `spares` too.
 const reserved_files = 16
 
 // Each client gets this much read in a round, so one that floods the socket can't starve the rest.

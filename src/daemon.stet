@@ -18,11 +18,15 @@ import ./socket_file { SocketFile }
 import ./turns { Turn }
 import ./uptime
 
+// A daemon that's still running this long after a signal is killed by it. Shutting down waits out
+// the helper's grace, so this has to be longer. The rest is a margin for a busy machine.
+const shutdown_time = helper.grace * 3
+
 pub data SocketGone {}
 
 // Runs until a signal asks it to stop, or fails once the path no longer leads to its socket.
 pub fn serve(socket: Path, helper_program: cli.Setting?) {
-  (is_gone, _) = sockets.until_signal([:int, :term, :hup], helper.grace * 3, () => {
+  (is_gone, _) = sockets.until_signal([:int, :term, :hup], shutdown_time, () => {
     // From here on, a log that nobody reads loses lines, and doesn't hold up the ticks.
     _serving = serving.begin()
 

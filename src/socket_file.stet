@@ -7,7 +7,9 @@ import sockets
 pub type SocketFile {
   pub readonly path: Path,
   own: io.Stat?,  // none once it has gone
-  // A check may need to open a file, so these keep a crowd of connections from taking the last.
+  // Two files that are closed just for a check, which may need one, and whose failure is final.
+  // Clients' `reserved_files` isn't enough, as a tick may come while a burst of newcomers has them
+  // all. These aren't enough either, as newcomers and helpers never get them.
   spares: List<net.Conn>,
 }
 

@@ -194,9 +194,9 @@ fn Session.tick(edit self, gap: Int, height: Height?) {
     @arm.cut()
   }
 
-  wheels = @real.frame().wheels_at(@now)
+  wheels = @real.frame().wheels.power_at(@now)
   expect @wheels.powers == [wheels.left, wheels.right]
-    and @arm.powers == [@real.frame().arm_at(@now)]
+    and @arm.powers == [@real.frame().arm.power_at(@now)]
   expect (@real.wheels.control is :easing(_)) == @wheels.is_easing
   expect (@real.arm.control is :easing(_)) == @arm.is_easing
   if @wheels.powers != [0, 0] { expect @real.frame().wheels.until == @wheels.until }

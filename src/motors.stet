@@ -103,26 +103,15 @@ pub data Lease<P> { power: P, until: Time }
 
 pub fn Lease.off<P: Powers>() -> Lease<P> { Lease { power: P.zero, until: 0 } }
 
-// Returns none from the deadline on.
-pub fn Lease.power_at<P: Copy>(self, now: Time) -> P? {
-  if now < @until { @power } else { none }
+pub fn Lease.power_at<P: Powers>(self, now: Time) -> P {
+  claim if now < @until { result == @power } else { result.is_zero() }
+
+  if now < @until { @power } else { P.zero }
 }
 
 // What the motor helper is told on each tick. The helper enforces the deadlines, so the motors stop
 // on time even if no other frame comes.
 pub data Frame { wheels: Lease<Wheels> = Lease.off(), arm: Lease<Power> = Lease.off() }
-
-pub fn Frame.wheels_at(self, now: Time) -> Wheels {
-  claim result == if now < @wheels.until { @wheels.power } else { Wheels { left: 0, right: 0 } }
-
-  @wheels.power_at(now) else Wheels {}
-}
-
-pub fn Frame.arm_at(self, now: Time) -> Power {
-  claim result == if now < @arm.until { @arm.power } else { 0 }
-
-  @arm.power_at(now) else 0
-}
 
 pub spec fn Frame.is_off(self) -> Bool {
   @wheels.power == Wheels { left: 0, right: 0 } and @arm.power == 0

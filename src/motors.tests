@@ -16,6 +16,6 @@ test "the wheels and the arm each lose power at their own deadline" {
     arm: Lease { power: -10, until: 150 },
   }
 
-  expect frame.wheels_at(99) == forward and frame.wheels_at(100) == Wheels {}
-  expect frame.arm_at(149) == -10 and frame.arm_at(150) == 0
+  expect frame.wheels.power_at(99) == forward and frame.wheels.power_at(100) == Wheels {}
+  expect frame.arm.power_at(149) == -10 and frame.arm.power_at(150) == 0
 }

@@ -163,8 +163,7 @@ fn Part.steer<P: Powers>(edit self, arm_height: Height?, turns: Turns, now: Time
 
 // Power ramps from what the motors have now, which is nothing if the last frame has run out.
 fn Part.step_toward<P: Powers>(self, target: P, deadline: Time, now: Time) -> Lease<P> {
-  power = @lease.power_at(now) else P.zero
-  Lease { power: power.ramp_to(target), until: min(deadline, now + frame_ms) }
+  Lease { power: @lease.power_at(now).ramp_to(target), until: min(deadline, now + frame_ms) }
 }
 
 // Until when the part may slow down by steps if nobody takes it. It's none if it's to be cut.

@@ -25,7 +25,7 @@ fn Robot.run(edit self, ticks: Size, height: Height? = 0) -> List<Int> {
   var powers = List<Int>()
   for _ in 0..ticks {
     @tick(@ticked_at + tick_ms, height)
-    powers.push(@frame().wheels_at(@ticked_at).left)
+    powers.push(@frame().wheels.power_at(@ticked_at).left)
   }
 
   powers

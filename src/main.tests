@@ -188,6 +188,15 @@ test "the reset command dates its reset after any stop that came before it" {
   })
 }
 
+test "drive lasts as long as it's asked to, wherever that option is" {
+  options = each("--for 3s --arm 9 --as test", "--arm 9 --for 3s --as test", "--arm 9 --for=3s")
+  with_running_robot(_ => {
+    began = uptime.now()
+    expect run_command("drive {options}") == CommandResult {}
+    expect 3000 <= uptime.now() - began < 3100
+  })
+}
+
 test "drive refuses a wrong option" {
   options = each("", "--arm 101", "--wheels 5", "--arm 1 --for 0s", "--arm 1 --name a;b")
   with_machine(() => { expect run_command("drive {options}").exit_code == 2 })

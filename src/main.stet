@@ -124,12 +124,21 @@ Drive is cli.Cli {
 }
 
 // Only cli.read can make a path or a program that the limits allow, but it can't be given a line
-// that has been rewritten. So it just picks out these two, once the line has parsed as Options.
-// Keep this type plain. With a `where` or a generic field, `stet review` loses track of --socket,
-// and reports that any argument may name a file or a host.
-data Places { socket: cli.File?, helper: cli.Setting?, others: List<cli.AnyText> }
+// that has been rewritten. So it just picks out the socket and the helper, once the line has parsed
+// as Options. Keep this type plain. With a `where` or a generic field, `stet review` loses track of
+// --socket, and reports that any argument may name a file or a host.
+data Places {
+  socket: cli.File?,
+  helper: cli.Setting?,
+  words: List<Text>,  // any other command, as it was typed
+  command: CommandWithOptions?,
+}
 
-Places is cli.Cli { others as "OTHERS" }
+// The limits read the line for themselves, by Places, and deny a socket that comes after an option
+// that it lacks. So every option has to be declared there, and not passed over as a cli.AnyText.
+type CommandWithOptions = drive(Drive) | book(name: Name, Book)
+
+Places is cli.Cli { words as "WORDS", command as "COMMAND" }
 
 fn Drive.course(self) -> remote.Course {
   wheels = @wheels.map(((left, right)) => Wheels { left, right })

@@ -12,6 +12,9 @@ None.
 6. The robot never lurches: power changes by a small step on each tick, unless it's being cut. A motor that's easing never gains power or changes direction.
 7. The wheels slow down while the arm is raised.
 8. The robot never has power for more than 100 ms after its daemon's socket has gone from its path.
+9. A command does the same thing whatever the order of its options, as long as none is given twice.
+10. A command reaches only the socket that it's given, or robot.sock if it's given none. The daemon runs only the helper that it's given, or the simulator.
+11. A way of typing a stop that works never stops working.
 
 ## Other rules
 
@@ -24,6 +27,7 @@ None.
 - A request that arrives already expired still replaces its sender's last one.
 
 ### Stops and resets
+- On the command line, a stop may also follow `--`, as in `robot -- STOP now`.
 - On the socket too, `stop` may be in any capitals. Anything may follow it after a space, however long.
 - A reset is judged on all that was sent before it. So it waits, with whatever follows it on its connection, for a round of reading in which nothing comes, or else for 128 rounds, which is enough for Linux's default socket buffers. A flood can therefore make it too old.
 - A reset that's refused for its time changes nothing, and its connection can try again. One that's refused for an input names the process that made that connection, even if only a child of it is left.

@@ -121,7 +121,7 @@ A helper may be a script. It has quit once the script ends, which the daemon see
 
 ## Details
 ### The commands
-- Every command takes `--socket PATH`. Anyone who may write to the socket may drive, stop, reset, book and cancel. To share it between users, start the daemon with `umask 007` in a folder of the club's group.
+- Every command takes `--socket PATH`, ahead of the command or anywhere among its options and words. Anyone who may write to the socket may drive, stop, reset, book and cancel. To share it between users, start the daemon with `umask 007` in a folder of the club's group.
 - A command exits with 1 if it's refused or gets no answer in 2 s, and with 2 for a wrong option.
 - A command that timed out may still take effect when the daemon wakes. Look at `robot status` before you book again.
 - The status describes the last tick, so just after a freeze it may show power that has run out.
@@ -189,7 +189,8 @@ These are proved of the daemon around those rules, in src/main.stet and the modu
 - noticing that the helper has failed, and giving it, and all that it started, a second to exit
 - that the simulator keeps to its deadlines
 - the log, the status and the commands, including the reasons that they give
+- that a command does the same in any order of its options, and uses only the socket and the helper that it's given
 
-The tests compare the rules with a plain model, run the whole program on a simulated machine with a helper that records its frames, search generated sessions for harm in those frames, run programs at once with short and long delays, delete and replace its socket, and freeze, kill and flood real processes.
+The tests compare the rules with a plain model, run the whole program on a simulated machine with a helper that records its frames, search generated sessions for harm in those frames, run programs at once with short and long delays, delete and replace its socket, run the built commands with their options in every order, and freeze, kill and flood real processes.
 
 Nothing checks that a helper of your own keeps to its deadlines or reports the true height. A machine's sleep is only simulated.
